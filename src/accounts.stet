@@ -1,0 +1,19 @@
+// An admin adds accounts.
+import json { Json }
+import server/db { Tx }
+import server/http { Created, Staff }
+import server/row
+import server/verbs { Verbs }
+import ./access { Role }
+import ./fields { Added, Name }
+
+pub fn add_routes(edit router: http.Router<Text>) { router.change("POST /accounts", add_account) }
+
+data NewAccount is Json { name: Name, role: Role }
+
+fn add_account(admin: Staff<Text>, edit tx: Tx, new: NewAccount) -> Created<Added> {
+  Created(row.required(tx.execute_one<Added>("""
+    insert into {access.accounts_for_admin(admin)} (name, role) values ({new.name}, {new.role})
+    returning id
+    """)))
+}

@@ -1,0 +1,9 @@
+// Types that several routes read or reply with.
+import json { Json }
+import sql { Row }
+import unicode
+
+pub type Name = Text
+  where it.char_count() <= 200 and not unicode.trim(it).is_empty(), "must have 1 to 200 characters"
+
+pub data Added is Json, Row { id: Int }
