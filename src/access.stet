@@ -1,11 +1,13 @@
 // Who is calling. A handler's first parameter is one of the callers here, or a Staff for an admin.
 
+import error
 import json { Json }
 import keys
 import sql { Row }
 import server/auth
-import server/http { Staff }
+import server/http { SignedIn, Staff }
 import server/tables
+import server/verbs
 
 // In order of rank, since the library knows a role by its number.
 pub type Role = dispatcher | coordinator | admin
@@ -33,9 +35,28 @@ pub fn sign_in(request: http.SignInRequest, admin_token: keys.Key) -> auth.SignI
   })
 }
 
+// A dispatcher or a coordinator. They all work on every incident. An admin only looks after the
+// accounts, and isn't one.
+pub check Member { pub id: Int }
+
+pub Member is verbs.Caller<Text> {
+  checks = ["not admin"]
+  fn admit(take by: SignedIn<Text>, _given: (), edit _tx: verbs.NoDatabase) -> Member {
+    if by.role == Int(Role.admin) { fail error.forbidden() }
+    Member { id: account_id(by) }
+  }
+}
+
+fn account_id(caller: SignedIn<Text>) -> Int {
+  caller.id.to_int() else panic("sign_in names a caller by their account's number")
+}
+
 pub type Accounts {}
 Accounts is tables.Shared { name = "account" }
 
 pub fn accounts_for_admin(_: Staff<Text>) -> sql.Writable<Accounts, sql.Everyone> {
   Accounts.rows()
 }
+
+// The dispatchers and coordinators.
+pub fn members() -> sql.Rows<Accounts> { Accounts.rows().where("role <> {Role.admin}").read_only() }
