@@ -8,6 +8,10 @@ pub type Status = missing | safe | evacuated | deceased | not_involved
 pub Status is Json
 pub Status is Row
 
+fn Status.contradicts(self, other: Status) -> Bool {
+  self != :missing and other != :missing and self != other
+}
+
 // What one caller said about one person.
 pub data Description is Row {
   id: Int,
@@ -76,11 +80,24 @@ fn People.descriptions_of(self, person: Int) -> List<Description> {
   @descriptions.filter(one => @persons.get(one.id) == person)
 }
 
+spec fn People.may_match(self, first_id: Int, second_id: Int) -> Bool {
+  (first, second) = (@persons.get(first_id), @persons.get(second_id))
+  first is not none and second is not none and first != second and every one in @descriptions {
+    every other in @descriptions {
+      if @persons.get(one.id) == first and @persons.get(other.id) == second {
+        one.caller_id != other.caller_id
+          and (one.status == other.status or one.status == :missing or other.status == :missing)
+      }
+    }
+  }
+}
+
 // Makes two people one, along with all that has already been matched with either.
 pub fn People.confirm(edit self, pair: Match) {
   claim @descriptions == old @descriptions
   claim if succeeds { @matches == old @matches + [pair] }
   claim if fails { identical(self, old self) }
+  claim succeeds == (old self).may_match(pair.first_id, pair.second_id)
 
   first = @persons.get(pair.first_id) else fail not_in_one_incident()
   second = @persons.get(pair.second_id) else fail not_in_one_incident()
@@ -93,6 +110,10 @@ pub fn People.confirm(edit self, pair: Match) {
     fail error.conflict("the same caller listed both", code: "same_caller")
   }
 
+  if ones.any(one => others.any(other => one.status.contradicts(other.status))) {
+    fail error.conflict("they were accounted for in different ways", code: "statuses_differ")
+  }
+
   for _, edit person in @persons {
     if person == max(first, second) { person = min(first, second) }
   }
@@ -102,4 +123,57 @@ pub fn People.confirm(edit self, pair: Match) {
 
 fn not_in_one_incident() -> error.Error {
   error.conflict("both have to be in the same incident", code: "different_incidents")
+}
+
+// ## Accounting for people
+
+// The status is kept on this description alone. So if a match turns out to be wrong, the person's
+// other descriptions are missing again, and one rescue never accounts for two people.
+pub fn People.set_status(edit self, id: Int, status: Status) {
+  person = @person_of(id)
+  for edit one in @descriptions {
+    if @persons.get(one.id) == person {
+      one.status = if one.id == id { status } else { :missing }
+    }
+  }
+}
+
+// Either this description was accounted for, or one that counts as the same person was.
+pub spec fn People.is_accounted_for(self, one: Description) -> Bool {
+  any other in @descriptions {
+    @persons.get(other.id) == @persons.get(one.id) and other.status != :missing
+  }
+}
+
+pub fn People.are_all_accounted_for(self) -> Bool {
+  claim result == every one in @descriptions { @is_accounted_for(one) }
+
+  found = Set.of(@descriptions.filter(one => one.status != :missing).map(one => @person_of(one.id)))
+  @descriptions.all(one => found.has(@person_of(one.id)))
+}
+
+pub data Person { id: Int, status: Status, descriptions: List<Description> }
+
+pub fn People.list(self) -> List<Person> {
+  var list = List<Person>()
+  for id, descriptions in @descriptions.group_by(one => @person_of(one.id)) {
+    status = descriptions.first_where(one => one.status != :missing)?.status else :missing
+    list.push(Person { id, status, descriptions })
+  }
+
+  list
+}
+
+// How many people there may be. `at_most` takes all who haven't been matched to be different
+// people, and `at_least` is the most that one caller listed.
+pub data Headcount is Json { at_least: Int, at_most: Int, missing_at_most: Int }
+
+pub fn People.headcount(self) -> Headcount {
+  list = @list()
+  Headcount {
+    at_least: @descriptions.group_by(one => one.caller_id).map((_, listed) => listed.size).max()
+      else 0,
+    at_most: list.size,
+    missing_at_most: list.count(person => person.status == :missing),
+  }
 }

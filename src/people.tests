@@ -35,3 +35,37 @@ test "one caller's two people stay apart, even by way of other callers" {
   expect people.try_match(3, 2) == "same_caller" and people.try_match(3, 4) == "same_caller"
   expect people.person_ids() == [1, 2, 1, 2]
 }
+
+fn People.counts(self) -> (Int, Int, Int) {
+  count = @headcount()
+  (count.at_least, count.at_most, count.missing_at_most)
+}
+
+test "the possible number of people narrows with each match" {
+  expect People.new().counts() == (0, 0, 0) and People.new().are_all_accounted_for()
+
+  var people = described_by([1, 1, 2, 2, 3])
+  expect people.counts() == (2, 5, 5)
+  expect people.try_match(1, 3) == "ok" and people.counts() == (2, 4, 4)
+  people.set_status(3, :safe)
+  expect people.counts() == (2, 4, 3)
+}
+
+test "a person has one status, through whichever description it's set" {
+  var people = described_by([1, 2])
+  people.set_status(1, :safe)
+  expect not people.are_all_accounted_for()
+  expect people.try_match(1, 2) == "ok" and people.are_all_accounted_for()
+
+  people.set_status(2, :evacuated)
+  expect people.list().map(person => person.status) == [Status.evacuated]
+  people.set_status(1, :missing)
+  expect not people.are_all_accounted_for()
+}
+
+test "someone who is safe isn't matched with someone who has died" {
+  var people = described_by([1, 2, 3])
+  people.set_status(1, :safe)
+  people.set_status(2, :deceased)
+  expect people.try_match(1, 3) == "ok" and people.try_match(3, 2) == "statuses_differ"
+}
