@@ -125,6 +125,65 @@ fn not_in_one_incident() -> error.Error {
   error.conflict("both have to be in the same incident", code: "different_incidents")
 }
 
+// ## Regrouping
+// Who counts as one is always worked out afresh from the matches. So when a match goes, so does
+// everything that followed from it.
+
+pub fn People.of(descriptions: [Description], matches: [Match]) -> People {
+  claim result.descriptions == descriptions and result.matches == matches
+
+  var people = People.new()
+  for at, description in descriptions {
+    invariant people.descriptions == descriptions[..at] and people.matches.is_empty()
+
+    people.add(description)
+  }
+
+  for at, pair in matches {
+    invariant people.descriptions == descriptions and people.matches == matches[..at]
+
+    people.confirm(pair) catch _ { panic("these matches were all confirmed before") }
+  }
+
+  people
+}
+
+pub fn People.without_match(self, id: Int) -> People {
+  claim result.descriptions == @descriptions
+  claim result.matches == @matches.filter(pair => pair.id != id)
+
+  People.of(@descriptions, @matches.filter(pair => pair.id != id))
+}
+
+// The people of two incidents, side by side.
+pub fn People.along_with(self, other: People) -> People {
+  claim result.descriptions == @descriptions + other.descriptions
+  claim result.matches == @matches + other.matches
+
+  People.of(@descriptions + other.descriptions, @matches + other.matches)
+}
+
+// Returns those who were described in other calls, and those who were described in these. A match
+// between the two sides is dropped.
+pub fn People.split(self, call_ids: [Int]) -> (People, People) {
+  claim result.0.descriptions == @descriptions.filter(one => not call_ids.has(one.call_id))
+  claim result.1.descriptions == @descriptions.filter(one => call_ids.has(one.call_id))
+  claim every pair in result.0.matches + result.1.matches { @matches.has(pair) }
+
+  (
+    @only(@descriptions.filter(one => not call_ids.has(one.call_id))),
+    @only(@descriptions.filter(one => call_ids.has(one.call_id))),
+  )
+}
+
+fn People.only(self, descriptions: [Description]) -> People {
+  ids = Set.of(descriptions.map(one => one.id))
+  People.of(
+    descriptions,
+    @matches.filter(pair => ids.has(pair.first_id) and ids.has(pair.second_id)),
+  )
+}
+
 // ## Accounting for people
 
 // The status is kept on this description alone. So if a match turns out to be wrong, the person's

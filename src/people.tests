@@ -69,3 +69,25 @@ test "someone who is safe isn't matched with someone who has died" {
   people.set_status(2, :deceased)
   expect people.try_match(1, 3) == "ok" and people.try_match(3, 2) == "statuses_differ"
 }
+
+test "when a match is withdrawn, the one who wasn't found is missing again" {
+  var people = described_by([1, 2, 3])
+  expect people.try_match(1, 2) == "ok" and people.try_match(2, 3) == "ok"
+  people.set_status(1, :safe)
+  expect people.counts() == (1, 1, 0)
+
+  apart = people.without_match(12)
+  expect apart.person_ids() == [1, 2, 2]
+  expect apart.list().map(person => person.status) == [Status.safe, :missing]
+}
+
+test "two descriptions that were only linked by a third come apart when it leaves" {
+  var people = described_by([1, 2, 3])
+  expect people.try_match(1, 2) == "ok" and people.try_match(2, 3) == "ok"
+
+  (ends, middle) = people.split([2])
+  expect ends.person_ids() == [1, 3] and middle.person_ids() == [2]
+
+  (rest, first) = people.split([1])
+  expect rest.person_ids() == [2, 2] and rest.along_with(first).person_ids() == [2, 2, 1]
+}
