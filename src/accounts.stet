@@ -35,7 +35,7 @@ fn replace_token(admin: Staff<Text>, edit tx: Tx, id: Int) -> http.Response {
   http.json_with_token(201, "token", token)
 }
 
-data Account is Json, Row { id: Int, name: Text, role: Role }
+pub data Account is Json, Row { id: Int, name: Text, role: Role }
 
 fn list_members(_: Member, paging: Paging) -> Page<Account> {
   db.page<Account>(access.members(), "id", paging.page())

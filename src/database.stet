@@ -21,5 +21,34 @@ pub Migrations is db.Schema {
         insert into account (name, role) values ('admin', 'admin')
         """,
     ),
+    db.step(
+      "create_incident",
+      """
+        create type urgency as enum ('low', 'medium', 'high', 'critical');
+        create table incident (
+          id bigint primary key,
+          leader_id bigint not null references account);
+        create table call (
+          id bigserial primary key,
+          incident_id bigint not null references incident deferrable initially deferred,
+          caller_id bigint not null references call,
+          caller_name text,
+          phone text,
+          relation text not null,
+          place text not null,
+          east bigint,
+          north bigint,
+          radius bigint not null,
+          happened_at timestamptz not null,
+          received_at timestamptz not null,
+          reported_urgency urgency not null,
+          urgency urgency not null,
+          summary text not null,
+          recorded_by bigint not null references account,
+          check ((east is null) = (north is null)));
+        create index call_by_incident on call (incident_id, id);
+        create index call_by_phone on call (phone)
+        """,
+    ),
   ]
 }

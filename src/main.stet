@@ -10,10 +10,14 @@ import server/db { Db, Tx }
 import server/http
 import ./access { Role }
 import ./accounts
+import ./calls
 import ./database
+import ./view
 
 fn add_routes(edit router: http.Router<Text>) {
   accounts.add_routes(edit router)
+  calls.add_routes(edit router)
+  view.add_routes(edit router)
   router.health("/healthz", () => true)
 }
 

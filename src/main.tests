@@ -2,7 +2,7 @@
 import json
 import keys { FakeKeys }
 import server/db { Schema }
-import server/scenarios { TestClient, anonymous, as_user }
+import server/scenarios { Reply, TestClient, anonymous, as_user }
 import server/test_db
 
 with scenarios
@@ -51,5 +51,70 @@ test "only an admin hands out tokens, and a new token ends the last one" {
     expect cora.post("/accounts/2/token", "").status() == 403
     expect admin().post("/accounts/2/token", "").status() == 201
     expect dora.get("/members").status() == 401
+  })
+}
+
+// ## Calls
+
+// Records a call. `more` has any other fields, as JSON.
+fn call(
+  client: TestClient,
+  more: Str = "",
+  place: Str = "Piz Palü",
+  urgency: Str = "medium",
+) -> Reply {
+  usual =
+    `"relation":"witness","summary":"A fall","place":"` + place + `","urgency":"` + urgency + `"`
+  client.post("/calls", "\{{usual}{if more.is_empty() { "" } else { "," }}{more}}")
+}
+
+test "a call opens an incident, led by whoever recorded it" {
+  with_staff((dora, cora) => {
+    recorded =
+      call(dora, `"east":2793000,"north":1139000,"happened_at":"2027-03-01T08:30:00+01:00"`)
+    expect recorded.status() == 201 and recorded.int_at("call_id") == 1
+
+    shown = cora.get("/incidents/1")
+    expect shown.json_at("calls") == recorded.json_at("incident.calls")
+    expect shown.text_at("leader.name") == "Dora" and shown.text_at("urgency") == "medium"
+    expect shown.text_at("calls.0.place") == "Piz Palü" and shown.int_at("calls.0.east") == 2793000
+    expect shown.text_at("calls.0.happened_at").starts_with("2027-03-01T07:30:00")
+    expect shown.is_time_near("calls.0.received_at", 0s)
+    expect cora.get("/incidents/2").status() == 404
+  })
+}
+
+test "a call that makes no sense is refused" {
+  with_staff((dora, _) => {
+    for more in [
+      `"east":2793000`,
+      `"east":1139000,"north":2793000`,
+      `"phone":"unknown"`,
+      `"same_caller_as":99`,
+      `"received_at":"2027-03-02T09:00:00Z"`,
+      `"happened_at":"2027-03-01T10:00:00Z"`,
+    ] {
+      expect call(dora, more).status() == 400
+    }
+
+    // An accident may be any time in the past.
+    expect call(dora, `"happened_at":"0000-01-01T00:00:00Z"`).int_at("call_id") == 1
+  })
+}
+
+test "a caller who rings again is known by their number, or by the dispatcher's word" {
+  with_staff((dora, _) => {
+    callers = [
+      `"phone":"079 123 45 67"`,
+      `"phone":"+41791234567"`,
+      `"phone":"078 000 00 00","same_caller_as":2`,
+      `"phone":"0780000000"`,
+      `"phone":"077 000 00 00"`,
+      "",
+      "",
+    ].map(more => call(dora, more).int_at("incident.calls.0.caller_id"))
+    expect callers == [1, 1, 1, 1, 5, 6, 7]
+    expect call(dora, `"phone":"077 000 00 00","same_caller_as":1`).text_at("code")
+      == "another_caller"
   })
 }

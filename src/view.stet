@@ -1,0 +1,32 @@
+// What dispatchers and coordinators see of an incident.
+import json { Json }
+import server/db { Tx }
+import server/http
+import server/row
+import server/verbs { Verbs }
+import ./access { Member }
+import ./accounts { Account }
+import ./incident { Urgency }
+import ./report { Report }
+import ./store
+
+pub fn add_routes(edit router: http.Router<Text>) {
+  router.query("GET /incidents/:id", show_incident)
+}
+
+pub data IncidentView is Json { id: Int, urgency: Urgency, leader: Account, calls: List<Report> }
+
+// Shows the incident that this call is in now.
+pub fn of(edit tx: Tx, call_id: Int) -> IncidentView {
+  shown = store.load(edit tx, call_id)
+  IncidentView {
+    id: shown.id(),
+    urgency: shown.urgency(),
+    leader: row.required(tx.find<Account>(access.members(), shown.leader_id)),
+    calls: tx.all<Report>(
+      "select * from {store.calls()} where incident_id = {shown.id()} order by id"
+    ),
+  }
+}
+
+fn show_incident(_: Member, edit tx: Tx, id: Int) -> IncidentView { of(edit tx, id) }
