@@ -7,6 +7,7 @@ import server/verbs { Verbs }
 import ./access { Member }
 import ./fields { Name, Prose }
 import ./incident { Urgency }
+import ./log
 import ./phone
 import ./report { Relation, Report }
 import ./store
@@ -67,6 +68,13 @@ fn record_call(member: Member, edit tx: Tx, new: NewCall) -> http.Noted<db.NoNot
   }
 
   store.open(edit tx, report)
+  log.add(
+    edit tx,
+    store.load(edit tx, id),
+    member.id,
+    :call,
+    "Call {id}, {new.place}: {new.summary}",
+  )
   http.Noted { note: (), reply: id }
 }
 

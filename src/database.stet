@@ -1,5 +1,6 @@
 // The tables, and the rules that the database keeps by itself.
 import server/db
+import server/db_rules
 import server/idempotency_sql
 
 pub type Migrations {}
@@ -50,5 +51,21 @@ pub Migrations is db.Schema {
         create index call_by_phone on call (phone)
         """,
     ),
+    db.step(
+      "create_log_line",
+      """
+        create table log_line (
+          id bigserial primary key,
+          at timestamptz not null default now(),
+          incident_id bigint not null references call,
+          call_ids bigint[] not null,
+          author_id bigint not null references account,
+          kind text not null,
+          text text not null);
+        create index log_line_by_call on log_line using gin (call_ids)
+        """,
+    ),
+    db_rules.on_update("log_line_is_final", "log_line", "false"),
+    db_rules.on_delete("log_line_is_kept", "log_line", "false"),
   ]
 }

@@ -118,3 +118,30 @@ test "a caller who rings again is known by their number, or by the dispatcher's 
       == "another_caller"
   })
 }
+
+// ## The log
+
+fn note(client: TestClient, id: Int, text: Str) {
+  expect client.post("/incidents/{id}/log", json.object().put("text", text).finish()).status()
+    == 201
+}
+
+// Returns one field of each item in one of a reply's lists.
+fn each_of(reply: Reply, list: Str, field: Str) -> List<Text> {
+  List.filled_by(reply.int_at("{list}.size"), at => reply.text_at("{list}.{at}.{field}"))
+}
+
+test "an incident's log has its own lines, newest first" {
+  with_staff((dora, cora) => {
+    _ = [call(dora), call(dora)]
+    note(cora, 1, "Fog is coming in")
+    expect each_of(dora.get("/incidents/1"), "log.items", "text")
+      == ["Fog is coming in", "Call 1, Piz Palü: A fall"]
+    expect each_of(dora.get("/incidents/2"), "log.items", "kind") == ["call"]
+
+    newest = dora.get("/incidents/1/log?limit=1")
+    expect newest.int_at("items.0.author_id") == 3
+    expect each_of(dora.get("/incidents/1/log?after={newest.text_at("next")}"), "items", "kind")
+      == ["call"]
+  })
+}

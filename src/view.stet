@@ -1,12 +1,13 @@
 // What dispatchers and coordinators see of an incident.
 import json { Json }
-import server/db { Tx }
+import server/db { Page, Tx }
 import server/http
 import server/row
 import server/verbs { Verbs }
 import ./access { Member }
 import ./accounts { Account }
 import ./incident { Urgency }
+import ./log
 import ./report { Report }
 import ./store
 
@@ -14,7 +15,13 @@ pub fn add_routes(edit router: http.Router<Text>) {
   router.query("GET /incidents/:id", show_incident)
 }
 
-pub data IncidentView is Json { id: Int, urgency: Urgency, leader: Account, calls: List<Report> }
+pub data IncidentView is Json {
+  id: Int,
+  urgency: Urgency,
+  leader: Account,
+  calls: List<Report>,
+  log: Page<log.Line>,
+}
 
 // Shows the incident that this call is in now.
 pub fn of(edit tx: Tx, call_id: Int) -> IncidentView {
@@ -26,6 +33,7 @@ pub fn of(edit tx: Tx, call_id: Int) -> IncidentView {
     calls: tx.all<Report>(
       "select * from {store.calls()} where incident_id = {shown.id()} order by id"
     ),
+    log: log.page(edit tx, shown, db.PageRequest { limit: 100 }),
   }
 }
 
