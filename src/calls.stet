@@ -5,6 +5,7 @@ import server/db { Tx }
 import server/http { Created }
 import server/verbs { Verbs }
 import ./access { Member }
+import ./descriptions { NewPerson }
 import ./fields { Name, Prose }
 import ./incident { Urgency }
 import ./log
@@ -22,6 +23,8 @@ type East = Int where 2_400_000 <= it <= 2_900_000
 type North = Int where 1_000_000 <= it <= 1_400_000
 type Radius = Int where 0 <= it <= 500_000
 
+type Listed = List<NewPerson> where it.size <= 200
+
 data NewCall is Json {
   caller_name: Name?,
   phone: Name?,
@@ -35,6 +38,7 @@ data NewCall is Json {
   received_at: Moment?,
   urgency: Urgency,
   summary: Prose,
+  people: Listed = [],
 }
 
 fn record_call(member: Member, edit tx: Tx, new: NewCall) -> http.Noted<db.NoNote, Int> {
@@ -49,7 +53,7 @@ fn record_call(member: Member, edit tx: Tx, new: NewCall) -> http.Noted<db.NoNot
   }
 
   known_id = known_caller(edit tx, number, new.same_caller_as)
-  id = store.next_call_id(edit tx)
+  id = store.next_id(edit tx, "call_id_seq")
   report = Report {
     id,
     caller_id: known_id else id,
@@ -68,13 +72,15 @@ fn record_call(member: Member, edit tx: Tx, new: NewCall) -> http.Noted<db.NoNot
   }
 
   store.open(edit tx, report)
-  log.add(
-    edit tx,
-    store.load(edit tx, id),
-    member.id,
-    :call,
-    "Call {id}, {new.place}: {new.summary}",
-  )
+
+  description_ids = new.people.map(_ => store.next_id(edit tx, "description_id_seq"))
+  opened = store.change(edit tx, id, incident => {
+    for at, person in new.people {
+      incident.describe(description_ids[at], id, person.name, person.details)
+    }
+  })
+
+  log.add(edit tx, opened, member.id, :call, "Call {id}, {new.place}: {new.summary}")
   http.Noted { note: (), reply: id }
 }
 

@@ -67,5 +67,23 @@ pub Migrations is db.Schema {
     ),
     db_rules.on_update("log_line_is_final", "log_line", "false"),
     db_rules.on_delete("log_line_is_kept", "log_line", "false"),
+    db.step(
+      "create_description",
+      """
+        alter table call add unique (id, caller_id);
+        create table description (
+          id bigserial primary key,
+          call_id bigint not null,
+          caller_id bigint not null,
+          person_id bigint not null references description deferrable initially deferred,
+          name text,
+          details text not null,
+          status text not null,
+          foreign key (call_id, caller_id) references call (id, caller_id),
+          constraint same_caller unique (person_id, caller_id) deferrable initially deferred);
+        create index description_by_call on description (call_id)
+        """,
+    ),
+    db_rules.on_delete("description_is_kept", "description", "false"),
   ]
 }

@@ -2,8 +2,10 @@
 //
 // An incident is a set of calls, and everything else in it belongs to one of those. So to merge or
 // separate is only to regroup the calls.
+import error
 import json { Json }
 import sql { Row }
+import ./people { Description, People, Status }
 
 pub type Urgency = low | medium | high | critical
 pub Urgency is Json
@@ -13,13 +15,17 @@ pub Urgency is Row
 // changes it.
 pub data Call is Row { id: Int, caller_id: Int, reported_urgency: Urgency, urgency: Urgency }
 
-pub type Incident { pub readonly leader_id: Int, pub readonly calls: List<Call> }
+pub type Incident {
+  pub readonly leader_id: Int,
+  pub readonly calls: List<Call>,
+  pub readonly people: People,
+}
   claim @calls.size > 0
 
-pub fn Incident.of(leader_id: Int, take calls: List<Call>) -> Incident {
+pub fn Incident.of(leader_id: Int, take calls: List<Call>, take described: People) -> Incident {
   require calls.size > 0
 
-  Incident { leader_id, calls }
+  Incident { leader_id, calls, people: described }
 }
 
 // An incident has the number of its first call.
@@ -32,4 +38,15 @@ pub fn Incident.urgency(self) -> Urgency {
   claim any call in @calls { call.urgency == result }
 
   @calls.max_by(call => Int(call.urgency))?.urgency else panic("an incident has a call")
+}
+
+// ## People
+
+pub fn Incident.describe(edit self, id: Int, call_id: Int, name: Text?, details: Str) {
+  caller_id = error.found(@calls.first_where(call => call.id == call_id)?.caller_id)
+  @people.add(Description { id, call_id, caller_id, name, details })
+}
+
+pub fn Incident.set_status(edit self, description_id: Int, status: Status) {
+  @people.set_status(description_id, status)
 }

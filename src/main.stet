@@ -12,12 +12,14 @@ import ./access { Role }
 import ./accounts
 import ./calls
 import ./database
+import ./descriptions
 import ./log
 import ./view
 
 fn add_routes(edit router: http.Router<Text>) {
   accounts.add_routes(edit router)
   calls.add_routes(edit router)
+  descriptions.add_routes(edit router)
   log.add_routes(edit router)
   view.add_routes(edit router)
   router.health("/healthz", () => true)

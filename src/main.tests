@@ -145,3 +145,37 @@ test "an incident's log has its own lines, newest first" {
       == ["call"]
   })
 }
+
+// ## People
+
+// Records a call about these people, and returns its number.
+fn call_about(client: TestClient, details: [Str], more: Str = "") -> Int {
+  listed = details.map(text => json.object().put("details", text).finish()).join(",")
+  call(client, `"people":[` + listed + "]" + more).int_at("call_id")
+}
+
+// Returns how many people there are at least and at most, and how many may be missing.
+fn headcount(client: TestClient, id: Int) -> List<Int> {
+  shown = client.get("/incidents/{id}")
+  ["at_least", "at_most", "missing_at_most"].map(name => shown.int_at("headcount.{name}"))
+}
+
+fn set_status(client: TestClient, description_id: Int, status: Str) -> Reply {
+  client.put("/descriptions/{description_id}/status", json.object().put("status", status).finish())
+}
+
+test "a described person is missing until someone accounts for them" {
+  with_staff((dora, _) => {
+    id = call_about(dora, ["red jacket", "blue helmet"])
+    expect dora.post("/calls/{id}/people", `{"name":"Urs","details":"a child"}`).int_at("id") == 3
+    expect headcount(dora, id) == [3, 3, 3]
+
+    expect set_status(dora, 2, "evacuated").status() == 204
+    shown = dora.get("/incidents/{id}")
+    expect each_of(shown, "people", "status") == ["missing", "evacuated", "missing"]
+    expect shown.text_at("people.2.descriptions.0.name") == "Urs"
+    expect shown.text_at("log.items.0.text") == "Description 2: evacuated"
+    expect headcount(dora, id) == [3, 3, 2]
+    expect set_status(dora, 4, "safe").status() == 404
+  })
+}

@@ -13,7 +13,7 @@ fn Status.contradicts(self, other: Status) -> Bool {
 }
 
 // What one caller said about one person.
-pub data Description is Row {
+pub data Description is Json, Row {
   id: Int,
   call_id: Int,
   caller_id: Int,
@@ -61,8 +61,6 @@ pub fn People.new() -> People {
 
   People {}
 }
-
-pub fn People.has(self, id: Int) -> Bool { @persons.has(id) }
 
 pub fn People.person_of(self, id: Int) -> Int {
   @persons.get(id) else panic("the description is one of this incident's")
@@ -211,7 +209,7 @@ pub fn People.are_all_accounted_for(self) -> Bool {
   @descriptions.all(one => found.has(@person_of(one.id)))
 }
 
-pub data Person { id: Int, status: Status, descriptions: List<Description> }
+pub data Person is Json { id: Int, status: Status, descriptions: List<Description> }
 
 pub fn People.list(self) -> List<Person> {
   var list = List<Person>()

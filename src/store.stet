@@ -1,10 +1,12 @@
-// The tables that hold incidents. Only this module writes them.
+// The tables that hold incidents. Only this module writes them, and it only saves what an Incident
+// holds. Transactions are serializable, so an incident is still as it was loaded when it's saved.
 import error
 import sql { Row }
 import server/db { Tx }
 import server/row
 import server/tables
 import ./incident { Call, Incident, Urgency }
+import ./people { Description, People }
 import ./report { Report }
 
 pub type Incidents {}
@@ -13,9 +15,18 @@ Incidents is tables.Shared { name = "incident" }
 pub type Calls {}
 Calls is tables.Shared { name = "call" }
 
+type Descriptions {}
+Descriptions is tables.Shared { name = "description" }
+
 pub fn calls() -> sql.Rows<Calls> { Calls.rows().read_only() }
 
 data IncidentRow is Row { id: Int, leader_id: Int }
+data CallRow is Row { call: Call, incident_id: Int }
+
+// `person_id` is never loaded. It's there so that the database can check the rules too.
+data DescriptionRow is Row { description: Description, person_id: Int }
+
+// ## Loading
 
 // Returns the incident that this call is in now, or fails with 404.
 pub fn load(edit tx: Tx, call_id: Int) -> Incident {
@@ -24,11 +35,21 @@ pub fn load(edit tx: Tx, call_id: Int) -> Incident {
     where id = (select call.incident_id from {Calls.rows()} where call.id = {call_id})
     """))
   calls = tx.all<Call>("select * from {Calls.rows()} where incident_id = {found.id} order by id")
-  Incident.of(found.leader_id, calls)
+  ids = calls.map(call => call.id)
+  descriptions = tx.all<Description>(
+    "select * from {Descriptions.rows()} where call_id = any({ids}) order by id"
+  )
+  Incident.of(found.leader_id, calls, People.of(descriptions, []))
 }
 
-pub fn next_call_id(edit tx: Tx) -> Int {
-  row.required(tx.execute_one<Int>("select nextval('call_id_seq')"))
+pub fn call_of_description(edit tx: Tx, id: Int) -> Int {
+  error.found(tx.one<Int>("select call_id from {Descriptions.rows()} where id = {id}"))
+}
+
+// ## Saving
+
+pub fn next_id(edit tx: Tx, sequence: Str) -> Int {
+  row.required(tx.execute_one<Int>("select nextval({sequence}::text::regclass)"))
 }
 
 data NewCallRow is Row { report: Report, incident_id: Int, urgency: Urgency }
@@ -41,4 +62,70 @@ pub fn open(edit tx: Tx, report: Report) {
     incident_id: report.id,
     urgency: report.reported_urgency,
   })
+}
+
+// Edits the incident that this call is in, and returns it as it's saved.
+pub fn change(edit tx: Tx, call_id: Int, f: pure fn(edit Incident) fails error.Error) -> Incident {
+  before = load(edit tx, call_id)
+  var after = copy before
+  f(edit after)
+  save(edit tx, [before], [after])
+  after
+}
+
+// Writes the rows in which `after` differs from `before`.
+pub fn save(edit tx: Tx, before: [Incident], after: [Incident]) {
+  if after.any(is_too_large) {
+    fail error.conflict("the incident would be larger than one may be", code: "too_large")
+  }
+
+  (was, now) = (rows_of(before), rows_of(after))
+  save_table(edit tx, Incidents.rows(), was.incidents, now.incidents)
+  for id, call in was.calls { tx.save(Calls.rows(), call, now.calls[id]) }  // Only `open` adds one.
+  save_table(edit tx, Descriptions.rows(), was.descriptions, now.descriptions)
+}
+
+// Each change loads a whole incident, so there are limits, far above any real one.
+const max_calls = 200
+const max_items = 1_000
+
+fn is_too_large(saved: Incident) -> Bool {
+  saved.calls.size > max_calls or saved.people.descriptions.size > max_items
+}
+
+// Each table's rows, by id.
+data Rows {
+  incidents: Map<Int, IncidentRow> = Map(),
+  calls: Map<Int, CallRow> = Map(),
+  descriptions: Map<Int, DescriptionRow> = Map(),
+}
+
+fn rows_of(incidents: [Incident]) -> Rows {
+  var rows = Rows {}
+  for one in incidents {
+    id = one.id()
+    rows.incidents[id] = IncidentRow { id, leader_id: one.leader_id }
+    for call in one.calls { rows.calls[call.id] = CallRow { call, incident_id: id } }
+    for description in one.people.descriptions {
+      person_id = one.people.person_of(description.id)
+      rows.descriptions[description.id] = DescriptionRow { description, person_id }
+    }
+  }
+
+  rows
+}
+
+inline fn save_table<T: sql.Named, R: Row>(
+  edit tx: Tx,
+  into: sql.Writable<T, sql.Everyone>,
+  was: Map<Int, R>,
+  now: Map<Int, R>,
+) {
+  for id, before in was {
+    if not now.has(id) { tx.delete(into, before) }
+  }
+
+  for id, after in now {
+    if was.get(id) is some(before) { tx.save(into, before, after) } else { tx.insert(into, after) }
+  }
 }

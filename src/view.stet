@@ -8,6 +8,7 @@ import ./access { Member }
 import ./accounts { Account }
 import ./incident { Urgency }
 import ./log
+import ./people { Headcount, Person }
 import ./report { Report }
 import ./store
 
@@ -19,6 +20,8 @@ pub data IncidentView is Json {
   id: Int,
   urgency: Urgency,
   leader: Account,
+  headcount: Headcount,
+  people: List<Person>,
   calls: List<Report>,
   log: Page<log.Line>,
 }
@@ -30,6 +33,8 @@ pub fn of(edit tx: Tx, call_id: Int) -> IncidentView {
     id: shown.id(),
     urgency: shown.urgency(),
     leader: row.required(tx.find<Account>(access.members(), shown.leader_id)),
+    headcount: shown.people.headcount(),
+    people: shown.people.list(),
     calls: tx.all<Report>(
       "select * from {store.calls()} where incident_id = {shown.id()} order by id"
     ),

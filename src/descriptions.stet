@@ -1,0 +1,43 @@
+// The routes for an incident's people.
+import json { Json }
+import server/db { Tx }
+import server/http { Created }
+import server/verbs { Verbs }
+import ./access { Member }
+import ./fields { Added, Name, Prose }
+import ./log
+import ./people { Status }
+import ./store
+
+pub fn add_routes(edit router: http.Router<Text>) {
+  router.change("POST /calls/:id/people", add_person)
+  router.change("PUT /descriptions/:id/status", set_status)
+}
+
+pub data NewPerson is Json { name: Name?, details: Prose }
+
+// For someone whom the caller mentions later.
+fn add_person(member: Member, edit tx: Tx, id: Int, new: NewPerson) -> Created<Added> {
+  description_id = store.next_id(edit tx, "description_id_seq")
+  changed = store.change(
+    edit tx,
+    id,
+    incident => incident.describe(description_id, id, new.name, new.details),
+  )
+  log.add(
+    edit tx,
+    changed,
+    member.id,
+    :person,
+    "Description {description_id} added to call {id}: {new.details}",
+  )
+  Created(Added { id: description_id })
+}
+
+data NewStatus is Json { status: Status }
+
+fn set_status(member: Member, edit tx: Tx, id: Int, new: NewStatus) {
+  call_id = store.call_of_description(edit tx, id)
+  changed = store.change(edit tx, call_id, incident => incident.set_status(id, new.status))
+  log.add(edit tx, changed, member.id, :person, "Description {id}: {new.status.name}")
+}
