@@ -47,6 +47,16 @@ pub Member is verbs.Caller<Text> {
   }
 }
 
+pub check Coordinator { pub id: Int }
+
+pub Coordinator is verbs.Caller<Text> {
+  checks = ["not admin", "not dispatcher"]
+  fn admit(take by: SignedIn<Text>, _given: (), edit _tx: verbs.NoDatabase) -> Coordinator {
+    if by.role != Int(Role.coordinator) { fail error.forbidden() }
+    Coordinator { id: account_id(by) }
+  }
+}
+
 fn account_id(caller: SignedIn<Text>) -> Int {
   caller.id.to_int() else panic("sign_in names a caller by their account's number")
 }

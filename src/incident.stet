@@ -7,7 +7,13 @@ import json { Json }
 import sql { Row }
 import ./people { Description, People, Status }
 
-pub type Urgency = low | medium | high | critical
+pub table Urgency | rank: Int {
+  low             | 1
+  medium          | 2
+  high            | 3
+  critical        | 4
+}
+
 pub Urgency is Json
 pub Urgency is Row
 
@@ -34,10 +40,43 @@ pub fn Incident.id(self) -> Int { @call_ids().min() else panic("an incident has 
 pub fn Incident.call_ids(self) -> List<Int> { @calls.map(call => call.id) }
 
 pub fn Incident.urgency(self) -> Urgency {
-  claim every call in @calls { Int(call.urgency) <= Int(result) }
+  claim every call in @calls { call.urgency.rank <= result.rank }
   claim any call in @calls { call.urgency == result }
 
-  @calls.max_by(call => Int(call.urgency))?.urgency else panic("an incident has a call")
+  @calls.max_by(call => call.urgency.rank)?.urgency else panic("an incident has a call")
+}
+
+pub fn Incident.set_leader(edit self, leader_id: Int) { @leader_id = leader_id }
+
+// This is set on every call, so both sides keep it if they're separated.
+pub fn Incident.set_urgency(edit self, urgency: Urgency) {
+  claim @urgency() == urgency
+
+  for edit call in @calls { call.urgency = urgency }
+}
+
+// ## Merging
+
+pub fn Incident.merged_with(self, other: Incident, leader_id: Int) -> Incident {
+  claim fails == any call in @calls { other.call_ids().has(call.id) }
+  claim if succeeds { result.leader_id == leader_id }
+  claim if succeeds {
+    result.urgency().rank == max(@urgency().rank, other.urgency().rank)
+  }
+
+  // Nothing is lost, and no match is made.
+  claim if succeeds {
+    result.calls == @calls + other.calls
+      and result.people.descriptions == @people.descriptions + other.people.descriptions
+      and result.people.matches == @people.matches + other.people.matches
+  }
+
+  other_ids = other.call_ids()
+  if @calls.any(call => other_ids.has(call.id)) {
+    fail error.conflict("they're already one incident", code: "already_merged")
+  }
+
+  Incident { leader_id, calls: @calls + other.calls, people: @people.along_with(other.people) }
 }
 
 // ## People

@@ -11,6 +11,7 @@ import server/http
 import ./access { Role }
 import ./accounts
 import ./calls
+import ./coordination
 import ./database
 import ./descriptions
 import ./log
@@ -19,6 +20,7 @@ import ./view
 fn add_routes(edit router: http.Router<Text>) {
   accounts.add_routes(edit router)
   calls.add_routes(edit router)
+  coordination.add_routes(edit router)
   descriptions.add_routes(edit router)
   log.add_routes(edit router)
   view.add_routes(edit router)

@@ -179,3 +179,56 @@ test "a described person is missing until someone accounts for them" {
     expect set_status(dora, 4, "safe").status() == 404
   })
 }
+
+// ## Merging
+
+fn merge(client: TestClient, id: Int, other_id: Int, leader_id: Int = 3) -> Reply {
+  body = json.object().put("incident_id", other_id).put("leader_id", leader_id).finish()
+  client.post("/incidents/{id}/merge", body)
+}
+
+test "a merged incident has the higher urgency, one leader, everyone and the whole log" {
+  with_staff((dora, cora) => {
+    _ = call(dora, `"people":[{"details":"red jacket"},{"details":"blue helmet"}]`, urgency: "low")
+    _ = call(dora, `"people":[{"details":"my son"}]`, urgency: "critical")
+    note(dora, 1, "Fog")
+    expect merge(cora, 2, 1).int_at("id") == 1
+
+    shown = dora.get("/incidents/1")
+    expect shown.text_at("urgency") == "critical" and shown.text_at("leader.name") == "Cora"
+    expect each_of(shown, "log.items", "kind") == ["merge", "note", "call", "call"]
+    expect headcount(dora, 1) == [2, 3, 3]
+
+    // Someone who still has the other number reaches the same incident.
+    expect dora.get("/incidents/2").body == shown.body
+  })
+}
+
+test "a merge needs a coordinator, two incidents and a leader" {
+  with_staff((dora, cora) => {
+    _ = [call(dora), call(dora)]
+    expect merge(dora, 1, 2).status() == 403 and merge(admin(), 1, 2).status() == 403
+    expect merge(cora, 1, 3).status() == 404
+    expect merge(cora, 1, 2, leader_id: each(1, 99)).status() == 400
+    expect merge(cora, 1, 1).text_at("code") == "already_merged"
+    expect merge(cora, 1, 2).status() == 200
+    expect merge(cora, 2, 1).text_at("code") == "already_merged"
+  })
+}
+
+fn set_urgency(client: TestClient, id: Int, urgency: Str) {
+  body = json.object().put("urgency", urgency).finish()
+  expect client.put("/incidents/{id}/urgency", body).status() == 204
+}
+
+test "a coordinator changes the leader and the urgency" {
+  with_staff((dora, cora) => {
+    _ = call(dora)
+    expect cora.put("/incidents/1/leader", `{"leader_id":3}`).status() == 204
+    set_urgency(cora, 1, "low")
+
+    shown = dora.get("/incidents/1")
+    expect shown.int_at("leader.id") == 3 and shown.text_at("urgency") == "low"
+    expect shown.text_at("calls.0.reported_urgency") == "medium"
+  })
+}

@@ -1,0 +1,55 @@
+// The decisions that only a coordinator makes.
+import error
+import json { Json }
+import server/db { Tx }
+import server/http
+import server/verbs { Verbs }
+import ./access { Coordinator }
+import ./accounts { Account }
+import ./incident { Urgency }
+import ./log
+import ./store
+
+pub fn add_routes(edit router: http.Router<Text>) {
+  router.change("POST /incidents/:id/merge", merge)
+  router.change("PUT /incidents/:id/leader", set_leader)
+  router.change("PUT /incidents/:id/urgency", set_urgency)
+}
+
+fn find_leader(edit tx: Tx, id: Int) -> Account {
+  error.check_field(
+    "leader_id",
+    tx.find<Account>(access.members(), id),
+    "isn't a dispatcher or a coordinator",
+  )
+}
+
+// The leader has to be named, so that nobody stops leading without a coordinator's decision.
+data Merge is Json { incident_id: Int, leader_id: Int }
+data Merged is Json { id: Int }
+
+fn merge(coordinator: Coordinator, edit tx: Tx, id: Int, wanted: Merge) -> Merged {
+  one = store.load(edit tx, id)
+  other = store.load(edit tx, wanted.incident_id)
+  leader = find_leader(edit tx, wanted.leader_id)
+  merged = one.merged_with(other, leader.id)
+  store.save(edit tx, [one, other], [merged])
+  text = "Incidents {one.id()} and {other.id()} merged, led by {leader.name}"
+  log.add(edit tx, merged, coordinator.id, :merge, text)
+  Merged { id: merged.id() }
+}
+
+data NewLeader is Json { leader_id: Int }
+
+fn set_leader(coordinator: Coordinator, edit tx: Tx, id: Int, new: NewLeader) {
+  leader = find_leader(edit tx, new.leader_id)
+  changed = store.change(edit tx, id, incident => incident.set_leader(leader.id))
+  log.add(edit tx, changed, coordinator.id, :leader, "{leader.name} leads")
+}
+
+data NewUrgency is Json { urgency: Urgency }
+
+fn set_urgency(coordinator: Coordinator, edit tx: Tx, id: Int, new: NewUrgency) {
+  changed = store.change(edit tx, id, incident => incident.set_urgency(new.urgency))
+  log.add(edit tx, changed, coordinator.id, :urgency, "Urgency: {new.urgency.name}")
+}
