@@ -85,5 +85,16 @@ pub Migrations is db.Schema {
         """,
     ),
     db_rules.on_delete("description_is_kept", "description", "false"),
+    db.step(
+      "create_confirmed_match",
+      """
+        create table confirmed_match (
+          id bigserial primary key,
+          first_id bigint not null references description,
+          second_id bigint not null references description,
+          confirmed_by bigint not null references account);
+        create index confirmed_match_by_first on confirmed_match (first_id)
+        """,
+    ),
   ]
 }

@@ -3,15 +3,17 @@ import json { Json }
 import server/db { Tx }
 import server/http { Created }
 import server/verbs { Verbs }
-import ./access { Member }
+import ./access { Coordinator, Member }
 import ./fields { Added, Name, Prose }
 import ./log
-import ./people { Status }
+import ./people { Match, Status }
 import ./store
 
 pub fn add_routes(edit router: http.Router<Text>) {
   router.change("POST /calls/:id/people", add_person)
   router.change("PUT /descriptions/:id/status", set_status)
+  router.change("POST /matches", confirm)
+  router.change("DELETE /matches/:id", withdraw)
 }
 
 pub data NewPerson is Json { name: Name?, details: Prose }
@@ -40,4 +42,30 @@ fn set_status(member: Member, edit tx: Tx, id: Int, new: NewStatus) {
   call_id = store.call_of_description(edit tx, id)
   changed = store.change(edit tx, call_id, incident => incident.set_status(id, new.status))
   log.add(edit tx, changed, member.id, :person, "Description {id}: {new.status.name}")
+}
+
+data NewMatch is Json { first_id: Int, second_id: Int }
+
+fn confirm(coordinator: Coordinator, edit tx: Tx, new: NewMatch) -> Created<Added> {
+  call_id = store.call_of_description(edit tx, new.first_id)
+  id = store.next_id(edit tx, "confirmed_match_id_seq")
+  pair = Match {
+    id,
+    first_id: new.first_id,
+    second_id: new.second_id,
+    confirmed_by: coordinator.id,
+  }
+
+  changed = store.change(edit tx, call_id, incident => incident.confirm(pair))
+  text = "Descriptions {pair.first_id} and {pair.second_id} are one person"
+  log.add(edit tx, changed, coordinator.id, :matching, text)
+  Created(Added { id })
+}
+
+fn withdraw(coordinator: Coordinator, edit tx: Tx, id: Int) {
+  pair = store.find_match(edit tx, id)
+  call_id = store.call_of_description(edit tx, pair.first_id)
+  changed = store.change(edit tx, call_id, incident => incident.withdraw(id))
+  text = "Descriptions {pair.first_id} and {pair.second_id} no longer count as one person"
+  log.add(edit tx, changed, coordinator.id, :matching, text)
 }

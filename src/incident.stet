@@ -5,7 +5,7 @@
 import error
 import json { Json }
 import sql { Row }
-import ./people { Description, People, Status }
+import ./people { Description, Match, People, Status }
 
 pub table Urgency | rank: Int {
   low             | 1
@@ -89,3 +89,7 @@ pub fn Incident.describe(edit self, id: Int, call_id: Int, name: Text?, details:
 pub fn Incident.set_status(edit self, description_id: Int, status: Status) {
   @people.set_status(description_id, status)
 }
+
+pub fn Incident.confirm(edit self, pair: Match) { @people.confirm(pair) }
+
+pub fn Incident.withdraw(edit self, match_id: Int) { @people = @people.without_match(match_id) }

@@ -232,3 +232,52 @@ test "a coordinator changes the leader and the urgency" {
     expect shown.text_at("calls.0.reported_urgency") == "medium"
   })
 }
+
+// ## Matching
+
+fn confirm(client: TestClient, first_id: Int, second_id: Int) -> Reply {
+  client.post(
+    "/matches",
+    json.object().put("first_id", first_id).put("second_id", second_id).finish(),
+  )
+}
+
+// Incident 1 then has a witness's descriptions 1 and 2, a warden's 3 and a relative's 4.
+fn merge_three_calls(dora: TestClient, cora: TestClient) {
+  _ = call_about(dora, ["red jacket", "blue helmet"])
+  _ = call_about(dora, ["a guest in red"])
+  _ = call_about(dora, ["my son"])
+  for id in [2, 3] { expect merge(cora, 1, id).status() == 200 }
+}
+
+test "a coordinator confirms a match, and can take it back" {
+  with_staff((dora, cora) => {
+    merge_three_calls(dora, cora)
+    expect confirm(dora, 1, 3).status() == 403
+    id = confirm(cora, 1, 3).int_at("id")
+    expect set_status(dora, 3, "safe").status() == 204 and headcount(dora, 1) == [2, 3, 2]
+
+    shown = dora.get("/incidents/1")
+    expect each_of(shown, "people.0.descriptions", "details") == ["red jacket", "a guest in red"]
+    expect shown.text_at("people.0.status") == "safe"
+      and shown.int_at("matches.0.confirmed_by") == 3
+
+    expect dora.delete("/matches/{id}").status() == 403
+    expect cora.delete("/matches/{id}").status() == 204 and headcount(dora, 1) == [2, 4, 3]
+    expect cora.delete("/matches/{id}").status() == 404
+  })
+}
+
+test "two people from one caller aren't matched, whether in one call or in two" {
+  with_staff((dora, cora) => {
+    merge_three_calls(dora, cora)
+    expect confirm(cora, 1, 2).text_at("code") == "same_caller"
+    expect confirm(cora, 1, 3).status() == 201
+      and confirm(cora, 3, 2).text_at("code") == "same_caller"
+
+    again = call_about(dora, ["a third climber"], `,"same_caller_as":1`)
+    expect confirm(cora, 4, 5).text_at("code") == "different_incidents"
+    expect merge(cora, 1, again).status() == 200
+      and confirm(cora, 2, 5).text_at("code") == "same_caller"
+  })
+}

@@ -6,7 +6,7 @@ import server/db { Tx }
 import server/row
 import server/tables
 import ./incident { Call, Incident, Urgency }
-import ./people { Description, People }
+import ./people { Description, Match, People }
 import ./report { Report }
 
 pub type Incidents {}
@@ -17,6 +17,9 @@ Calls is tables.Shared { name = "call" }
 
 type Descriptions {}
 Descriptions is tables.Shared { name = "description" }
+
+type Matches {}
+Matches is tables.Shared { name = "confirmed_match" }
 
 pub fn calls() -> sql.Rows<Calls> { Calls.rows().read_only() }
 
@@ -39,12 +42,17 @@ pub fn load(edit tx: Tx, call_id: Int) -> Incident {
   descriptions = tx.all<Description>(
     "select * from {Descriptions.rows()} where call_id = any({ids}) order by id"
   )
-  Incident.of(found.leader_id, calls, People.of(descriptions, []))
+  matches = tx.all<Match>("""
+    select * from {Matches.rows()} where first_id = any({descriptions.map(one => one.id)}) order by id
+    """)
+  Incident.of(found.leader_id, calls, People.of(descriptions, matches))
 }
 
 pub fn call_of_description(edit tx: Tx, id: Int) -> Int {
   error.found(tx.one<Int>("select call_id from {Descriptions.rows()} where id = {id}"))
 }
+
+pub fn find_match(edit tx: Tx, id: Int) -> Match { error.found(tx.find<Match>(Matches.rows(), id)) }
 
 // ## Saving
 
@@ -83,6 +91,7 @@ pub fn save(edit tx: Tx, before: [Incident], after: [Incident]) {
   save_table(edit tx, Incidents.rows(), was.incidents, now.incidents)
   for id, call in was.calls { tx.save(Calls.rows(), call, now.calls[id]) }  // Only `open` adds one.
   save_table(edit tx, Descriptions.rows(), was.descriptions, now.descriptions)
+  save_table(edit tx, Matches.rows(), was.matches, now.matches)
 }
 
 // Each change loads a whole incident, so there are limits, far above any real one.
@@ -98,6 +107,7 @@ data Rows {
   incidents: Map<Int, IncidentRow> = Map(),
   calls: Map<Int, CallRow> = Map(),
   descriptions: Map<Int, DescriptionRow> = Map(),
+  matches: Map<Int, Match> = Map(),
 }
 
 fn rows_of(incidents: [Incident]) -> Rows {
@@ -106,6 +116,7 @@ fn rows_of(incidents: [Incident]) -> Rows {
     id = one.id()
     rows.incidents[id] = IncidentRow { id, leader_id: one.leader_id }
     for call in one.calls { rows.calls[call.id] = CallRow { call, incident_id: id } }
+    for pair in one.people.matches { rows.matches[pair.id] = pair }
     for description in one.people.descriptions {
       person_id = one.people.person_of(description.id)
       rows.descriptions[description.id] = DescriptionRow { description, person_id }

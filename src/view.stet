@@ -8,7 +8,7 @@ import ./access { Member }
 import ./accounts { Account }
 import ./incident { Urgency }
 import ./log
-import ./people { Headcount, Person }
+import ./people { Headcount, Match, Person }
 import ./report { Report }
 import ./store
 
@@ -22,6 +22,7 @@ pub data IncidentView is Json {
   leader: Account,
   headcount: Headcount,
   people: List<Person>,
+  matches: List<Match>,
   calls: List<Report>,
   log: Page<log.Line>,
 }
@@ -35,6 +36,7 @@ pub fn of(edit tx: Tx, call_id: Int) -> IncidentView {
     leader: row.required(tx.find<Account>(access.members(), shown.leader_id)),
     headcount: shown.people.headcount(),
     people: shown.people.list(),
+    matches: shown.people.matches,
     calls: tx.all<Report>(
       "select * from {store.calls()} where incident_id = {shown.id()} order by id"
     ),
