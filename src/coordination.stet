@@ -12,6 +12,7 @@ import ./store
 
 pub fn add_routes(edit router: http.Router<Text>) {
   router.change("POST /incidents/:id/merge", merge)
+  router.change("POST /incidents/:id/separate", separate)
   router.change("PUT /incidents/:id/leader", set_leader)
   router.change("PUT /incidents/:id/urgency", set_urgency)
 }
@@ -37,6 +38,20 @@ fn merge(coordinator: Coordinator, edit tx: Tx, id: Int, wanted: Merge) -> Merge
   text = "Incidents {one.id()} and {other.id()} merged, led by {leader.name}"
   log.add(edit tx, merged, coordinator.id, :merge, text)
   Merged { id: merged.id() }
+}
+
+data Separation is Json { call_ids: List<Int>, leader_id: Int }
+data Separated is Json { remaining_id: Int, separated_id: Int }
+
+fn separate(coordinator: Coordinator, edit tx: Tx, id: Int, wanted: Separation) -> Separated {
+  whole = store.load(edit tx, id)
+  leader = find_leader(edit tx, wanted.leader_id)
+  (remaining, separated) = whole.separated(wanted.call_ids, leader.id)
+  store.save(edit tx, [whole], [remaining, separated])
+  text =
+    "Separated into incident {remaining.id()}, and incident {separated.id()} led by {leader.name}"
+  log.add(edit tx, whole, coordinator.id, :separation, text)
+  Separated { remaining_id: remaining.id(), separated_id: separated.id() }
 }
 
 data NewLeader is Json { leader_id: Int }

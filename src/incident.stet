@@ -55,7 +55,7 @@ pub fn Incident.set_urgency(edit self, urgency: Urgency) {
   for edit call in @calls { call.urgency = urgency }
 }
 
-// ## Merging
+// ## Merging and separating
 
 pub fn Incident.merged_with(self, other: Incident, leader_id: Int) -> Incident {
   claim fails == any call in @calls { other.call_ids().has(call.id) }
@@ -77,6 +77,76 @@ pub fn Incident.merged_with(self, other: Incident, leader_id: Int) -> Incident {
   }
 
   Incident { leader_id, calls: @calls + other.calls, people: @people.along_with(other.people) }
+}
+
+// Returns what stays, which keeps its leader, and a new incident of these calls.
+pub fn Incident.separated(self, call_ids: [Int], leader_id: Int) -> (Incident, Incident) {
+  claim succeeds == @can_separate(call_ids)
+  claim if succeeds {
+    result.0.leader_id == @leader_id and result.1.leader_id == leader_id
+  }
+
+  claim if succeeds { result.0.is_part_of(self, call_ids, false) }
+  claim if succeeds { result.1.is_part_of(self, call_ids, true) }
+
+  own_ids = @call_ids()
+  if not call_ids.all(id => own_ids.has(id)) {
+    fail error.conflict("one of those calls isn't in this incident", code: "not_in_incident")
+  }
+
+  if call_ids.is_empty() or own_ids.all(id => call_ids.has(id)) {
+    fail error.conflict("each side needs a call", code: "nothing_to_separate")
+  }
+
+  (staying, leaving) = @people.split(call_ids)
+  (
+    @part(id => not call_ids.has(id), @leader_id, staying),
+    @part(id => call_ids.has(id), leader_id, leaving),
+  )
+}
+
+fn Incident.part(
+  self,
+  has_call: fn(Int) -> Bool,
+  leader_id: Int,
+  take described: People,
+) -> Incident {
+  Incident.of(
+    leader_id,
+    @calls.filter(call => has_call(call.id)).map(at_least_as_reported),
+    described,
+  )
+}
+
+// If the urgency was lowered, that may have been on news that was only about the other side.
+fn at_least_as_reported(call: Call) -> Call {
+  if call.urgency.rank >= call.reported_urgency.rank { return call }
+  Call { ..call, urgency: call.reported_urgency }
+}
+
+spec fn Incident.can_separate(self, call_ids: [Int]) -> Bool {
+  call_ids.size > 0
+    and (every id in call_ids {
+      any call in @calls { call.id == id }
+    })
+    and (any call in @calls { not call_ids.has(call.id) })
+}
+
+// This has exactly what belongs to the calls that are leaving, or to those that aren't. It has no
+// new match, and is as urgent as any of those calls was, or was reported to be.
+spec fn Incident.is_part_of(self, whole: Incident, leaving: [Int], is_leaving: Bool) -> Bool {
+  @people.descriptions
+      == whole.people.descriptions.filter(one => leaving.has(one.call_id) == is_leaving)
+    and (every pair in @people.matches { whole.people.matches.has(pair) })
+    and (every kept in @calls { leaving.has(kept.id) == is_leaving })
+    and every call in whole.calls {
+      if leaving.has(call.id) == is_leaving {
+        any kept in @calls {
+          kept.id == call.id
+            and kept.urgency.rank == max(call.urgency.rank, call.reported_urgency.rank)
+        }
+      }
+    }
 }
 
 // ## People

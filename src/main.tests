@@ -281,3 +281,62 @@ test "two people from one caller aren't matched, whether in one call or in two" 
       and confirm(cora, 2, 5).text_at("code") == "same_caller"
   })
 }
+
+// ## Separating
+
+fn separate(client: TestClient, id: Int, call_ids: [Int], leader_id: Int = 2) -> Reply {
+  body = json.object().put("call_ids", call_ids).put("leader_id", leader_id).finish()
+  client.post("/incidents/{id}/separate", body)
+}
+
+test "after a wrong merge is undone, the person who wasn't found is missing again" {
+  with_staff((dora, cora) => {
+    merge_three_calls(dora, cora)
+    _ = [confirm(cora, 1, 3), confirm(cora, 3, 4), set_status(dora, 1, "evacuated")]
+    expect separate(cora, 1, [3]).body == `{"remaining_id":1,"separated_id":3}`
+    expect headcount(dora, 1) == [2, 2, 1] and headcount(dora, 3) == [1, 1, 1]
+    expect dora.get("/incidents/1").int_at("leader.id") == 3
+    expect dora.get("/incidents/3").int_at("leader.id") == 2
+
+    // The match that crossed doesn't come back by itself.
+    expect merge(cora, 1, 3).status() == 200 and headcount(dora, 1) == [2, 3, 2]
+  })
+}
+
+test "both sides keep the log from the time that they were one" {
+  with_staff((dora, cora) => {
+    _ = [call(dora), call(dora), merge(cora, 1, 2)]
+    note(dora, 1, "together")
+    expect separate(cora, 1, [1]).body == `{"remaining_id":2,"separated_id":1}`
+    note(dora, 2, "apart")
+
+    together: List<Text> = ["separation", "note", "merge", "call"]
+    expect each_of(dora.get("/incidents/1"), "log.items", "kind") == together
+    expect each_of(dora.get("/incidents/2"), "log.items", "kind")[1..] == together
+
+    _ = merge(cora, 1, 2)
+    expect each_of(dora.get("/incidents/1"), "log.items", "text").count(text => text == "together")
+      == 1
+  })
+}
+
+test "a separated call is as urgent as it was reported, even if the whole was calmed down" {
+  with_staff((dora, cora) => {
+    _ = [call(dora, urgency: "low"), call(dora, urgency: "critical"), merge(cora, 1, 2)]
+    set_urgency(cora, 1, "medium")
+    expect separate(cora, 1, [2]).status() == 200
+    expect [1, 2].map(id => dora.get("/incidents/{id}").text_at("urgency"))
+      == ["medium", "critical"]
+  })
+}
+
+test "a separation needs a coordinator, and some of the incident's calls on each side" {
+  with_staff((dora, cora) => {
+    _ = [call(dora), call(dora), call(dora), merge(cora, 1, 2)]
+    expect separate(dora, 1, [2]).status() == 403
+    expect separate(cora, 1, [2, 3]).text_at("code") == "not_in_incident"
+    expect separate(cora, 1, []).text_at("code") == "nothing_to_separate"
+    expect separate(cora, 1, [2, 1]).text_at("code") == "nothing_to_separate"
+    expect separate(cora, 1, [2, 2]).status() == 200
+  })
+}
