@@ -6,5 +6,5 @@ limits src/main.stet
   may connect to $DATABASE_URL
 
   // A table is declared by the one module that writes it.
-  only src/access, src/log, src/store may use server/tables
+  only src/access, src/log, src/store, src/teams may use server/tables
   nobody may use db.unchecked

@@ -96,5 +96,19 @@ pub Migrations is db.Schema {
         create index confirmed_match_by_first on confirmed_match (first_id)
         """,
     ),
+    db.step(
+      "create_team",
+      """
+        create table team (id bigserial primary key, name text not null unique);
+        create table deployment (
+          id bigserial primary key,
+          call_id bigint not null references call,
+          team_id bigint not null references team,
+          is_back boolean not null);
+        create index deployment_by_call on deployment (call_id);
+        create unique index team_is_out_once on deployment (team_id) where not is_back
+        """,
+    ),
+    db_rules.on_delete("deployment_is_kept", "deployment", "false"),
   ]
 }

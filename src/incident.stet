@@ -21,17 +21,25 @@ pub Urgency is Row
 // changes it.
 pub data Call is Row { id: Int, caller_id: Int, reported_urgency: Urgency, urgency: Urgency }
 
+pub data Deployment is Row { id: Int, call_id: Int, team_id: Int, is_back: Bool = false }
+
 pub type Incident {
   pub readonly leader_id: Int,
   pub readonly calls: List<Call>,
   pub readonly people: People,
+  pub readonly deployments: List<Deployment>,
 }
   claim @calls.size > 0
 
-pub fn Incident.of(leader_id: Int, take calls: List<Call>, take described: People) -> Incident {
+pub fn Incident.of(
+  leader_id: Int,
+  take calls: List<Call>,
+  take described: People,
+  take deployments: List<Deployment>,
+) -> Incident {
   require calls.size > 0
 
-  Incident { leader_id, calls, people: described }
+  Incident { leader_id, calls, people: described, deployments }
 }
 
 // An incident has the number of its first call.
@@ -69,6 +77,7 @@ pub fn Incident.merged_with(self, other: Incident, leader_id: Int) -> Incident {
     result.calls == @calls + other.calls
       and result.people.descriptions == @people.descriptions + other.people.descriptions
       and result.people.matches == @people.matches + other.people.matches
+      and result.deployments == @deployments + other.deployments
   }
 
   other_ids = other.call_ids()
@@ -76,7 +85,12 @@ pub fn Incident.merged_with(self, other: Incident, leader_id: Int) -> Incident {
     fail error.conflict("they're already one incident", code: "already_merged")
   }
 
-  Incident { leader_id, calls: @calls + other.calls, people: @people.along_with(other.people) }
+  Incident {
+    leader_id,
+    calls: @calls + other.calls,
+    people: @people.along_with(other.people),
+    deployments: @deployments + other.deployments,
+  }
 }
 
 // Returns what stays, which keeps its leader, and a new incident of these calls.
@@ -115,6 +129,7 @@ fn Incident.part(
     leader_id,
     @calls.filter(call => has_call(call.id)).map(at_least_as_reported),
     described,
+    @deployments.filter(one => has_call(one.call_id)),
   )
 }
 
@@ -137,6 +152,7 @@ spec fn Incident.can_separate(self, call_ids: [Int]) -> Bool {
 spec fn Incident.is_part_of(self, whole: Incident, leaving: [Int], is_leaving: Bool) -> Bool {
   @people.descriptions
       == whole.people.descriptions.filter(one => leaving.has(one.call_id) == is_leaving)
+    and @deployments == whole.deployments.filter(one => leaving.has(one.call_id) == is_leaving)
     and (every pair in @people.matches { whole.people.matches.has(pair) })
     and (every kept in @calls { leaving.has(kept.id) == is_leaving })
     and every call in whole.calls {
@@ -163,3 +179,19 @@ pub fn Incident.set_status(edit self, description_id: Int, status: Status) {
 pub fn Incident.confirm(edit self, pair: Match) { @people.confirm(pair) }
 
 pub fn Incident.withdraw(edit self, match_id: Int) { @people = @people.without_match(match_id) }
+
+// ## Teams
+
+pub fn Incident.deploy(edit self, id: Int, call_id: Int, team_id: Int) {
+  @deployments.push(Deployment { id, call_id, team_id })
+}
+
+pub fn Incident.record_return(edit self, deployment_id: Int) {
+  edit deployment =
+    @deployments.first_where(one => one.id == deployment_id) else fail error.not_found()
+  if deployment.is_back {
+    fail error.conflict("that team is already back", code: "already_back")
+  }
+
+  deployment.is_back = true
+}

@@ -15,6 +15,7 @@ import ./coordination
 import ./database
 import ./descriptions
 import ./log
+import ./teams
 import ./view
 
 fn add_routes(edit router: http.Router<Text>) {
@@ -23,6 +24,7 @@ fn add_routes(edit router: http.Router<Text>) {
   coordination.add_routes(edit router)
   descriptions.add_routes(edit router)
   log.add_routes(edit router)
+  teams.add_routes(edit router)
   view.add_routes(edit router)
   router.health("/healthz", () => true)
 }

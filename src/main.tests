@@ -340,3 +340,43 @@ test "a separation needs a coordinator, and some of the incident's calls on each
     expect separate(cora, 1, [2, 2]).status() == 200
   })
 }
+
+// ## Teams
+
+fn add_team(cora: TestClient, name: Str) -> Reply {
+  cora.post("/teams", json.object().put("name", name).finish())
+}
+
+fn deploy(client: TestClient, id: Int, team_id: Int) -> Reply {
+  client.post("/incidents/{id}/deployments", json.object().put("team_id", team_id).finish())
+}
+
+test "a team is out on one incident until it's back" {
+  with_staff((dora, cora) => {
+    _ = [call(dora), call(dora), add_team(cora, "Pontresina")]
+    expect add_team(cora, "Pontresina").text_at("code") == "name_taken"
+    expect deploy(dora, 1, 2).status() == 400 and deploy(dora, 3, 1).status() == 404
+
+    id = deploy(dora, 1, 1).int_at("id")
+    expect dora.get("/teams").int_at("items.0.incident_id") == 1
+    expect deploy(dora, 2, 1).text_at("code") == "team_is_out"
+    expect dora.post("/deployments/{id}/return", "").status() == 204
+    expect deploy(dora, 2, 1).status() == 201
+
+    // A late report of the first return doesn't bring it back from the second.
+    expect dora.post("/deployments/{id}/return", "").text_at("code") == "already_back"
+    expect dora.get("/teams").int_at("items.0.incident_id") == 2
+  })
+}
+
+test "a team follows the call that it was deployed for" {
+  with_staff((dora, cora) => {
+    _ = [call(dora), call(dora), add_team(cora, "Pontresina"), add_team(cora, "Samedan")]
+    _ = [deploy(dora, 1, 1), merge(cora, 1, 2), deploy(dora, 2, 2)]
+    expect each_of(dora.get("/incidents/1"), "deployments", "name") == ["Pontresina", "Samedan"]
+
+    _ = separate(cora, 1, [2])
+    expect each_of(dora.get("/incidents/1"), "deployments", "name") == ["Pontresina"]
+    expect each_of(dora.get("/incidents/2"), "deployments", "name") == ["Samedan"]
+  })
+}

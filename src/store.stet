@@ -5,7 +5,7 @@ import sql { Row }
 import server/db { Tx }
 import server/row
 import server/tables
-import ./incident { Call, Incident, Urgency }
+import ./incident { Call, Deployment, Incident, Urgency }
 import ./people { Description, Match, People }
 import ./report { Report }
 
@@ -21,6 +21,10 @@ Descriptions is tables.Shared { name = "description" }
 type Matches {}
 Matches is tables.Shared { name = "confirmed_match" }
 
+pub type Deployments {}
+Deployments is tables.Shared { name = "deployment" }
+
+pub fn deployments() -> sql.Rows<Deployments> { Deployments.rows().read_only() }
 pub fn calls() -> sql.Rows<Calls> { Calls.rows().read_only() }
 
 data IncidentRow is Row { id: Int, leader_id: Int }
@@ -45,7 +49,9 @@ pub fn load(edit tx: Tx, call_id: Int) -> Incident {
   matches = tx.all<Match>("""
     select * from {Matches.rows()} where first_id = any({descriptions.map(one => one.id)}) order by id
     """)
-  Incident.of(found.leader_id, calls, People.of(descriptions, matches))
+  deployed =
+    tx.all<Deployment>("select * from {Deployments.rows()} where call_id = any({ids}) order by id")
+  Incident.of(found.leader_id, calls, People.of(descriptions, matches), deployed)
 }
 
 pub fn call_of_description(edit tx: Tx, id: Int) -> Int {
@@ -92,6 +98,7 @@ pub fn save(edit tx: Tx, before: [Incident], after: [Incident]) {
   for id, call in was.calls { tx.save(Calls.rows(), call, now.calls[id]) }  // Only `open` adds one.
   save_table(edit tx, Descriptions.rows(), was.descriptions, now.descriptions)
   save_table(edit tx, Matches.rows(), was.matches, now.matches)
+  save_table(edit tx, Deployments.rows(), was.deployments, now.deployments)
 }
 
 // Each change loads a whole incident, so there are limits, far above any real one.
@@ -99,7 +106,8 @@ const max_calls = 200
 const max_items = 1_000
 
 fn is_too_large(saved: Incident) -> Bool {
-  saved.calls.size > max_calls or saved.people.descriptions.size > max_items
+  saved.calls.size > max_calls
+    or max(saved.people.descriptions.size, saved.deployments.size) > max_items
 }
 
 // Each table's rows, by id.
@@ -108,6 +116,7 @@ data Rows {
   calls: Map<Int, CallRow> = Map(),
   descriptions: Map<Int, DescriptionRow> = Map(),
   matches: Map<Int, Match> = Map(),
+  deployments: Map<Int, Deployment> = Map(),
 }
 
 fn rows_of(incidents: [Incident]) -> Rows {
@@ -116,6 +125,7 @@ fn rows_of(incidents: [Incident]) -> Rows {
     id = one.id()
     rows.incidents[id] = IncidentRow { id, leader_id: one.leader_id }
     for call in one.calls { rows.calls[call.id] = CallRow { call, incident_id: id } }
+    for deployment in one.deployments { rows.deployments[deployment.id] = deployment }
     for pair in one.people.matches { rows.matches[pair.id] = pair }
     for description in one.people.descriptions {
       person_id = one.people.person_of(description.id)

@@ -11,6 +11,7 @@ import ./log
 import ./people { Headcount, Match, Person }
 import ./report { Report }
 import ./store
+import ./teams { DeployedTeam }
 
 pub fn add_routes(edit router: http.Router<Text>) {
   router.query("GET /incidents/:id", show_incident)
@@ -23,6 +24,7 @@ pub data IncidentView is Json {
   headcount: Headcount,
   people: List<Person>,
   matches: List<Match>,
+  deployments: List<DeployedTeam>,
   calls: List<Report>,
   log: Page<log.Line>,
 }
@@ -37,6 +39,7 @@ pub fn of(edit tx: Tx, call_id: Int) -> IncidentView {
     headcount: shown.people.headcount(),
     people: shown.people.list(),
     matches: shown.people.matches,
+    deployments: teams.deployed_for(edit tx, shown.call_ids()),
     calls: tx.all<Report>(
       "select * from {store.calls()} where incident_id = {shown.id()} order by id"
     ),
