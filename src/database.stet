@@ -110,5 +110,17 @@ pub Migrations is db.Schema {
         """,
     ),
     db_rules.on_delete("deployment_is_kept", "deployment", "false"),
+    db.step(
+      "create_task",
+      """
+        create table task (
+          id bigserial primary key,
+          call_id bigint not null references call,
+          text text not null,
+          answer text);
+        create index task_by_call on task (call_id)
+        """,
+    ),
+    db_rules.on_delete("task_is_kept", "task", "false"),
   ]
 }

@@ -23,11 +23,14 @@ pub data Call is Row { id: Int, caller_id: Int, reported_urgency: Urgency, urgen
 
 pub data Deployment is Row { id: Int, call_id: Int, team_id: Int, is_back: Bool = false }
 
+pub data Task is Json, Row { id: Int, call_id: Int, text: Text, answer: Text? = none }
+
 pub type Incident {
   pub readonly leader_id: Int,
   pub readonly calls: List<Call>,
   pub readonly people: People,
   pub readonly deployments: List<Deployment>,
+  pub readonly tasks: List<Task>,
 }
   claim @calls.size > 0
 
@@ -36,10 +39,11 @@ pub fn Incident.of(
   take calls: List<Call>,
   take described: People,
   take deployments: List<Deployment>,
+  take tasks: List<Task>,
 ) -> Incident {
   require calls.size > 0
 
-  Incident { leader_id, calls, people: described, deployments }
+  Incident { leader_id, calls, people: described, deployments, tasks }
 }
 
 // An incident has the number of its first call.
@@ -78,6 +82,7 @@ pub fn Incident.merged_with(self, other: Incident, leader_id: Int) -> Incident {
       and result.people.descriptions == @people.descriptions + other.people.descriptions
       and result.people.matches == @people.matches + other.people.matches
       and result.deployments == @deployments + other.deployments
+      and result.tasks == @tasks + other.tasks
   }
 
   other_ids = other.call_ids()
@@ -90,6 +95,7 @@ pub fn Incident.merged_with(self, other: Incident, leader_id: Int) -> Incident {
     calls: @calls + other.calls,
     people: @people.along_with(other.people),
     deployments: @deployments + other.deployments,
+    tasks: @tasks + other.tasks,
   }
 }
 
@@ -130,6 +136,7 @@ fn Incident.part(
     @calls.filter(call => has_call(call.id)).map(at_least_as_reported),
     described,
     @deployments.filter(one => has_call(one.call_id)),
+    @tasks.filter(one => has_call(one.call_id)),
   )
 }
 
@@ -153,6 +160,7 @@ spec fn Incident.is_part_of(self, whole: Incident, leaving: [Int], is_leaving: B
   @people.descriptions
       == whole.people.descriptions.filter(one => leaving.has(one.call_id) == is_leaving)
     and @deployments == whole.deployments.filter(one => leaving.has(one.call_id) == is_leaving)
+    and @tasks == whole.tasks.filter(one => leaving.has(one.call_id) == is_leaving)
     and (every pair in @people.matches { whole.people.matches.has(pair) })
     and (every kept in @calls { leaving.has(kept.id) == is_leaving })
     and every call in whole.calls {
@@ -194,4 +202,19 @@ pub fn Incident.record_return(edit self, deployment_id: Int) {
   }
 
   deployment.is_back = true
+}
+
+// ## Tasks
+
+pub fn Incident.add_task(edit self, id: Int, call_id: Int, text: Str) {
+  @tasks.push(Task { id, call_id, text })
+}
+
+pub fn Incident.answer_task(edit self, task_id: Int, answer: Str) {
+  edit task = @tasks.first_where(one => one.id == task_id) else fail error.not_found()
+  if task.answer is not none {
+    fail error.conflict("that task has an answer", code: "already_answered")
+  }
+
+  task.answer = answer
 }

@@ -21,7 +21,18 @@ pub fn add_routes(edit router: http.Router<Text>) {
 type Lines {}
 Lines is tables.Shared { name = "log_line" }
 
-pub type Kind = call | note | person | team | matching | merge | separation | leader | urgency
+pub type Kind =
+  | call
+  | note
+  | person
+  | team
+  | task
+  | matching
+  | merge
+  | separation
+  | leader
+  | urgency
+
 pub Kind is Json
 pub Kind is Row
 

@@ -14,6 +14,7 @@ import ./calls
 import ./coordination
 import ./database
 import ./descriptions
+import ./incident_tasks
 import ./log
 import ./teams
 import ./view
@@ -23,6 +24,7 @@ fn add_routes(edit router: http.Router<Text>) {
   calls.add_routes(edit router)
   coordination.add_routes(edit router)
   descriptions.add_routes(edit router)
+  incident_tasks.add_routes(edit router)
   log.add_routes(edit router)
   teams.add_routes(edit router)
   view.add_routes(edit router)

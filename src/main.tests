@@ -380,3 +380,33 @@ test "a team follows the call that it was deployed for" {
     expect each_of(dora.get("/incidents/2"), "deployments", "name") == ["Samedan"]
   })
 }
+
+// ## Tasks
+
+fn add_task(client: TestClient, id: Int, text: Str) -> Reply {
+  client.post("/incidents/{id}/tasks", json.object().put("text", text).finish())
+}
+
+fn answer(client: TestClient, task_id: Int, text: Str) -> Reply {
+  client.post("/tasks/{task_id}/answer", json.object().put("text", text).finish())
+}
+
+test "a task outlasts a merge and a separation, and is answered once" {
+  with_staff((dora, cora) => {
+    _ = [
+      call(dora),
+      call(dora),
+      add_task(dora, 1, "Ask the hut"),
+      add_task(dora, 2, "Find the car"),
+    ]
+    _ = merge(cora, 1, 2)
+    expect each_of(dora.get("/incidents/1"), "tasks", "text") == ["Ask the hut", "Find the car"]
+    expect answer(dora, 2, "At the pass").status() == 204
+    expect answer(cora, 2, "Gone").text_at("code") == "already_answered"
+
+    _ = separate(cora, 1, [2])
+    expect dora.get("/incidents/1").json_at("tasks")
+      == `[{"id":1,"call_id":1,"text":"Ask the hut"}]`
+    expect each_of(dora.get("/incidents/2"), "tasks", "answer") == ["At the pass"]
+  })
+}

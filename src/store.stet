@@ -5,7 +5,7 @@ import sql { Row }
 import server/db { Tx }
 import server/row
 import server/tables
-import ./incident { Call, Deployment, Incident, Urgency }
+import ./incident { Call, Deployment, Incident, Task, Urgency }
 import ./people { Description, Match, People }
 import ./report { Report }
 
@@ -23,6 +23,9 @@ Matches is tables.Shared { name = "confirmed_match" }
 
 pub type Deployments {}
 Deployments is tables.Shared { name = "deployment" }
+
+type Tasks {}
+Tasks is tables.Shared { name = "task" }
 
 pub fn deployments() -> sql.Rows<Deployments> { Deployments.rows().read_only() }
 pub fn calls() -> sql.Rows<Calls> { Calls.rows().read_only() }
@@ -51,11 +54,16 @@ pub fn load(edit tx: Tx, call_id: Int) -> Incident {
     """)
   deployed =
     tx.all<Deployment>("select * from {Deployments.rows()} where call_id = any({ids}) order by id")
-  Incident.of(found.leader_id, calls, People.of(descriptions, matches), deployed)
+  tasks = tx.all<Task>("select * from {Tasks.rows()} where call_id = any({ids}) order by id")
+  Incident.of(found.leader_id, calls, People.of(descriptions, matches), deployed, tasks)
 }
 
 pub fn call_of_description(edit tx: Tx, id: Int) -> Int {
   error.found(tx.one<Int>("select call_id from {Descriptions.rows()} where id = {id}"))
+}
+
+pub fn call_of_task(edit tx: Tx, id: Int) -> Int {
+  error.found(tx.one<Int>("select call_id from {Tasks.rows()} where id = {id}"))
 }
 
 pub fn find_match(edit tx: Tx, id: Int) -> Match { error.found(tx.find<Match>(Matches.rows(), id)) }
@@ -99,6 +107,7 @@ pub fn save(edit tx: Tx, before: [Incident], after: [Incident]) {
   save_table(edit tx, Descriptions.rows(), was.descriptions, now.descriptions)
   save_table(edit tx, Matches.rows(), was.matches, now.matches)
   save_table(edit tx, Deployments.rows(), was.deployments, now.deployments)
+  save_table(edit tx, Tasks.rows(), was.tasks, now.tasks)
 }
 
 // Each change loads a whole incident, so there are limits, far above any real one.
@@ -107,7 +116,9 @@ const max_items = 1_000
 
 fn is_too_large(saved: Incident) -> Bool {
   saved.calls.size > max_calls
-    or max(saved.people.descriptions.size, saved.deployments.size) > max_items
+    or [saved.people.descriptions.size, saved.deployments.size, saved.tasks.size].any(
+      size => size > max_items
+    )
 }
 
 // Each table's rows, by id.
@@ -117,6 +128,7 @@ data Rows {
   descriptions: Map<Int, DescriptionRow> = Map(),
   matches: Map<Int, Match> = Map(),
   deployments: Map<Int, Deployment> = Map(),
+  tasks: Map<Int, Task> = Map(),
 }
 
 fn rows_of(incidents: [Incident]) -> Rows {
@@ -126,6 +138,7 @@ fn rows_of(incidents: [Incident]) -> Rows {
     rows.incidents[id] = IncidentRow { id, leader_id: one.leader_id }
     for call in one.calls { rows.calls[call.id] = CallRow { call, incident_id: id } }
     for deployment in one.deployments { rows.deployments[deployment.id] = deployment }
+    for task in one.tasks { rows.tasks[task.id] = task }
     for pair in one.people.matches { rows.matches[pair.id] = pair }
     for description in one.people.descriptions {
       person_id = one.people.person_of(description.id)

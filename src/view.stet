@@ -6,7 +6,7 @@ import server/row
 import server/verbs { Verbs }
 import ./access { Member }
 import ./accounts { Account }
-import ./incident { Urgency }
+import ./incident { Task, Urgency }
 import ./log
 import ./people { Headcount, Match, Person }
 import ./report { Report }
@@ -25,6 +25,7 @@ pub data IncidentView is Json {
   people: List<Person>,
   matches: List<Match>,
   deployments: List<DeployedTeam>,
+  tasks: List<Task>,
   calls: List<Report>,
   log: Page<log.Line>,
 }
@@ -40,6 +41,7 @@ pub fn of(edit tx: Tx, call_id: Int) -> IncidentView {
     people: shown.people.list(),
     matches: shown.people.matches,
     deployments: teams.deployed_for(edit tx, shown.call_ids()),
+    tasks: shown.tasks,
     calls: tx.all<Report>(
       "select * from {store.calls()} where incident_id = {shown.id()} order by id"
     ),
