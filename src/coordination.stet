@@ -15,6 +15,8 @@ pub fn add_routes(edit router: http.Router<Text>) {
   router.change("POST /incidents/:id/separate", separate)
   router.change("PUT /incidents/:id/leader", set_leader)
   router.change("PUT /incidents/:id/urgency", set_urgency)
+  router.change("POST /incidents/:id/close", close)
+  router.change("POST /incidents/:id/reopen", reopen)
 }
 
 fn find_leader(edit tx: Tx, id: Int) -> Account {
@@ -67,4 +69,14 @@ data NewUrgency is Json { urgency: Urgency }
 fn set_urgency(coordinator: Coordinator, edit tx: Tx, id: Int, new: NewUrgency) {
   changed = store.change(edit tx, id, incident => incident.set_urgency(new.urgency))
   log.add(edit tx, changed, coordinator.id, :urgency, "Urgency: {new.urgency.name}")
+}
+
+fn close(coordinator: Coordinator, edit tx: Tx, id: Int) {
+  changed = store.change(edit tx, id, incident => incident.close())
+  log.add(edit tx, changed, coordinator.id, :closing, "Closed")
+}
+
+fn reopen(coordinator: Coordinator, edit tx: Tx, id: Int) {
+  changed = store.change(edit tx, id, incident => incident.reopen())
+  log.add(edit tx, changed, coordinator.id, :closing, "Reopened")
 }

@@ -122,5 +122,23 @@ pub Migrations is db.Schema {
         """,
     ),
     db_rules.on_delete("task_is_kept", "task", "false"),
+    db.step("close_incidents", "alter table incident add is_closed boolean not null default false"),
+    db_rules.always(
+      "closed_with_nothing_left",
+      "incident",
+      """
+        not is_closed or (
+          not exists (
+            select 1 from call join description on description.call_id = call.id
+            where call.incident_id = incident.id
+            group by description.person_id having bool_and(description.status = 'missing'))
+          and not exists (
+            select 1 from call join deployment on deployment.call_id = call.id
+            where call.incident_id = incident.id and not deployment.is_back)
+          and not exists (
+            select 1 from call join task on task.call_id = call.id
+            where call.incident_id = incident.id and task.answer is null))
+        """,
+    ),
   ]
 }

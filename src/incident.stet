@@ -31,9 +31,35 @@ pub type Incident {
   pub readonly people: People,
   pub readonly deployments: List<Deployment>,
   pub readonly tasks: List<Task>,
+  pub readonly is_closed: Bool = false,
 }
   claim @calls.size > 0
 
+  // A closed incident has nobody missing, no team out and no task unanswered.
+  claim if @is_closed { nothing_is_left(@people, @deployments, @tasks) }
+
+  // No change drops a description, a team or a task, or moves one to another call.
+  claim every method { @has_all_of(old self) }
+
+spec fn nothing_is_left(described: People, deployments: [Deployment], tasks: [Task]) -> Bool {
+  (every one in described.descriptions { described.is_accounted_for(one) })
+    and (every deployment in deployments { deployment.is_back })
+    and (every task in tasks { task.answer is not none })
+}
+
+spec fn Incident.has_all_of(self, earlier: Incident) -> Bool {
+  (every was in earlier.people.descriptions {
+    any now in @people.descriptions { now.id == was.id and now.call_id == was.call_id }
+  })
+    and (every was in earlier.deployments {
+      any now in @deployments { now.id == was.id and now.call_id == was.call_id }
+    })
+    and (every was in earlier.tasks {
+      any now in @tasks { now.id == was.id and now.call_id == was.call_id }
+    })
+}
+
+// Returns an open incident.
 pub fn Incident.of(
   leader_id: Int,
   take calls: List<Call>,
@@ -58,17 +84,22 @@ pub fn Incident.urgency(self) -> Urgency {
   @calls.max_by(call => call.urgency.rank)?.urgency else panic("an incident has a call")
 }
 
-pub fn Incident.set_leader(edit self, leader_id: Int) { @leader_id = leader_id }
+pub fn Incident.set_leader(edit self, leader_id: Int) {
+  @check_open()
+  @leader_id = leader_id
+}
 
 // This is set on every call, so both sides keep it if they're separated.
 pub fn Incident.set_urgency(edit self, urgency: Urgency) {
-  claim @urgency() == urgency
+  claim if succeeds { @urgency() == urgency }
 
+  @check_open()
   for edit call in @calls { call.urgency = urgency }
 }
 
 // ## Merging and separating
 
+// The result is open even if either was closed, since a late call may bring someone new.
 pub fn Incident.merged_with(self, other: Incident, leader_id: Int) -> Incident {
   claim fails == any call in @calls { other.call_ids().has(call.id) }
   claim if succeeds { result.leader_id == leader_id }
@@ -101,7 +132,7 @@ pub fn Incident.merged_with(self, other: Incident, leader_id: Int) -> Incident {
 
 // Returns what stays, which keeps its leader, and a new incident of these calls.
 pub fn Incident.separated(self, call_ids: [Int], leader_id: Int) -> (Incident, Incident) {
-  claim succeeds == @can_separate(call_ids)
+  claim succeeds == (not @is_closed and @can_separate(call_ids))
   claim if succeeds {
     result.0.leader_id == @leader_id and result.1.leader_id == leader_id
   }
@@ -109,6 +140,7 @@ pub fn Incident.separated(self, call_ids: [Int], leader_id: Int) -> (Incident, I
   claim if succeeds { result.0.is_part_of(self, call_ids, false) }
   claim if succeeds { result.1.is_part_of(self, call_ids, true) }
 
+  @check_open()
   own_ids = @call_ids()
   if not call_ids.all(id => own_ids.has(id)) {
     fail error.conflict("one of those calls isn't in this incident", code: "not_in_incident")
@@ -176,25 +208,35 @@ spec fn Incident.is_part_of(self, whole: Incident, leaving: [Int], is_leaving: B
 // ## People
 
 pub fn Incident.describe(edit self, id: Int, call_id: Int, name: Text?, details: Str) {
+  @check_open()
   caller_id = error.found(@calls.first_where(call => call.id == call_id)?.caller_id)
   @people.add(Description { id, call_id, caller_id, name, details })
 }
 
 pub fn Incident.set_status(edit self, description_id: Int, status: Status) {
+  @check_open()
   @people.set_status(description_id, status)
 }
 
-pub fn Incident.confirm(edit self, pair: Match) { @people.confirm(pair) }
+pub fn Incident.confirm(edit self, pair: Match) {
+  @check_open()
+  @people.confirm(pair)
+}
 
-pub fn Incident.withdraw(edit self, match_id: Int) { @people = @people.without_match(match_id) }
+pub fn Incident.withdraw(edit self, match_id: Int) {
+  @check_open()
+  @people = @people.without_match(match_id)
+}
 
 // ## Teams
 
 pub fn Incident.deploy(edit self, id: Int, call_id: Int, team_id: Int) {
+  @check_open()
   @deployments.push(Deployment { id, call_id, team_id })
 }
 
 pub fn Incident.record_return(edit self, deployment_id: Int) {
+  @check_open()
   edit deployment =
     @deployments.first_where(one => one.id == deployment_id) else fail error.not_found()
   if deployment.is_back {
@@ -207,14 +249,52 @@ pub fn Incident.record_return(edit self, deployment_id: Int) {
 // ## Tasks
 
 pub fn Incident.add_task(edit self, id: Int, call_id: Int, text: Str) {
+  @check_open()
   @tasks.push(Task { id, call_id, text })
 }
 
 pub fn Incident.answer_task(edit self, task_id: Int, answer: Str) {
+  @check_open()
   edit task = @tasks.first_where(one => one.id == task_id) else fail error.not_found()
   if task.answer is not none {
     fail error.conflict("that task has an answer", code: "already_answered")
   }
 
   task.answer = answer
+}
+
+// ## Closing
+
+fn Incident.check_open(self) {
+  if @is_closed {
+    fail error.conflict("the incident is closed", code: "closed")
+  }
+}
+
+pub fn Incident.close(edit self) {
+  claim succeeds == (not old @is_closed and nothing_is_left(@people, @deployments, @tasks))
+  claim if succeeds { identical(self, Incident { ..old self, is_closed: true }) }
+
+  @check_open()
+  if not @people.are_all_accounted_for() {
+    fail error.conflict("someone is still missing", code: "person_missing")
+  }
+
+  if @deployments.any(one => not one.is_back) {
+    fail error.conflict("a team is still out", code: "team_is_out")
+  }
+
+  if @tasks.any(task => task.answer is none) {
+    fail error.conflict("a task has no answer", code: "task_unanswered")
+  }
+
+  @is_closed = true
+}
+
+pub fn Incident.reopen(edit self) {
+  if not @is_closed {
+    fail error.conflict("the incident is open", code: "already_open")
+  }
+
+  @is_closed = false
 }

@@ -32,6 +32,7 @@ pub type Kind =
   | separation
   | leader
   | urgency
+  | closing
 
 pub Kind is Json
 pub Kind is Row

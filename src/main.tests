@@ -410,3 +410,66 @@ test "a task outlasts a merge and a separation, and is answered once" {
     expect each_of(dora.get("/incidents/2"), "tasks", "answer") == ["At the pass"]
   })
 }
+
+// ## Closing
+
+fn close(client: TestClient, id: Int) -> Reply { client.post("/incidents/{id}/close", "") }
+
+test "an incident closes only when nobody is missing, no team is out and no task is open" {
+  with_staff((dora, cora) => {
+    _ = [call_about(dora, ["red jacket"]), call_about(dora, ["my son"])]
+    _ = [
+      add_team(cora, "Samedan"),
+      deploy(dora, 2, 1),
+      add_task(dora, 2, "Ring back"),
+      merge(cora, 1, 2),
+    ]
+    _ = set_status(dora, 1, "safe")
+    expect close(cora, 1).text_at("code") == "person_missing"
+    _ = confirm(cora, 1, 2)
+    expect close(cora, 1).text_at("code") == "team_is_out"
+    _ = dora.post("/deployments/1/return", "")
+    expect close(cora, 1).text_at("code") == "task_unanswered"
+    _ = answer(dora, 1, "Done")
+    expect close(dora, 1).status() == 403 and close(cora, 1).status() == 204
+    expect dora.get("/incidents/2").json_at("is_closed") == "true"
+  })
+}
+
+test "a closed incident takes nothing but notes until it's reopened" {
+  with_staff((dora, cora) => {
+    _ = [call_about(dora, ["red jacket"]), call_about(dora, ["my son"])]
+    _ = [
+      add_team(cora, "Samedan"),
+      merge(cora, 1, 2),
+      confirm(cora, 1, 2),
+      set_status(dora, 1, "safe"),
+      close(cora, 1),
+    ]
+    for refused in [
+      set_status(dora, 1, "missing"),
+      dora.post("/calls/1/people", `{"details":"another"}`),
+      cora.delete("/matches/1"),
+      deploy(dora, 1, 1),
+      add_task(dora, 1, "More"),
+      separate(cora, 1, [2]),
+      close(cora, 1),
+    ] {
+      expect refused.text_at("code") == "closed"
+    }
+
+    note(dora, 1, "The family says thanks")
+    expect cora.post("/incidents/1/reopen", "").status() == 204
+    expect cora.post("/incidents/1/reopen", "").text_at("code") == "already_open"
+    expect set_status(dora, 1, "missing").status() == 204
+  })
+}
+
+test "merging a late call into a closed incident opens it again" {
+  with_staff((dora, cora) => {
+    _ = [call(dora), close(cora, 1)]
+    expect merge(cora, 1, call_about(dora, ["my son"])).status() == 200
+    expect dora.get("/incidents/1").json_at("is_closed") == "false"
+    expect close(cora, 1).text_at("code") == "person_missing"
+  })
+}

@@ -30,7 +30,7 @@ Tasks is tables.Shared { name = "task" }
 pub fn deployments() -> sql.Rows<Deployments> { Deployments.rows().read_only() }
 pub fn calls() -> sql.Rows<Calls> { Calls.rows().read_only() }
 
-data IncidentRow is Row { id: Int, leader_id: Int }
+data IncidentRow is Row { id: Int, leader_id: Int, is_closed: Bool = false }
 data CallRow is Row { call: Call, incident_id: Int }
 
 // `person_id` is never loaded. It's there so that the database can check the rules too.
@@ -55,7 +55,13 @@ pub fn load(edit tx: Tx, call_id: Int) -> Incident {
   deployed =
     tx.all<Deployment>("select * from {Deployments.rows()} where call_id = any({ids}) order by id")
   tasks = tx.all<Task>("select * from {Tasks.rows()} where call_id = any({ids}) order by id")
-  Incident.of(found.leader_id, calls, People.of(descriptions, matches), deployed, tasks)
+  var loaded =
+    Incident.of(found.leader_id, calls, People.of(descriptions, matches), deployed, tasks)
+  if found.is_closed {
+    loaded.close() catch _ { panic("a closed incident has nothing left to do") }
+  }
+
+  loaded
 }
 
 pub fn call_of_description(edit tx: Tx, id: Int) -> Int {
@@ -135,7 +141,7 @@ fn rows_of(incidents: [Incident]) -> Rows {
   var rows = Rows {}
   for one in incidents {
     id = one.id()
-    rows.incidents[id] = IncidentRow { id, leader_id: one.leader_id }
+    rows.incidents[id] = IncidentRow { id, leader_id: one.leader_id, is_closed: one.is_closed }
     for call in one.calls { rows.calls[call.id] = CallRow { call, incident_id: id } }
     for deployment in one.deployments { rows.deployments[deployment.id] = deployment }
     for task in one.tasks { rows.tasks[task.id] = task }

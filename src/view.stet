@@ -19,6 +19,7 @@ pub fn add_routes(edit router: http.Router<Text>) {
 
 pub data IncidentView is Json {
   id: Int,
+  is_closed: Bool,
   urgency: Urgency,
   leader: Account,
   headcount: Headcount,
@@ -35,6 +36,7 @@ pub fn of(edit tx: Tx, call_id: Int) -> IncidentView {
   shown = store.load(edit tx, call_id)
   IncidentView {
     id: shown.id(),
+    is_closed: shown.is_closed,
     urgency: shown.urgency(),
     leader: row.required(tx.find<Account>(access.members(), shown.leader_id)),
     headcount: shown.people.headcount(),
