@@ -140,5 +140,13 @@ pub Migrations is db.Schema {
             where call.incident_id = incident.id and task.answer is null))
         """,
     ),
+    db.step(
+      "add_keys_for_suggestions",
+      """
+        alter table call add place_key text;
+        alter table description add name_key text;
+        create index description_by_name on description (name_key)
+        """,
+    ),
   ]
 }

@@ -473,3 +473,59 @@ test "merging a late call into a closed incident opens it again" {
     expect close(cora, 1).text_at("code") == "person_missing"
   })
 }
+
+// ## Suggestions
+
+// Returns each suggestion as its incident's number and its reasons.
+fn suggested(client: TestClient, id: Int) -> List<Text> {
+  shown = client.get("/incidents/{id}")
+  List.filled_by(shown.int_at("suggestions.size"), at => {
+    reasons = shown.json_at("suggestions.{at}.reasons").replace(`"`, "")
+    "{shown.int_at("suggestions.{at}.incident_id")} {reasons}"
+  })
+}
+
+test "a witness, a warden and a relative are suggested for each other, best first" {
+  with_staff((dora, cora) => {
+    _ = call(
+      dora,
+      `"east":2793000,"north":1139000,"people":[{"name":"Urs Müller","details":"red"}]`,
+    )
+    warden = call(dora, `"east":2793300,"north":1139400,"phone":"081 1"`, place: "below piz palu")
+    expect warden.int_at("incident.suggestions.0.distance") == 500
+    _ = call(dora, `"people":[{"name":"Mueller Urs","details":"my son"}]`, place: "Engadin")
+    _ = call(dora, `"phone":"0811"`, place: "Piz Pal")
+
+    expect suggested(dora, 1)
+      == ["2 [nearby,same_place,close_in_time]", "3 [same_name,close_in_time]"]
+    expect suggested(dora, 4) == ["2 [same_caller,close_in_time]"]
+    _ = merge(cora, 1, 2)
+    expect suggested(dora, 1) == ["4 [same_caller,close_in_time]", "3 [same_name,close_in_time]"]
+  })
+}
+
+test "nearby is within two kilometers, and what each position may be off by" {
+  with_staff((dora, _) => {
+    _ = call(dora, `"east":2600000,"north":1200000,"radius":100`, place: "A")
+    _ = call(dora, `"east":2602100,"north":1200000`, place: "B")
+    _ = call(dora, `"east":2597899,"north":1200000`, place: "C")
+    _ = call(dora, `"east":2600000,"north":1210000,"radius":7900`, place: "D")
+    expect suggested(dora, 1) == ["2 [nearby,close_in_time]", "4 [nearby,close_in_time]"]
+  })
+}
+
+test "an incident from over a day before is suggested only while it's open" {
+  with_staff((dora, cora) => {
+    _ = call(dora, `"received_at":"2027-02-20T12:00:00Z"`)
+    _ = call(dora)
+    expect suggested(dora, 2) == ["1 [same_place]"]
+    _ = close(cora, 1)
+    expect suggested(dora, 2).is_empty() and suggested(dora, 1).is_empty()
+
+    // A late call counts from when the accident happened.
+    _ = call(dora, `"happened_at":"2027-02-21T12:00:00Z"`)
+    _ = call(dora, `"happened_at":"2027-02-21T12:00:01Z"`)
+    expect suggested(dora, 1) == ["3 [same_place,close_in_time]"]
+    expect suggested(dora, 3).has("1 [same_place,close_in_time]")
+  })
+}

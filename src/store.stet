@@ -8,6 +8,7 @@ import server/tables
 import ./incident { Call, Deployment, Incident, Task, Urgency }
 import ./people { Description, Match, People }
 import ./report { Report }
+import ./spelling
 
 pub type Incidents {}
 Incidents is tables.Shared { name = "incident" }
@@ -15,7 +16,7 @@ Incidents is tables.Shared { name = "incident" }
 pub type Calls {}
 Calls is tables.Shared { name = "call" }
 
-type Descriptions {}
+pub type Descriptions {}
 Descriptions is tables.Shared { name = "description" }
 
 type Matches {}
@@ -27,6 +28,8 @@ Deployments is tables.Shared { name = "deployment" }
 type Tasks {}
 Tasks is tables.Shared { name = "task" }
 
+pub fn incidents() -> sql.Rows<Incidents> { Incidents.rows().read_only() }
+pub fn descriptions() -> sql.Rows<Descriptions> { Descriptions.rows().read_only() }
 pub fn deployments() -> sql.Rows<Deployments> { Deployments.rows().read_only() }
 pub fn calls() -> sql.Rows<Calls> { Calls.rows().read_only() }
 
@@ -34,7 +37,7 @@ data IncidentRow is Row { id: Int, leader_id: Int, is_closed: Bool = false }
 data CallRow is Row { call: Call, incident_id: Int }
 
 // `person_id` is never loaded. It's there so that the database can check the rules too.
-data DescriptionRow is Row { description: Description, person_id: Int }
+data DescriptionRow is Row { description: Description, person_id: Int, name_key: Text? }
 
 // ## Loading
 
@@ -80,7 +83,7 @@ pub fn next_id(edit tx: Tx, sequence: Str) -> Int {
   row.required(tx.execute_one<Int>("select nextval({sequence}::text::regclass)"))
 }
 
-data NewCallRow is Row { report: Report, incident_id: Int, urgency: Urgency }
+data NewCallRow is Row { report: Report, incident_id: Int, urgency: Urgency, place_key: Text? }
 
 // Each call starts as an incident of its own, led by whoever recorded it.
 pub fn open(edit tx: Tx, report: Report) {
@@ -89,6 +92,7 @@ pub fn open(edit tx: Tx, report: Report) {
     report,
     incident_id: report.id,
     urgency: report.reported_urgency,
+    place_key: spelling.place_key(report.place),
   })
 }
 
@@ -148,7 +152,8 @@ fn rows_of(incidents: [Incident]) -> Rows {
     for pair in one.people.matches { rows.matches[pair.id] = pair }
     for description in one.people.descriptions {
       person_id = one.people.person_of(description.id)
-      rows.descriptions[description.id] = DescriptionRow { description, person_id }
+      name_key = if description.name is some(name) { spelling.name_key(name) } else { none }
+      rows.descriptions[description.id] = DescriptionRow { description, person_id, name_key }
     }
   }
 

@@ -11,6 +11,7 @@ import ./log
 import ./people { Headcount, Match, Person }
 import ./report { Report }
 import ./store
+import ./suggestions { Suggestion }
 import ./teams { DeployedTeam }
 
 pub fn add_routes(edit router: http.Router<Text>) {
@@ -28,6 +29,7 @@ pub data IncidentView is Json {
   deployments: List<DeployedTeam>,
   tasks: List<Task>,
   calls: List<Report>,
+  suggestions: List<Suggestion>,
   log: Page<log.Line>,
 }
 
@@ -47,6 +49,7 @@ pub fn of(edit tx: Tx, call_id: Int) -> IncidentView {
     calls: tx.all<Report>(
       "select * from {store.calls()} where incident_id = {shown.id()} order by id"
     ),
+    suggestions: suggestions.find(edit tx, shown),
     log: log.page(edit tx, shown, db.PageRequest { limit: 100 }),
   }
 }

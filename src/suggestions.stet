@@ -1,0 +1,67 @@
+// Finds other incidents that may be the same as this one. It only suggests, and changes nothing.
+import json { Json }
+import sql { Row }
+import server/db { Tx }
+import ./incident { Incident }
+import ./store
+
+// In meters, on top of how far off each position may be.
+const nearby_distance = 2_000
+
+// A relative may not worry until the next morning.
+const time_window = 24h
+
+const max_suggestions = 20
+
+pub type Reason = nearby | same_place | same_caller | same_name | close_in_time
+pub Reason is Json
+pub Reason is Row
+
+pub data Suggestion is Json, Row {
+  incident_id: Int,
+  is_closed: Bool,
+  reasons: List<Reason>,
+  distance: Int?,  // the fewest meters between a call of each, if both have a position
+}
+
+// An incident is suggested if one of its calls shares a position, a place, a caller or a person's
+// name with one of this one's. Those two calls have to be close in time, unless both incidents are
+// still open, since a search can go on for days.
+pub fn find(edit tx: Tx, shown: Incident) -> List<Suggestion> {
+  tx.all<Suggestion>("""
+    with pair as (
+      select
+        theirs.incident_id,
+        incident.is_closed,
+        sqrt((ours.east - theirs.east) ^ 2 + (ours.north - theirs.north) ^ 2) as distance,
+        ours.radius + theirs.radius + {nearby_distance} as reach,
+        strpos(ours.place_key, theirs.place_key) > 0
+          or strpos(theirs.place_key, ours.place_key) > 0 as same_place,
+        ours.caller_id = theirs.caller_id as same_caller,
+        (ours.id, theirs.id) in (
+          select one.call_id, other.call_id
+          from {store.descriptions()} one join {store.descriptions()} other using (name_key)
+          where one.call_id = any({shown.call_ids()})) as same_name,
+        theirs.received_at >= ours.happened_at - {time_window}::interval
+          and theirs.happened_at <= ours.received_at + {time_window}::interval as close_in_time
+      from {store.calls()} ours
+      join {store.calls()} theirs on theirs.incident_id <> {shown.id()}
+      join {store.incidents()} on incident.id = theirs.incident_id
+      where ours.incident_id = {shown.id()}
+    ), found as (
+      select incident_id, is_closed, round(min(distance))::bigint as distance, array_remove(array[
+        case when bool_or(distance <= reach) then 'nearby' end,
+        case when bool_or(same_place) then 'same_place' end,
+        case when bool_or(same_caller) then 'same_caller' end,
+        case when bool_or(same_name) then 'same_name' end,
+        case when bool_or(close_in_time) then 'close_in_time' end], null) as reasons
+      from pair
+      where (close_in_time or (not is_closed and not {shown.is_closed}))
+        and (distance <= reach or same_place or same_caller or same_name)
+      group by incident_id, is_closed
+    )
+    select * from found
+    order by cardinality(reasons) desc, distance nulls last, incident_id desc
+    limit {max_suggestions}
+    """)
+}
