@@ -529,3 +529,21 @@ test "an incident from over a day before is suggested only while it's open" {
     expect suggested(dora, 3).has("1 [same_place,close_in_time]")
   })
 }
+
+// ## The list
+
+test "the list has the open incidents, most urgent first" {
+  with_staff((dora, cora) => {
+    for urgency in ["low", "high", "critical", "medium", "high"] {
+      _ = call(dora, urgency: urgency)
+    }
+
+    _ = [merge(cora, 1, 3), close(cora, 4)]
+
+    first = dora.get("/incidents?limit=2")
+    expect each_of(first, "items", "urgency") == ["critical", "high"]
+    expect first.json_at("items.0.call_ids") == "[1,3]" and first.int_at("items.1.id") == 5
+    expect each_of(dora.get("/incidents?after={first.text_at("next")}"), "items", "id") == ["2"]
+    expect each_of(dora.get("/incidents?is_closed=true"), "items", "id") == ["4"]
+  })
+}

@@ -1,11 +1,13 @@
 // What dispatchers and coordinators see of an incident.
 import json { Json }
+import sql { Row }
 import server/db { Page, Tx }
 import server/http
 import server/row
 import server/verbs { Verbs }
 import ./access { Member }
 import ./accounts { Account }
+import ./fields { Paging }
 import ./incident { Task, Urgency }
 import ./log
 import ./people { Headcount, Match, Person }
@@ -15,6 +17,7 @@ import ./suggestions { Suggestion }
 import ./teams { DeployedTeam }
 
 pub fn add_routes(edit router: http.Router<Text>) {
+  router.read("GET /incidents", list_incidents)
   router.query("GET /incidents/:id", show_incident)
 }
 
@@ -55,3 +58,28 @@ pub fn of(edit tx: Tx, call_id: Int) -> IncidentView {
 }
 
 fn show_incident(_: Member, edit tx: Tx, id: Int) -> IncidentView { of(edit tx, id) }
+
+data Summary is Json, Row {
+  id: Int,
+  urgency: Urgency,
+  leader_id: Int,
+  place: Text,  // this and the next are the first call's
+  received_at: Moment,
+  call_ids: List<Int>,
+}
+
+data Filter is http.Query { is_closed: Bool = false }
+
+// The most urgent come first, and among those the newest.
+fn list_incidents(_: Member, filter: Filter, paging: Paging) -> Page<Summary> {
+  summaries: sql.Rows<Summary> = """
+    select incident.id, incident.leader_id, first.place, first.received_at,
+      max(call.urgency) as urgency, array_agg(call.id order by call.id) as call_ids
+    from {store.incidents()}
+    join {store.calls()} first on first.id = incident.id
+    join {store.calls()} on call.incident_id = incident.id
+    where incident.is_closed = {filter.is_closed}
+    group by incident.id, incident.leader_id, first.place, first.received_at
+    """
+  db.page<Summary>(summaries, "urgency desc, id desc", paging.page())
+}
