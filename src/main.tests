@@ -1,6 +1,8 @@
 // These tests run the real server beside an empty database, on a simulated network and clock.
 import json
 import keys { FakeKeys }
+import sql
+import tasks
 import server/db { Schema }
 import server/scenarios { Reply, TestClient, anonymous, as_user }
 import server/test_db
@@ -546,4 +548,150 @@ test "the list has the open incidents, most urgent first" {
     expect each_of(dora.get("/incidents?after={first.text_at("next")}"), "items", "id") == ["2"]
     expect each_of(dora.get("/incidents?is_closed=true"), "items", "id") == ["4"]
   })
+}
+
+// ## Several people at once, and failures
+
+// The test is run again for several orders of the requests' steps.
+fn at_once(count: Size, send: concurrent fn(Int) -> Reply) -> List<Reply> {
+  simulate(only: [], () => tasks.map_index(count, i => send(i)))
+}
+
+test "of two matches at once that would join one caller's two people, only one is confirmed" {
+  with_staff((dora, cora) => {
+    merge_three_calls(dora, cora)
+    statuses = at_once(2, i => confirm(cora, i + 1, 3)).map(reply => reply.status())
+    expect statuses.sorted() == [201, 409] and headcount(dora, 1) == [2, 3, 3]
+  })
+}
+
+test "an incident isn't closed over a person, a team or a task that arrives at the same time" {
+  with_staff((dora, cora) => {
+    _ = [call(dora), add_team(cora, "Samedan")]
+    (path, body) = each(
+      ("/calls/1/people", `{"details":"another"}`),
+      ("/incidents/1/deployments", `{"team_id":1}`),
+      ("/incidents/1/tasks", `{"text":"Ring back"}`),
+    )
+    statuses = at_once(2, i => if i == 0 { close(cora, 1) } else { dora.post(path, body) })
+      .map(reply => reply.status())
+    expect statuses == [204, 409] or statuses == [409, 201]
+  })
+}
+
+test "merges in a ring, all at once, leave one incident with everyone in it" {
+  with_staff((dora, cora) => {
+    for _ in 0..3 { _ = call_about(dora, ["someone"]) }
+    statuses = at_once(3, i => merge(cora, i + 1, (i + 1) % 3 + 1)).map(reply => reply.status())
+    expect statuses.sorted() == [200, 200, 409] and headcount(dora, 1) == [1, 3, 3]
+    expect dora.get("/incidents").int_at("items.size") == 1
+  })
+}
+
+test "two calls at once from one number have one caller" {
+  with_staff((dora, _) => {
+    callers = at_once(2, _ => call(dora, `"phone":"079 123 45 67"`))
+      .map(reply => reply.int_at("incident.calls.0.caller_id"))
+    expect callers[0] == callers[1]
+  })
+}
+
+test "whatever fails, a call and a merge that are retried happen once" {
+  set_time_limit(5m)
+  with_staff((dora, cora) => {
+    _ = call_about(dora, ["red jacket"])
+    (recorder, merger) =
+      (dora.with_header("idempotency-key", "a"), cora.with_header("idempotency-key", "b"))
+    people = `"people":[{"details":"my son"}]`
+    simulate(() => {
+      recorded = call(recorder, people)
+      if recorded.end is :status(201) { _ = merge(merger, 1, recorded.int_at("call_id")) }
+    })
+
+    expect merge(merger, 1, call(recorder, people).int_at("call_id")).status() == 200
+    expect headcount(dora, 1) == [1, 2, 2] and dora.get("/incidents").int_at("items.size") == 1
+    expect each_of(dora.get("/incidents/1"), "log.items", "kind") == ["merge", "call", "call"]
+  })
+}
+
+// ## Who may do what
+
+test "each route is only for its roles" {
+  with_staff((dora, cora) => {
+    for_members = [
+      "GET /members",
+      "GET /teams",
+      "GET /incidents",
+      "GET /incidents/1",
+      "GET /incidents/1/log",
+      "POST /calls",
+      "POST /calls/1/people",
+      "PUT /descriptions/1/status",
+      "POST /incidents/1/log",
+      "POST /incidents/1/deployments",
+      "POST /deployments/1/return",
+      "POST /incidents/1/tasks",
+      "POST /tasks/1/answer",
+    ]
+    for_coordinators = [
+      "POST /incidents/1/merge",
+      "POST /incidents/1/separate",
+      "PUT /incidents/1/leader",
+      "PUT /incidents/1/urgency",
+      "POST /incidents/1/close",
+      "POST /incidents/1/reopen",
+      "POST /matches",
+      "DELETE /matches/1",
+      "POST /teams",
+    ]
+    for_admins = ["POST /accounts", "POST /accounts/9/token"]
+    for route in for_members {
+      expect admitted(route, [dora, cora, admin()]) == ["Dora", "Cora"]
+    }
+
+    for route in for_coordinators { expect admitted(route, [dora, cora, admin()]) == ["Cora"] }
+    for route in for_admins { expect admitted(route, [dora, cora, admin()]) == ["admin"] }
+  })
+}
+
+// Returns the names of those who aren't forbidden. Strangers never get in.
+fn admitted(route: Str, clients: [TestClient]) -> List<Text> {
+  [method, path] = route.words().list() else panic("a route is a method and a path")
+  for stranger in [anonymous(), with_token("forger", "made up")] {
+    expect stranger.call(method, path, "").status() == 401
+  }
+
+  clients
+    .filter(client => client.call(method, path, "").status() != 403)
+    .map(client => copy client.name)
+}
+
+// ## The database's own rules
+
+test "the database refuses a write that would break a rule, whoever sends it" {
+  with_staff((dora, cora) => {
+    _ = call_about(dora, ["red", "blue"])
+    _ = [call(dora), call(dora), add_team(cora, "Samedan")]
+    _ = [deploy(dora, 2, 1), add_task(dora, 3, "Ring back")]
+    with db.Pool = db.new_pool(), db.Db = test_db.of_scene() {
+      expect is_saved("update incident set leader_id = 3")
+      expect not is_saved("update incident set leader_id = null")
+      expect not is_saved("update description set person_id = 1")
+      for id in 1..=3 {
+        expect not is_saved("update incident set is_closed = true where id = {id}")
+      }
+
+      expect not is_saved("delete from incident")
+      expect not is_saved("delete from description")
+      expect not is_saved("delete from deployment")
+      expect not is_saved("delete from task")
+      expect not is_saved("delete from log_line")
+      expect not is_saved("update log_line set text = ''")
+    }
+  })
+}
+
+fn is_saved(statement: Sql) -> Bool {
+  _ = db.execute(db.unchecked(statement)) catch _ { return false }
+  true
 }
