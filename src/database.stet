@@ -144,8 +144,7 @@ pub Migrations is db.Schema {
       "add_keys_for_suggestions",
       """
         alter table call add place_key text;
-        alter table description add name_key text;
-        create index description_by_name on description (name_key)
+        alter table description add name_key text
         """,
     ),
   ]

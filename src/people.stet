@@ -74,8 +74,17 @@ pub fn People.add(edit self, description: Description) {
   @persons[description.id] = description.id
 }
 
-fn People.descriptions_of(self, person: Int) -> List<Description> {
-  @descriptions.filter(one => @persons.get(one.id) == person)
+// What decides whether two descriptions may match. It leaves out their text, which is slow to copy.
+data Listing { caller_id: Int, status: Status }
+
+fn People.listings_of(self, person: Int) -> List<Listing> {
+  @descriptions.filter_map(one => {
+    if @persons.get(one.id) == person {
+      Listing { caller_id: one.caller_id, status: one.status }
+    } else {
+      none
+    }
+  })
 }
 
 spec fn People.may_match(self, first_id: Int, second_id: Int) -> Bool {
@@ -103,7 +112,7 @@ pub fn People.confirm(edit self, pair: Match) {
     fail error.conflict("they already count as one", code: "already_matched")
   }
 
-  (ones, others) = (@descriptions_of(first), @descriptions_of(second))
+  (ones, others) = (@listings_of(first), @listings_of(second))
   if ones.any(one => others.any(other => one.caller_id == other.caller_id)) {
     fail error.conflict("the same caller listed both", code: "same_caller")
   }

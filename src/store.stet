@@ -37,7 +37,8 @@ data IncidentRow is Row { id: Int, leader_id: Int, is_closed: Bool = false }
 data CallRow is Row { call: Call, incident_id: Int }
 
 // `person_id` is never loaded. It's there so that the database can check the rules too.
-data DescriptionRow is Row { description: Description, person_id: Int, name_key: Text? }
+data DescriptionRow is Row { description: Description, person_id: Int }
+data NewDescriptionRow is Row { saved: DescriptionRow, name_key: Text? }
 
 // ## Loading
 
@@ -114,7 +115,7 @@ pub fn save(edit tx: Tx, before: [Incident], after: [Incident]) {
   (was, now) = (rows_of(before), rows_of(after))
   save_table(edit tx, Incidents.rows(), was.incidents, now.incidents)
   for id, call in was.calls { tx.save(Calls.rows(), call, now.calls[id]) }  // Only `open` adds one.
-  save_table(edit tx, Descriptions.rows(), was.descriptions, now.descriptions)
+  save_descriptions(edit tx, was.descriptions, now.descriptions)
   save_table(edit tx, Matches.rows(), was.matches, now.matches)
   save_table(edit tx, Deployments.rows(), was.deployments, now.deployments)
   save_table(edit tx, Tasks.rows(), was.tasks, now.tasks)
@@ -152,12 +153,21 @@ fn rows_of(incidents: [Incident]) -> Rows {
     for pair in one.people.matches { rows.matches[pair.id] = pair }
     for description in one.people.descriptions {
       person_id = one.people.person_of(description.id)
-      name_key = if description.name is some(name) { spelling.name_key(name) } else { none }
-      rows.descriptions[description.id] = DescriptionRow { description, person_id, name_key }
+      rows.descriptions[description.id] = DescriptionRow { description, person_id }
     }
   }
 
   rows
+}
+
+// A name's key is only worked out when its row is added, since that's slow for a thousand names.
+fn save_descriptions(edit tx: Tx, was: Map<Int, DescriptionRow>, now: Map<Int, DescriptionRow>) {
+  for id, before in was { tx.save(Descriptions.rows(), before, now[id]) }
+  for id, saved in now {
+    if was.has(id) { continue }
+    name_key = if saved.description.name is some(name) { spelling.name_key(name) } else { none }
+    tx.insert(Descriptions.rows(), NewDescriptionRow { saved, name_key })
+  }
 }
 
 inline fn save_table<T: sql.Named, R: Row>(

@@ -29,25 +29,32 @@ pub data Suggestion is Json, Row {
 // still open, since a search can go on for days.
 pub fn find(edit tx: Tx, shown: Incident) -> List<Suggestion> {
   tx.all<Suggestion>("""
-    with pair as (
+    with period as (
+      select min(happened_at) - {time_window}::interval as since,
+        max(received_at) + {time_window}::interval as until
+      from {store.calls()} where incident_id = {shown.id()}
+    ), candidate as materialized (
+      select call.incident_id, incident.is_closed, call.caller_id, call.place_key, call.east,
+        call.north, call.radius, call.happened_at, call.received_at,
+        array(
+          select distinct description.name_key from {store.descriptions()}
+          where description.call_id = call.id) as name_keys
+      from {store.calls()} join {store.incidents()} on incident.id = call.incident_id, period
+      where not incident.is_closed or (call.received_at >= since and call.happened_at <= until)
+    ), pair as (
       select
         theirs.incident_id,
-        incident.is_closed,
+        theirs.is_closed,
         sqrt((ours.east - theirs.east) ^ 2 + (ours.north - theirs.north) ^ 2) as distance,
         ours.radius + theirs.radius + {nearby_distance} as reach,
         strpos(ours.place_key, theirs.place_key) > 0
           or strpos(theirs.place_key, ours.place_key) > 0 as same_place,
         ours.caller_id = theirs.caller_id as same_caller,
-        (ours.id, theirs.id) in (
-          select one.call_id, other.call_id
-          from {store.descriptions()} one join {store.descriptions()} other using (name_key)
-          where one.call_id = any({shown.call_ids()})) as same_name,
+        ours.name_keys && theirs.name_keys as same_name,
         theirs.received_at >= ours.happened_at - {time_window}::interval
           and theirs.happened_at <= ours.received_at + {time_window}::interval as close_in_time
-      from {store.calls()} ours
-      join {store.calls()} theirs on theirs.incident_id <> {shown.id()}
-      join {store.incidents()} on incident.id = theirs.incident_id
-      where ours.incident_id = {shown.id()}
+      from candidate ours, candidate theirs
+      where ours.incident_id = {shown.id()} and theirs.incident_id <> {shown.id()}
     ), found as (
       select incident_id, is_closed, round(min(distance))::bigint as distance, array_remove(array[
         case when bool_or(distance <= reach) then 'nearby' end,

@@ -1,0 +1,60 @@
+#!/usr/bin/env python3
+"""Eight coordinators change the same few incidents at once, through two copies of the server."""
+import collections
+import concurrent.futures
+import os
+import random
+import sys
+
+sys.dont_write_bytecode = True
+from lib import server
+
+PORT = int(os.environ["PORT"])
+
+
+def work(cora, seed, calls, descriptions):
+    """Returns the ids of the tasks that were added, and how often each status came back."""
+    rng, tasks, statuses = random.Random(seed), [], collections.Counter()
+    for _ in range(60):
+        call, other = rng.sample(calls, 2)
+        first, second = rng.sample(descriptions, 2)
+        method, path, body = rng.choice([
+            ("POST", f"/incidents/{call}/merge", {"incident_id": other, "leader_id": cora.id}),
+            ("POST", f"/incidents/{call}/separate", {"call_ids": [call], "leader_id": cora.id}),
+            ("POST", "/matches", {"first_id": first, "second_id": second}),
+            ("PUT", f"/descriptions/{first}/status", {"status": "safe"}),
+            ("POST", f"/incidents/{call}/tasks", {"text": "Ring back"}),
+            ("POST", f"/incidents/{call}/close", None),
+        ])
+        status, reply = cora.send(method, path, body)
+        statuses[status] += 1
+        if status == 201 and path.endswith("/tasks"):
+            tasks.append(reply["id"])
+    return tasks, statuses
+
+
+with server.running(PORT), server.running(PORT + 1):
+    staff = [server.add_coordinator(PORT + n % 2) for n in range(8)]
+    opened = [staff[0].ok("POST", "/calls", {
+        "relation": "witness", "place": "Piz Palü", "urgency": "high", "summary": "An avalanche",
+        "people": [{"details": "red"}, {"details": "blue"}],
+    })["incident"] for _ in range(8)]
+    calls = [shown["id"] for shown in opened]
+    descriptions = [person["id"] for shown in opened for person in shown["people"]]
+
+    with concurrent.futures.ThreadPoolExecutor(len(staff)) as pool:
+        results = list(pool.map(lambda n: work(staff[n], n, calls, descriptions), range(len(staff))))
+    statuses = sum((counts for _, counts in results), collections.Counter())
+    print(statuses)
+    assert set(statuses) == {200, 201, 204, 409}, statuses
+
+    views = [staff[0].ok("GET", f"/incidents/{call}") for call in calls]
+    incidents = {shown["id"]: shown for shown in views}.values()
+    people = [person["descriptions"] for shown in incidents for person in shown["people"]]
+    assert sorted(call["id"] for shown in incidents for call in shown["calls"]) == calls
+    assert sorted(one["id"] for person in people for one in person) == descriptions
+    assert all(len({one["caller_id"] for one in person}) == len(person) for person in people)
+    assert sorted(task["id"] for shown in incidents for task in shown["tasks"]) == sorted(
+        task for tasks, _ in results for task in tasks)
+    for shown in incidents:
+        assert not shown["is_closed"] or (shown["headcount"]["missing_at_most"], shown["tasks"]) == (0, [])
