@@ -41,6 +41,11 @@ pub type Incident {
   // No change drops a description, a team or a task, or moves one to another call.
   claim every method { @has_all_of(old self) }
 
+  // Nothing but a confirmation makes a match.
+  claim every method except [confirm] {
+    every pair in @people.matches { (old @people).matches.has(pair) }
+  }
+
 spec fn nothing_is_left(described: People, deployments: [Deployment], tasks: [Task]) -> Bool {
   (every one in described.descriptions { described.is_accounted_for(one) })
     and (every deployment in deployments { deployment.is_back })

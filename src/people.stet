@@ -196,6 +196,15 @@ fn People.only(self, descriptions: [Description]) -> People {
 // The status is kept on this description alone. So if a match turns out to be wrong, the person's
 // other descriptions are missing again, and one rescue never accounts for two people.
 pub fn People.set_status(edit self, id: Int, status: Status) {
+  // Nobody else is accounted for by it.
+  claim every one in @descriptions {
+    if one.id == id {
+      one.status == status
+    } else {
+      one.status == :missing or (old @descriptions).has(one)
+    }
+  }
+
   person = @person_of(id)
   for edit one in @descriptions {
     if @persons.get(one.id) == person {
