@@ -1,3 +1,80 @@
 # Two Calls, One Rescue
 
-A mountain rescue log that merges separate calls about one incident. It's an HTTP service on Postgres, and SPEC.md describes it.
+A mountain rescue log that merges separate calls about one incident without losing a missing person, a deployed team or an unanswered task. It's an HTTP service on Postgres 14 or later. NOTES.md has the open questions and the finer rules.
+
+Each call opens an incident, and the service suggests others that may be the same. A coordinator merges them, confirms which descriptions are of one person, and can take either decision back. An incident goes by the number of its first call, but any of its calls' numbers reaches it.
+
+## Running it
+
+    stet build
+    export ADMIN_TOKEN=$(openssl rand -hex 16)
+    kit/bin/with-database tmp/main &
+
+That serves http://127.0.0.1:8080 on a development database. In production, run the program by itself with `DATABASE_URL`, and with `HOST`, `PORT` and `HOSTS` (the names that it answers to) as needed. It creates its own tables.
+
+Once it's up, add a coordinator, record two calls, and merge them:
+
+    api() { curl -s -w '\n' -H "Authorization: Bearer $TOKEN" "127.0.0.1:8080$@"; }
+    TOKEN=$ADMIN_TOKEN
+    api /accounts --json '{"name": "Cora", "role": "coordinator"}'
+    TOKEN=$(api /accounts/2/token -X POST | cut -d '"' -f 4)
+
+    api /calls --json '{"relation": "witness", "place": "Piz Palü", "east": 2793000, "north": 1139000,
+      "urgency": "critical", "summary": "Two fell", "people": [{"details": "red jacket"}, {"details": "blue helmet"}]}'
+    api /calls --json '{"relation": "relative", "phone": "079 123 45 67", "place": "piz palue",
+      "urgency": "medium", "summary": "My son is overdue", "people": [{"name": "Urs", "details": "wears red"}]}'
+    api /incidents/1/merge --json '{"incident_id": 2, "leader_id": 2}'
+    api /matches --json '{"first_id": 1, "second_id": 3}'
+    api /incidents/1                 # critical, with two people
+    api /incidents/1/close -X POST   # 409, someone is still missing
+
+## Routes
+Send a bearer token, and JSON. A write that's repeated with the same `Idempotency-Key` header is done once, apart from making a token. A refusal by a rule is a 409 with a `code`, such as `same_caller`. A list takes `limit`, and `after` with the last page's `next`.
+
+| Dispatchers and coordinators | Body, or what it shows |
+|-|-|
+| `POST /calls` | See below. The reply has `call_id`, and the `incident` with its suggestions |
+| `GET /incidents` | The open ones, most urgent first, or with `?is_closed=true` the closed ones |
+| `GET /incidents/:id` | Urgency, leader, headcount, people, matches, calls, deployments, tasks, suggestions and the newest 100 lines of the log |
+| `GET`, `POST /incidents/:id/log` | The whole log, or a note's `text` |
+| `POST /calls/:id/people` | `details` and an optional `name`, for someone whom the caller mentions later |
+| `PUT /descriptions/:id/status` | `status`: `missing`, `safe`, `evacuated`, `deceased` or `not_involved` |
+| `POST /incidents/:id/deployments` | `team_id` |
+| `POST /deployments/:id/return` | |
+| `POST /incidents/:id/tasks`, `POST /tasks/:id/answer` | `text` |
+| `GET /teams`, `GET /members` | The teams and where each is out, or those who can lead |
+
+| Coordinators | Body |
+|-|-|
+| `POST /incidents/:id/merge` | The other's `incident_id`, and `leader_id` |
+| `POST /incidents/:id/separate` | The `call_ids` that leave, and their `leader_id` |
+| `POST /matches`, `DELETE /matches/:id` | Two descriptions, as `first_id` and `second_id` |
+| `PUT /incidents/:id/leader` | `leader_id` |
+| `PUT /incidents/:id/urgency` | `urgency` |
+| `POST /incidents/:id/close`, `POST /incidents/:id/reopen` | |
+| `POST /teams` | `name` |
+
+| Admins | Body |
+|-|-|
+| `POST /accounts` | `name`, and `role`: `dispatcher`, `coordinator` or `admin` |
+| `POST /accounts/:id/token` | None. The reply has a new token, and the last one stops working |
+
+A call needs a `place`, a `summary`, an `urgency` (`low`, `medium`, `high` or `critical`) and the caller's `relation` (`witness`, `hut_warden`, `relative`, `involved` or `other`). It may have:
+- `people`, each with `details` and perhaps a `name`
+- `caller_name`, `phone`, and `same_caller_as`, which is the number of an earlier call by the same caller
+- `east` and `north` on the Swiss grid (LV95), and a `radius` in meters that they may be off by
+- `received_at`, which is otherwise now, and `happened_at`, which is otherwise the same
+
+In the headcount, `at_most` takes all who haven't been matched to be different people, and `missing_at_most` is how many of those are missing. `at_least` is the most that one caller listed.
+
+## What makes sure of the rules
+**Proved,** of an incident as the server holds it in memory:
+- A merge keeps every call, description, match, deployment and task, makes no new match, and has the higher urgency and the one leader who was named.
+- A separation puts each call on exactly one side, with its descriptions, deployments and tasks unchanged, and makes no new match. No other change drops any description, deployment or task.
+- Two descriptions count as one person if a chain of confirmed matches links them, and otherwise never.
+- Two descriptions with the same caller never count as one.
+- A closed incident has nobody missing, no team out and no task unanswered, and an open one like that can always be closed.
+
+**Checked by the database** at each commit: an incident has one leader, a person has no two descriptions from one caller, a closed incident has nothing left, and a team is out once at a time. No description, deployment, task or line of the log can be deleted.
+
+**Only tested:** loading and saving incidents, who may call each route, recognizing a caller who rings again, the headcount and the rest of the view, the combined log, the suggestions, and that a separation keeps the matches within each side. The tests compare the server with a plain model, race requests against each other, and retry them through crashes. The scripts in test/ run the largest allowed incident, and two copies of the server on one database.
