@@ -46,6 +46,24 @@ pub type Incident {
     every pair in @people.matches { (old @people).matches.has(pair) }
   }
 
+  // Only the changes that are about people, teams or tasks touch those.
+  claim every method except [describe, set_status] {
+    @people.descriptions == (old @people).descriptions
+  }
+
+  claim every method except [deploy, record_return] { @deployments == old @deployments }
+  claim every method except [add_task, answer_task] { @tasks == old @tasks }
+
+  // A return or an answer is final.
+  claim every method {
+    (every was in old @deployments {
+      if was.is_back { @deployments.has(was) }
+    })
+      and (every was in old @tasks {
+        if was.answer is not none { @tasks.has(was) }
+      })
+  }
+
 spec fn nothing_is_left(described: People, deployments: [Deployment], tasks: [Task]) -> Bool {
   (every one in described.descriptions { described.is_accounted_for(one) })
     and (every deployment in deployments { deployment.is_back })
@@ -213,6 +231,25 @@ spec fn Incident.is_part_of(self, whole: Incident, leaving: [Int], is_leaving: B
 // ## People
 
 pub fn Incident.describe(edit self, id: Int, call_id: Int, name: Text?, details: Str) {
+  claim succeeds == (not @is_closed and any call in @calls { call.id == call_id })
+
+  // They start out missing, and as one of those whom that call's caller has listed.
+  claim if succeeds {
+    any call in @calls {
+      call.id == call_id
+        and @people.descriptions
+          == (old @people).descriptions + [
+            Description { id, call_id, caller_id: call.caller_id, name, details, status: :missing },
+          ]
+    }
+  }
+
+  claim if succeeds {
+    every one in @people.descriptions {
+      if one.id == id { not @people.is_accounted_for(one) }
+    }
+  }
+
   @check_open()
   caller_id = error.found(@calls.first_where(call => call.id == call_id)?.caller_id)
   @people.add(Description { id, call_id, caller_id, name, details })
@@ -236,11 +273,25 @@ pub fn Incident.withdraw(edit self, match_id: Int) {
 // ## Teams
 
 pub fn Incident.deploy(edit self, id: Int, call_id: Int, team_id: Int) {
+  claim succeeds == not @is_closed
+  claim if succeeds {
+    @deployments == old @deployments + [Deployment { id, call_id, team_id, is_back: false }]
+  }
+
   @check_open()
   @deployments.push(Deployment { id, call_id, team_id })
 }
 
 pub fn Incident.record_return(edit self, deployment_id: Int) {
+  spec named = (old @deployments).find_where(one => one.id == deployment_id)
+  claim succeeds == (named is some(at) and not (old @deployments)[at].is_back)
+
+  // That team is back, and every other is as it was.
+  claim if succeeds and named is some(at) {
+    @deployments
+      == (old @deployments).with_item_at(at, Deployment { ..(old @deployments)[at], is_back: true })
+  }
+
   @check_open()
   edit deployment =
     @deployments.first_where(one => one.id == deployment_id) else fail error.not_found()
@@ -254,11 +305,24 @@ pub fn Incident.record_return(edit self, deployment_id: Int) {
 // ## Tasks
 
 pub fn Incident.add_task(edit self, id: Int, call_id: Int, text: Str) {
+  claim succeeds == not @is_closed
+  claim if succeeds {
+    @tasks == old @tasks + [Task { id, call_id, text, answer: none }]
+  }
+
   @check_open()
   @tasks.push(Task { id, call_id, text })
 }
 
 pub fn Incident.answer_task(edit self, task_id: Int, answer: Str) {
+  spec named = (old @tasks).find_where(one => one.id == task_id)
+  claim succeeds == (named is some(at) and (old @tasks)[at].answer is none)
+
+  // That task has this answer, and every other is as it was.
+  claim if succeeds and named is some(at) {
+    @tasks == (old @tasks).with_item_at(at, Task { ..(old @tasks)[at], answer })
+  }
+
   @check_open()
   edit task = @tasks.first_where(one => one.id == task_id) else fail error.not_found()
   if task.answer is not none {

@@ -439,6 +439,26 @@ test "an incident closes only when nobody is missing, no team is out and no task
   })
 }
 
+test "one team's return or one task's answer doesn't stand for another's" {
+  with_staff((dora, cora) => {
+    _ = [call(dora), add_team(cora, "Pontresina"), add_team(cora, "Samedan")]
+    _ = [
+      deploy(dora, 1, 1),
+      deploy(dora, 1, 2),
+      add_task(dora, 1, "Ask"),
+      add_task(dora, 1, "Ring"),
+    ]
+    (first, second) = each((1, 2), (2, 1))
+    expect dora.post("/deployments/{first}/return", "").status() == 204
+    expect close(cora, 1).text_at("code") == "team_is_out"
+    expect dora.post("/deployments/{second}/return", "").status() == 204
+
+    expect answer(dora, first, "Done").status() == 204
+    expect close(cora, 1).text_at("code") == "task_unanswered"
+    expect answer(dora, second, "Done").status() == 204 and close(cora, 1).status() == 204
+  })
+}
+
 test "a closed incident takes nothing but notes until it's reopened" {
   with_staff((dora, cora) => {
     _ = [call_about(dora, ["red jacket"]), call_about(dora, ["my son"])]
