@@ -17,6 +17,9 @@ pub table Urgency | rank: Int {
 pub Urgency is Json
 pub Urgency is Row
 
+// The claims below compare urgencies by their rank, so they rely on this.
+claim Urgency.low.rank < Urgency.medium.rank < Urgency.high.rank < Urgency.critical.rank
+
 // What the rules need to know of a call. Its `urgency` is the reported one until a coordinator
 // changes it.
 pub data Call is Row { id: Int, caller_id: Int, reported_urgency: Urgency, urgency: Urgency }
@@ -46,13 +49,27 @@ pub type Incident {
     every pair in @people.matches { (old @people).matches.has(pair) }
   }
 
-  // Only the changes that are about people, teams or tasks touch those.
+  // Only the changes that are about people, matches, teams or tasks touch those.
   claim every method except [describe, set_status] {
     @people.descriptions == (old @people).descriptions
   }
 
+  claim every method except [confirm, withdraw] { @people.matches == (old @people).matches }
   claim every method except [deploy, record_return] { @deployments == old @deployments }
   claim every method except [add_task, answer_task] { @tasks == old @tasks }
+
+  // The urgency, which is kept on the calls, and the leader only change when they're set.
+  claim every method except [set_urgency] { @calls == old @calls }
+  claim every method except [set_leader] { @leader_id == old @leader_id }
+
+  // A closed incident refuses every change but a reopening, and a refusal changes nothing.
+  claim every method except [close, reopen] { @is_closed == old @is_closed }
+  claim every method except [reopen] {
+    if old @is_closed { fails }
+  }
+  claim every method {
+    if fails { identical(self, old self) }
+  }
 
   // A return or an answer is final.
   claim every method {
@@ -108,13 +125,18 @@ pub fn Incident.urgency(self) -> Urgency {
 }
 
 pub fn Incident.set_leader(edit self, leader_id: Int) {
+  claim succeeds == not @is_closed
+  claim if succeeds { @leader_id == leader_id }
+
   @check_open()
   @leader_id = leader_id
 }
 
 // This is set on every call, so both sides keep it if they're separated.
 pub fn Incident.set_urgency(edit self, urgency: Urgency) {
+  claim succeeds == not @is_closed
   claim if succeeds { @urgency() == urgency }
+  claim if succeeds { @calls == (old @calls).map(call => Call { ..call, urgency }) }
 
   @check_open()
   for edit call in @calls { call.urgency = urgency }
@@ -125,7 +147,7 @@ pub fn Incident.set_urgency(edit self, urgency: Urgency) {
 // The result is open even if either was closed, since a late call may bring someone new.
 pub fn Incident.merged_with(self, other: Incident, leader_id: Int) -> Incident {
   claim fails == any call in @calls { other.call_ids().has(call.id) }
-  claim if succeeds { result.leader_id == leader_id }
+  claim if succeeds { result.leader_id == leader_id and not result.is_closed }
   claim if succeeds {
     result.urgency().rank == max(@urgency().rank, other.urgency().rank)
   }
@@ -212,7 +234,8 @@ spec fn Incident.can_separate(self, call_ids: [Int]) -> Bool {
 // This has exactly what belongs to the calls that are leaving, or to those that aren't. It has no
 // new match, and is as urgent as any of those calls was, or was reported to be.
 spec fn Incident.is_part_of(self, whole: Incident, leaving: [Int], is_leaving: Bool) -> Bool {
-  @people.descriptions
+  not @is_closed
+    and @people.descriptions
       == whole.people.descriptions.filter(one => leaving.has(one.call_id) == is_leaving)
     and @deployments == whole.deployments.filter(one => leaving.has(one.call_id) == is_leaving)
     and @tasks == whole.tasks.filter(one => leaving.has(one.call_id) == is_leaving)
@@ -221,7 +244,7 @@ spec fn Incident.is_part_of(self, whole: Incident, leaving: [Int], is_leaving: B
     and every call in whole.calls {
       if leaving.has(call.id) == is_leaving {
         any kept in @calls {
-          kept.id == call.id
+          kept == Call { ..call, urgency: kept.urgency }
             and kept.urgency.rank == max(call.urgency.rank, call.reported_urgency.rank)
         }
       }
@@ -361,6 +384,9 @@ pub fn Incident.close(edit self) {
 }
 
 pub fn Incident.reopen(edit self) {
+  claim succeeds == old @is_closed
+  claim not @is_closed
+
   if not @is_closed {
     fail error.conflict("the incident is open", code: "already_open")
   }
