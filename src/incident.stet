@@ -231,23 +231,20 @@ spec fn Incident.can_separate(self, call_ids: [Int]) -> Bool {
     and (any call in @calls { not call_ids.has(call.id) })
 }
 
-// This has exactly what belongs to the calls that are leaving, or to those that aren't. It has no
-// new match, and is as urgent as any of those calls was, or was reported to be.
+// This is open, and has exactly what belongs to the calls that are leaving, or to those that
+// aren't. It's as urgent as any of those calls was, or was reported to be.
 spec fn Incident.is_part_of(self, whole: Incident, leaving: [Int], is_leaving: Bool) -> Bool {
+  calls = whole.calls.filter(call => leaving.has(call.id) == is_leaving)
   not @is_closed
     and @people.descriptions
       == whole.people.descriptions.filter(one => leaving.has(one.call_id) == is_leaving)
+    and @people.matches == whole.people.matches_among(@people.descriptions)
     and @deployments == whole.deployments.filter(one => leaving.has(one.call_id) == is_leaving)
     and @tasks == whole.tasks.filter(one => leaving.has(one.call_id) == is_leaving)
-    and (every pair in @people.matches { whole.people.matches.has(pair) })
-    and (every kept in @calls { leaving.has(kept.id) == is_leaving })
-    and every call in whole.calls {
-      if leaving.has(call.id) == is_leaving {
-        any kept in @calls {
-          kept == Call { ..call, urgency: kept.urgency }
-            and kept.urgency.rank == max(call.urgency.rank, call.reported_urgency.rank)
-        }
-      }
+    and @calls.size == calls.size
+    and every at, kept in @calls {
+      kept == Call { ..calls[at], urgency: kept.urgency }
+        and kept.urgency.rank == max(calls[at].urgency.rank, calls[at].reported_urgency.rank)
     }
 }
 
@@ -279,16 +276,29 @@ pub fn Incident.describe(edit self, id: Int, call_id: Int, name: Text?, details:
 }
 
 pub fn Incident.set_status(edit self, description_id: Int, status: Status) {
+  claim succeeds == not @is_closed
+  claim if succeeds {
+    @people.descriptions == (old @people).with_status(description_id, status)
+  }
+
   @check_open()
   @people.set_status(description_id, status)
 }
 
 pub fn Incident.confirm(edit self, pair: Match) {
+  claim succeeds == (not @is_closed and (old @people).may_match(pair.first_id, pair.second_id))
+  claim if succeeds { @people.matches == (old @people).matches + [pair] }
+
   @check_open()
   @people.confirm(pair)
 }
 
 pub fn Incident.withdraw(edit self, match_id: Int) {
+  claim succeeds == not @is_closed
+  claim if succeeds {
+    @people.matches == (old @people).matches.filter(pair => pair.id != match_id)
+  }
+
   @check_open()
   @people = @people.without_match(match_id)
 }

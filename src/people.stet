@@ -31,6 +31,7 @@ pub type People {
   // Each description's person, who goes by the lowest id among their descriptions.
   pub readonly persons: Map<Int, Int> = Map(),
 }
+  claim @descriptions.all_distinct(one => one.id)
   claim every one in @descriptions { @persons.has(one.id) }
   claim every _, person in @persons { @persons.has(person) }
 
@@ -39,6 +40,15 @@ pub type People {
     every other in @descriptions {
       if one.id != other.id and one.caller_id == other.caller_id {
         @persons.get(one.id) != @persons.get(other.id)
+      }
+    }
+  }
+
+  // Nobody is accounted for in two different ways.
+  claim every one in @descriptions {
+    every other in @descriptions {
+      if @persons.get(one.id) == @persons.get(other.id) {
+        one.status == other.status or one.status == :missing or other.status == :missing
       }
     }
   }
@@ -87,7 +97,7 @@ fn People.listings_of(self, person: Int) -> List<Listing> {
   })
 }
 
-spec fn People.may_match(self, first_id: Int, second_id: Int) -> Bool {
+pub spec fn People.may_match(self, first_id: Int, second_id: Int) -> Bool {
   (first, second) = (@persons.get(first_id), @persons.get(second_id))
   first is not none and second is not none and first != second and every one in @descriptions {
     every other in @descriptions {
@@ -175,7 +185,8 @@ pub fn People.along_with(self, other: People) -> People {
 pub fn People.split(self, call_ids: [Int]) -> (People, People) {
   claim result.0.descriptions == @descriptions.filter(one => not call_ids.has(one.call_id))
   claim result.1.descriptions == @descriptions.filter(one => call_ids.has(one.call_id))
-  claim every pair in result.0.matches + result.1.matches { @matches.has(pair) }
+  claim result.0.matches == @matches_among(result.0.descriptions)
+  claim result.1.matches == @matches_among(result.1.descriptions)
 
   (
     @only(@descriptions.filter(one => not call_ids.has(one.call_id))),
@@ -183,7 +194,17 @@ pub fn People.split(self, call_ids: [Int]) -> (People, People) {
   )
 }
 
+// The matches that have both of their ends among these descriptions.
+pub spec fn People.matches_among(self, descriptions: [Description]) -> [Match] {
+  @matches.filter(pair => {
+    descriptions.any(one => one.id == pair.first_id)
+      and descriptions.any(one => one.id == pair.second_id)
+  })
+}
+
 fn People.only(self, descriptions: [Description]) -> People {
+  claim result.descriptions == descriptions and result.matches == @matches_among(descriptions)
+
   ids = Set.of(descriptions.map(one => one.id))
   People.of(
     descriptions,
@@ -196,6 +217,8 @@ fn People.only(self, descriptions: [Description]) -> People {
 // The status is kept on this description alone. So if a match turns out to be wrong, the person's
 // other descriptions are missing again, and one rescue never accounts for two people.
 pub fn People.set_status(edit self, id: Int, status: Status) {
+  claim @descriptions == (old self).with_status(id, status)
+
   // Nobody else is accounted for by it.
   claim every one in @descriptions {
     if one.id == id {
@@ -211,6 +234,17 @@ pub fn People.set_status(edit self, id: Int, status: Status) {
       one.status = if one.id == id { status } else { :missing }
     }
   }
+}
+
+// The descriptions once this one has the status. Other people's are as they were.
+pub spec fn People.with_status(self, id: Int, status: Status) -> [Description] {
+  @descriptions.map(one => {
+    is_same_person = @persons.get(one.id) == @persons.get(id)
+    Description {
+      ..one,
+      status: if one.id == id { status } else if is_same_person { :missing } else { one.status },
+    }
+  })
 }
 
 // Either this description was accounted for, or one that counts as the same person was.
