@@ -3,6 +3,8 @@ import error
 import json { Json }
 import sql { Row }
 
+part proofs/people
+
 // Anyone who isn't `missing` is accounted for.
 pub type Status = missing | safe | evacuated | deceased | not_involved
 pub Status is Json
@@ -263,10 +265,33 @@ pub fn People.are_all_accounted_for(self) -> Bool {
 
 pub data Person is Json { id: Int, status: Status, descriptions: List<Description> }
 
+// The person has their own descriptions, and the status of those that aren't missing, if any.
+spec fn People.is_shown_as(self, person: Person) -> Bool {
+  person.descriptions == @descriptions.filter(one => @persons.get(one.id) == person.id)
+    and (any one in person.descriptions { one.status == person.status })
+    and every one in person.descriptions { one.status == person.status or one.status == :missing }
+}
+
 pub fn People.list(self) -> List<Person> {
+  // Everyone is listed once, with all of their descriptions, and nobody else is.
+  claim result.all_distinct(person => person.id)
+  claim every one in @descriptions {
+    any person in result { @persons.get(one.id) == person.id }
+  }
+
+  claim every person in result { @is_shown_as(person) }
+
   var list = List<Person>()
   for id, descriptions in @descriptions.group_by(one => @person_of(one.id)) {
+    invariant every person in list { @is_shown_as(person) }
+
     status = descriptions.first_where(one => one.status != :missing)?.status else :missing
+    prove descriptions == @descriptions.filter(one => @persons.get(one.id) == id)
+    prove every one in descriptions { @descriptions.has(one) and @persons.get(one.id) == id }
+    prove descriptions.size > 0
+    prove descriptions[0].status == status or status != :missing
+    prove any one in descriptions { one.status == status }
+    prove every one in descriptions { one.status == status or one.status == :missing }
     list.push(Person { id, status, descriptions })
   }
 
@@ -277,8 +302,43 @@ pub fn People.list(self) -> List<Person> {
 // people, and `at_least` is the most that one caller listed.
 pub data Headcount is Json { at_least: Int, at_most: Int, missing_at_most: Int }
 
+spec fn People.listed_by(self, caller_id: Int) -> [Description] {
+  @descriptions.filter(one => one.caller_id == caller_id)
+}
+
+spec fn People.are_apart(self, group: [Description]) -> Bool {
+  (every one in group { @descriptions.has(one) })
+    and group.all_distinct(one => @persons.get(one.id))
+}
+
 pub fn People.headcount(self) -> Headcount {
+  claim result.at_most == @list().size
+  claim result.missing_at_most == @list().count(person => person.status == :missing)
+  claim every one in @descriptions { @listed_by(one.caller_id).size <= result.at_least }
+  claim if @descriptions.is_empty() {
+    result.at_least == 0
+  } else {
+    any one in @descriptions { @listed_by(one.caller_id).size == result.at_least }
+  }
+
+  // A leader is never told of too few. Take any descriptions, of which no two count as one. There
+  // may be that many people, and if none is accounted for, that many may be missing.
+  claim every group: List<Description> {
+    if @are_apart(group) { group.size <= result.at_most }
+  }
+
+  claim every group: List<Description> {
+    if @are_apart(group) and every one in group { not @is_accounted_for(one) } {
+      group.size <= result.missing_at_most
+    }
+  }
+
+  // It says that nobody is missing just when that's so, and its range is never empty.
+  claim (result.missing_at_most == 0) == every one in @descriptions { @is_accounted_for(one) }
+  claim result.at_least <= result.at_most
+
   list = @list()
+  proof counts_everyone(self, list)
   Headcount {
     at_least: @descriptions.group_by(one => one.caller_id).map((_, listed) => listed.size).max()
       else 0,

@@ -38,6 +38,14 @@ pub data IncidentView is Json {
 
 // Shows the incident that this call is in now.
 pub fn of(edit tx: Tx, call_id: Int) -> IncidentView {
+  claim if succeeds {
+    last store.load(_, asked) returned loaded
+      and asked == call_id
+      and result.headcount == loaded.people.headcount()
+      and result.people == loaded.people.list()
+      and result.urgency == loaded.urgency()
+  }
+
   shown = store.load(edit tx, call_id)
   IncidentView {
     id: shown.id(),
