@@ -8,3 +8,6 @@ limits src/main.stet
   // A table is declared by the one module that writes it.
   only src/access, src/log, src/store, src/teams may use server/tables
   nobody may use db.unchecked
+
+  // A route can't build an incident, and so get round the claims on its changes.
+  only src/incident, src/store may use src/incident.Incident.of

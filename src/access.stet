@@ -52,6 +52,8 @@ pub check Coordinator { pub id: Int }
 pub Coordinator is verbs.Caller<Text> {
   checks = ["not admin", "not dispatcher"]
   fn admit(take by: SignedIn<Text>, _given: (), edit _tx: verbs.NoDatabase) -> Coordinator {
+    claim succeeds == (by.role == Int(Role.coordinator))
+
     if by.role != Int(Role.coordinator) { fail error.forbidden() }
     Coordinator { id: account_id(by) }
   }

@@ -8,16 +8,37 @@ import system
 import server/config
 import server/db { Db, Tx }
 import server/http
-import ./access { Role }
+import ./access { Coordinator, Role }
 import ./accounts
 import ./calls
 import ./coordination
 import ./database
 import ./descriptions
+import ./incident { Incident }
 import ./incident_tasks
 import ./log
+import ./store
 import ./teams
 import ./view
+
+// Whichever route asks for one of these, its caller was let in as a coordinator.
+claim before Incident.merged_with(_, _, _) inside db.change { Coordinator.admit returned _ }
+claim before Incident.separated(_, _, _) inside db.change { Coordinator.admit returned _ }
+claim before Incident.withdraw(_, _) inside db.change { Coordinator.admit returned _ }
+claim before Incident.set_leader(_, _) inside db.change { Coordinator.admit returned _ }
+claim before Incident.set_urgency(_, _) inside db.change { Coordinator.admit returned _ }
+claim before Incident.reopen(_) inside db.change { Coordinator.admit returned _ }
+
+claim before Incident.confirm(_, pair) inside db.change {
+  any Coordinator.admit returned coordinator { pair.confirmed_by == coordinator.id }
+}
+
+// Loading a closed incident calls `close` too, so this one is about what's saved.
+claim before store.save(_, loaded, saved) inside db.change {
+  if saved.any(one => one.is_closed) and not loaded.all(one => one.is_closed) {
+    Coordinator.admit returned _
+  }
+}
 
 fn add_routes(edit router: http.Router<Text>) {
   accounts.add_routes(edit router)
