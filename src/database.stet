@@ -147,5 +147,42 @@ pub Migrations is db.Schema {
         alter table description add name_key text
         """,
     ),
+    db.step(
+      "index_matches_by_second",
+      "create index confirmed_match_by_second on confirmed_match (second_id)",
+    ),
+    // `closed_with_nothing_left` and `same_caller` go by `person_id`. With the next two rules,
+    // descriptions have the same one just when a chain of matches in their incident links them.
+    db_rules.always(
+      "match_is_one_person",
+      "confirmed_match",
+      """
+        (select row(one.person_id, call.incident_id)
+          from description one join call on call.id = one.call_id
+          where one.id = confirmed_match.first_id)
+        = (select row(other.person_id, call.incident_id)
+          from description other join call on call.id = other.call_id
+          where other.id = confirmed_match.second_id)
+        """,
+    ),
+    db_rules.always(
+      "person_is_linked_by_matches",
+      "description",
+      """
+        not exists (
+          with recursive link as (
+            select pair.first_id, pair.second_id
+            from description member join confirmed_match pair on pair.first_id = member.id
+            where member.person_id = description.id
+          ), reached (id) as (
+            select description.id
+            union
+            select case when link.first_id = reached.id then link.second_id else link.first_id end
+            from reached join link on reached.id in (link.first_id, link.second_id)
+          )
+          select 1 from description member
+          where member.person_id = description.id and member.id not in (select reached.id from reached))
+        """,
+    ),
   ]
 }

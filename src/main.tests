@@ -689,32 +689,101 @@ fn admitted(route: Str, clients: [TestClient]) -> List<Text> {
 
 // ## The database's own rules
 
+// Sends the statements as one transaction, as another program might. Returns "saved", the name of
+// the rule that refused them, or the reason for any other refusal.
+fn outcome(statements: [Sql]) -> Text {
+  with db.Pool = db.new_pool(), db.Db = test_db.of_scene() {
+    db.transaction(tx => {
+      for statement in statements { tx.execute(db.unchecked(statement)) }
+    }) catch e {
+      return "{e}".trim_prefix("it broke the rule ")
+    }
+  }
+
+  "saved"
+}
+
 test "the database refuses a write that would break a rule, whoever sends it" {
   with_staff((dora, cora) => {
     _ = call_about(dora, ["red", "blue"])
     _ = [call(dora), call(dora), add_team(cora, "Samedan")]
     _ = [deploy(dora, 2, 1), add_task(dora, 3, "Ring back")]
-    with db.Pool = db.new_pool(), db.Db = test_db.of_scene() {
-      expect is_saved("update incident set leader_id = 3")
-      expect not is_saved("update incident set leader_id = null")
-      expect not is_saved("update description set person_id = 1")
-      for id in 1..=3 {
-        expect not is_saved("update incident set is_closed = true where id = {id}")
-      }
-
-      expect not is_saved("delete from incident")
-      expect not is_saved("delete from description")
-      expect not is_saved("delete from deployment")
-      expect not is_saved("delete from task")
-      expect not is_saved("delete from log_line")
-      expect not is_saved("update log_line set text = ''")
+    expect outcome(["update incident set leader_id = 3"]) == "saved"
+    expect outcome(["update incident set leader_id = null"]) == "it failed"
+    expect outcome(["update description set person_id = 1"]) == "it already exists"
+    expect outcome(["insert into deployment (call_id, team_id, is_back) values (1, 1, false)"])
+      == "it already exists"
+    for id in 1..=3 {
+      expect outcome(["update incident set is_closed = true where id = {id}"])
+        == "closed_with_nothing_left"
     }
+
+    expect outcome(["delete from incident"]) == "a link to another record doesn't allow this change"
+    expect outcome(["delete from description"]) == "description_is_kept"
+    expect outcome(["delete from deployment"]) == "deployment_is_kept"
+    expect outcome(["delete from task"]) == "task_is_kept"
+    expect outcome(["delete from log_line"]) == "log_line_is_kept"
+    expect outcome(["update log_line set text = ''"]) == "log_line_is_final"
   })
 }
 
-fn is_saved(statement: Sql) -> Bool {
-  _ = db.execute(db.unchecked(statement)) catch _ { return false }
-  true
+fn insert_match(first_id: Int, second_id: Int) -> Sql {
+  "insert into confirmed_match (first_id, second_id, confirmed_by) values ({first_id}, {second_id}, 3)"
+}
+
+test "the database counts descriptions as one just when matches in their incident link them" {
+  with_staff((dora, cora) => {
+    merge_three_calls(dora, cora)
+    _ = call_about(dora, ["someone elsewhere"])
+    unlinked: Str = "person_is_linked_by_matches"
+    expect outcome(["update description set person_id = 1 where id = 3"]) == unlinked
+    expect outcome([insert_match(1, 3)]) == "match_is_one_person"
+    expect outcome([insert_match(1, 5), "update description set person_id = 1 where id = 5"])
+      == "match_is_one_person"
+
+    // Here there are enough matches, but none of them leads to description 1.
+    join: Sql = "update description set person_id = 1 where id in (3, 4)"
+    expect outcome([join, insert_match(3, 4), insert_match(4, 3)]) == unlinked
+
+    // A chain is followed in both directions, and can't lose a link or be cut by a separation.
+    expect outcome([join, insert_match(4, 1), insert_match(4, 3)]) == "saved"
+    expect outcome(["delete from confirmed_match where second_id = {each(1, 3)}"]) == unlinked
+    expect outcome(["update description set person_id = 3 where id = 3"]) == "match_is_one_person"
+    expect outcome(["update call set incident_id = 4 where id = {each(2, 3)}"])
+      == "match_is_one_person"
+    expect headcount(dora, 1) == [2, 2, 2]
+  })
+}
+
+test "the database lets nothing unaccounted for into a closed incident" {
+  with_staff((dora, cora) => {
+    // Incident 1 is closed over two descriptions of one person, and the next three are open.
+    _ = [call_about(dora, ["red jacket"]), call_about(dora, ["my son"]), call_about(dora, ["lost"])]
+    _ = [call(dora), call(dora), add_team(cora, "Samedan"), add_team(cora, "Pontresina")]
+    _ = [deploy(dora, 4, 1), add_task(dora, 5, "Ring back")]
+    _ = [merge(cora, 1, 2), confirm(cora, 1, 2), set_status(dora, 1, "safe")]
+    expect close(cora, 1).status() == 204
+
+    left: Str = "closed_with_nothing_left"
+    describe: Sql = "insert into description (id, call_id, caller_id, person_id, details, status)"
+    expect outcome(["{describe} values (9, 2, 2, 9, 'another', 'missing')"]) == left
+    expect outcome(["insert into deployment (call_id, team_id, is_back) values (2, 2, false)"])
+      == left
+    expect outcome(["insert into task (call_id, text) values (2, 'More')"]) == left
+    expect outcome(["update description set status = 'missing'"]) == left
+    expect outcome(["delete from confirmed_match", "update description set person_id = id"]) == left
+    for id in 3..=5 {
+      expect outcome(["update call set incident_id = 1 where id = {id}"]) == left
+    }
+
+    // Nor can someone who is missing be passed off as the one who was found.
+    expect outcome([
+      "update call set incident_id = 1 where id = 3",
+      "update description set person_id = 1 where id = 3",
+    ]) == "person_is_linked_by_matches"
+
+    expect outcome(["{describe} values (9, 2, 2, 9, 'another', 'safe')"]) == "saved"
+  })
 }
 
 // ## A model
