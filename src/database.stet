@@ -184,5 +184,38 @@ pub Migrations is db.Schema {
           where member.person_id = description.id and member.id not in (select reached.id from reached))
         """,
     ),
+    // Moving or rewriting a row would lose it as surely as deleting it.
+    db_rules.on_update(
+      "description_stays_as_given",
+      "description",
+      """
+        (new.id, new.call_id, new.caller_id, new.name, new.details)
+          is not distinct from (old.id, old.call_id, old.caller_id, old.name, old.details)
+        """,
+    ),
+    db_rules.on_update(
+      "deployment_only_returns",
+      "deployment",
+      """
+        (new.id, new.call_id, new.team_id) = (old.id, old.call_id, old.team_id)
+          and (new.is_back or not old.is_back)
+        """,
+    ),
+    db_rules.on_update(
+      "task_is_only_answered",
+      "task",
+      """
+        (new.id, new.call_id, new.text) = (old.id, old.call_id, old.text)
+          and (old.answer is null or new.answer = old.answer)
+        """,
+    ),
+    // `closed_with_nothing_left` takes any other word than 'missing' to mean accounted for.
+    db.step(
+      "check_statuses",
+      """
+        alter table description add constraint status_is_known
+          check (status in ('missing', 'safe', 'evacuated', 'deceased', 'not_involved'))
+        """,
+    ),
   ]
 }

@@ -7,6 +7,7 @@ import tasks
 import server/db { Schema }
 import server/scenarios { Reply, TestClient, anonymous, as_user }
 import server/test_db
+import ./people
 
 with scenarios
 
@@ -724,6 +725,32 @@ test "the database refuses a write that would break a rule, whoever sends it" {
     expect outcome(["delete from task"]) == "task_is_kept"
     expect outcome(["delete from log_line"]) == "log_line_is_kept"
     expect outcome(["update log_line set text = ''"]) == "log_line_is_final"
+  })
+}
+
+test "the database refuses to move or rewrite a description, a deployment or a task" {
+  with_staff((dora, cora) => {
+    _ = [call_about(dora, ["red"]), call_about(dora, [], `,"same_caller_as":1`)]
+    _ = [add_team(cora, "Samedan"), add_team(cora, "Pontresina")]
+    _ = [deploy(dora, 1, 1), add_task(dora, 1, "Ring back")]
+    expect outcome(["update description set call_id = 2"]) == "description_stays_as_given"
+    expect outcome(["update description set name = 'Urs'"]) == "description_stays_as_given"
+    expect outcome(["update description set details = 'blue'"]) == "description_stays_as_given"
+    expect outcome(["update description set status = 'Missing'"]) == "a value is invalid"
+    for status in people.Status.all {
+      expect outcome(["update description set status = {status}"]) == "saved"
+    }
+
+    expect outcome(["update deployment set call_id = 2"]) == "deployment_only_returns"
+    expect outcome(["update deployment set team_id = 2"]) == "deployment_only_returns"
+    expect outcome(["update deployment set is_back = true"]) == "saved"
+    expect outcome(["update deployment set is_back = false"]) == "deployment_only_returns"
+
+    expect outcome(["update task set call_id = 2"]) == "task_is_only_answered"
+    expect outcome(["update task set text = 'Nothing'"]) == "task_is_only_answered"
+    expect outcome(["update task set answer = 'Yes'"]) == "saved"
+    expect outcome(["update task set answer = 'No'"]) == "task_is_only_answered"
+    expect outcome(["update task set answer = null"]) == "task_is_only_answered"
   })
 }
 
