@@ -106,6 +106,41 @@ test "a call that makes no sense is refused" {
   })
 }
 
+test "a call's times may be five minutes ahead, and no more" {
+  with_staff((dora, _) => {
+    now = Clock.now()
+    expect call(dora, "\"received_at\":\"{now + 5m + 5s}\"").status() == 400
+    expect call(dora, "\"received_at\":\"{now + 5m}\"").status() == 201
+
+    received = `"received_at":"2027-03-01T08:00:00Z"`
+    expect call(dora, received + `,"happened_at":"2027-03-01T08:05:01Z"`).status() == 400
+    expect call(dora, received + `,"happened_at":"2027-03-01T08:05:00Z"`).status() == 201
+  })
+}
+
+fn listing(count: Size, details: Str = "someone") -> Text {
+  `"people":[` + List.filled(count, json.object().put("details", details).finish()).join(",") + "]"
+}
+
+test "a call is taken up to each limit, and refused past it" {
+  with_staff((dora, _) => {
+    expect call(dora, listing(200)).int_at("incident.headcount.at_least") == 200
+    expect call(dora, listing(201)).status() == 400
+    expect call(dora, place: "ü".repeat(200)).status() == 201
+    expect call(dora, place: "ü".repeat(201)).status() == 400
+    expect call(dora, listing(1, "ü".repeat(2_000))).status() == 201
+    expect call(dora, listing(1, "ü".repeat(2_001))).status() == 400
+
+    // Postgres can't store this character.
+    expect call(dora, place: `a\u0000b`).status() == 400
+
+    body = `{"relation":"witness","summary":"A fall","place":"Here","urgency":"low"}`
+    expect dora.post("/calls", body.pad_end(65_536)).status() == 201
+    expect dora.post("/calls", body.pad_end(65_537)).status() == 413
+    expect dora.get("/incidents").int_at("items.size") == 4
+  })
+}
+
 test "a caller who rings again is known by their number, or by the dispatcher's word" {
   with_staff((dora, _) => {
     callers = [
@@ -551,6 +586,27 @@ test "an incident from over a day before is suggested only while it's open" {
     _ = call(dora, `"happened_at":"2027-02-21T12:00:01Z"`)
     expect suggested(dora, 1) == ["3 [same_place,close_in_time]"]
     expect suggested(dora, 3).has("1 [same_place,close_in_time]")
+  })
+}
+
+test "the 20 suggestions with the most reasons are shown, the nearest first among equals" {
+  with_staff((dora, _) => {
+    _ = call(dora, `"east":2600000,"north":1200000`)
+
+    // Calls 2 to 23 are only nearby, and neither the oldest nor the newest is the nearest.
+    by_distance: List<Int> = [
+      9, 23, 2, 16, 4, 20, 11, 7, 18, 13, 22, 5, 15, 3, 10, 21, 8, 17, 12, 6, 19, 14,
+    ]
+    for id in 2..=23 {
+      meters = 10 * (by_distance.find(id) else panic("each is listed"))
+      _ = call(dora, "\"east\":{2_600_000 + meters},\"north\":1200000", place: "Hut {id}")
+    }
+
+    // This one is further off than any, but it's at the same place too.
+    _ = call(dora, `"east":2602000,"north":1200000`)
+    expect suggested(dora, 1)
+      == ["24 [nearby,same_place,close_in_time]"]
+        + by_distance[..19].map(id => "{id} [nearby,close_in_time]")
   })
 }
 
