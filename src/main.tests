@@ -7,6 +7,7 @@ import tasks
 import server/db { Schema }
 import server/scenarios { Reply, TestClient, anonymous, as_user }
 import server/test_db
+import ./model { Model, Step }
 import ./people
 
 with scenarios
@@ -870,220 +871,37 @@ test "the database lets nothing unaccounted for into a closed incident" {
 }
 
 // ## A model
-// This is written from SPEC.md and NOTES.md, and calls nothing of the server's. It always has the
-// same four calls and six descriptions, and each list is in the order of their ids.
 
-const model_callers = [1, 2, 3, 1]
-const model_urgencies = ["low", "critical", "medium", "high"]
-const model_call_of = [1, 1, 2, 3, 3, 4]
-
-// A deployment or a task.
-data Errand { id: Int, call_id: Int, is_task: Bool, is_done: Bool = false }
-data Link { id: Int, ends: List<Int> }
-
-data Model {
-  groups: List<List<Int>> = [[1], [2], [3], [4]],
-  closed_calls: Set<Int> = Set(),
-  found: Set<Int> = Set(),
-  links: List<Link> = [],
-  errands: List<Errand> = [],
-}
-
-fn Model.group(self, call_id: Int) -> List<Int> {
-  @groups.first_where(group => group.has(call_id)) else panic("every call is in a group")
-}
-
-fn Model.regroup(edit self, groups: [List<Int>]) {
-  @groups.retain(old_group => not groups.any(group => group.has(old_group[0])))
-  for group in groups { @groups.push(group.sorted()) }
-}
-
-// All the descriptions that links lead to from this one.
-fn Model.person(self, id: Int) -> List<Int> {
-  var reached: List<Int> = [id]
-  for _ in model_call_of {
-    for link in @links {
-      if link.ends.any(end => reached.has(end)) {
-        for end in link.ends { reached.push_unique(end) }
-      }
-    }
-  }
-
-  reached.sorted()
-}
-
-fn Model.persons(self, call_id: Int) -> List<List<Int>> {
-  var persons = List<List<Int>>()
-  for at, own_call in model_call_of {
-    if @group(call_id).has(own_call) { persons.push_unique(@person(at + 1)) }
-  }
-
-  persons
-}
-
-fn Model.missing(self, call_id: Int) -> Int {
-  @persons(call_id).count(person => not person.any(id => @found.has(id)))
-}
-
-fn Model.open_errands(self, call_id: Int) -> List<Errand> {
-  @errands.filter(errand => @group(call_id).has(errand.call_id) and not errand.is_done)
-}
-
-fn model_caller_of(id: Int) -> Int { model_callers[model_call_of[id - 1] - 1] }
-
-// Expects the request to have worked if it's allowed, and otherwise to be a conflict.
-fn worked(reply: Reply, is_allowed: Bool) -> Bool {
-  expect if is_allowed { reply.status() < 300 } else { reply.status() == 409 }
-  is_allowed
-}
-
-type Step =
-  | merge
-  | separate
-  | confirm
-  | withdraw
-  | find
-  | lose
-  | start_errand
-  | finish_errand
-  | close
-  | reopen
-
-// Takes one step on the server and in the model, and returns whether it was allowed.
-fn Model.take_step(edit self, cora: TestClient, step: Step, edit rng: random.Rng) -> Bool {
-  (id, other_id) = (rng.below(6) + 1, rng.below(6) + 1)
-  (call_id, other_call_id) = (model_call_of[id - 1], model_call_of[other_id - 1])
-  (group, is_open) = (@group(call_id), not @closed_calls.has(call_id))
-  match step {
-    :merge => {
-      if not worked(merge(cora, call_id, other_call_id), not group.has(other_call_id)) {
-        return false
-      }
-
-      both = group + @group(other_call_id)
-      @regroup([copy both])
-      @closed_calls.retain(closed => not both.has(closed))
-    }
-    :separate => {
-      leaving = group.filter(one => one == call_id or one == other_call_id)
-      if not worked(separate(cora, call_id, leaving), is_open and leaving != group) { return false }
-      @regroup([group.filter(one => not leaving.has(one)), copy leaving])
-      @links.retain(link => link.ends.count(end => leaving.has(model_call_of[end - 1])) != 1)
-    }
-    :confirm => {
-      callers = (@person(id) + @person(other_id)).map(model_caller_of)
-      reply = confirm(cora, id, other_id)
-      if not worked(
-        reply,
-        is_open and group.has(other_call_id) and Set.of(callers).size == callers.size,
-      ) {
-        return false
-      }
-
-      @links.push(Link { id: reply.int_at("id"), ends: [id, other_id] })
-    }
-    :withdraw => {
-      at = @links.find_where(link => link.ends.has(id)) else return false
-      if not worked(cora.delete("/matches/{@links[at].id}"), is_open) { return false }
-      @links.remove(at)
-    }
-    :find | :lose => {
-      if not worked(set_status(cora, id, if step == :find { "safe" } else { "missing" }), is_open) {
-        return false
-      }
-
-      for same in @person(id) { @found.swap_remove(same) }
-      if step == :find { @found.add(id) }
-    }
-    :start_errand => {
-      is_task = rng.below(2) == 0
-      is_team_free = @errands.all(errand => errand.is_task or errand.is_done)
-      reply = if is_task { add_task(cora, call_id, "Ask") } else { deploy(cora, call_id, 1) }
-      if not worked(reply, is_open and (is_task or is_team_free)) { return false }
-      @errands.push(Errand { id: reply.int_at("id"), call_id, is_task })
-    }
-    :finish_errand => {
-      edit errand = @errands.first_where(one => not one.is_done) else return false
-      reply = if errand.is_task {
-        answer(cora, errand.id, "Yes")
-      } else {
-        cora.post("/deployments/{errand.id}/return", "")
-      }
-
-      errand.is_done = worked(reply, true)
-    }
-    :close => {
-      if not worked(
-        close(cora, call_id),
-        is_open and @missing(call_id) == 0 and @open_errands(call_id).is_empty(),
-      ) {
-        return false
-      }
-
-      @closed_calls.extend(group)
-    }
-    :reopen => {
-      if not worked(cora.post("/incidents/{call_id}/reopen", ""), not is_open) { return false }
-      @closed_calls.retain(closed => not group.has(closed))
-    }
-  }
-
-  true
-}
-
-fn ids_at(reply: Reply, list: Str) -> List<Int> {
-  List.filled_by(reply.int_at("{list}.size"), at => reply.int_at("{list}.{at}.id"))
-}
-
-fn Model.compare(self, cora: TestClient, group: List<Int>) {
-  id = group[0]
-  shown = cora.get("/incidents/{id}")
-  expect shown.int_at("id") == id and ids_at(shown, "calls") == group
-  expect shown.json_at("is_closed") == "{@closed_calls.has(id)}"
-  expect ["critical", "high", "medium", "low"].first_where(
-    urgency => group.any(one => model_urgencies[one - 1] == urgency)
-  ) == shown.text_at("urgency")
-
-  persons = @persons(id)
-  expect List.filled_by(
-    shown.int_at("people.size"),
-    at => ids_at(shown, "people.{at}.descriptions"),
-  ) == persons
-  callers = persons.flat_map(person => person.map(model_caller_of))
-  expect callers.map(caller => callers.count(one => one == caller)).max()
-    == shown.int_at("headcount.at_least")
-  expect shown.int_at("headcount.at_most") == persons.size
-  expect shown.int_at("headcount.missing_at_most") == @missing(id)
-
-  errands = @errands.filter(errand => group.has(errand.call_id))
-  expect ids_at(shown, "tasks") == errands.filter(one => one.is_task).map(one => one.id)
-  expect ids_at(shown, "deployments") == errands.filter(one => not one.is_task).map(one => one.id)
-}
-
-test "the server agrees with the model through a long night" {
-  set_time_limit(5m)
-  var rng = random.new(each(1, 2, 3))
-  with_staff((_, cora) => {
-    _ = add_team(cora, "Samedan")
-    for at, caller in model_callers {
-      listed = model_call_of.filter(id => id == at + 1).map(_ => `{"details":"someone"}`).join(",")
-      _ = call(
-        cora,
-        "\"phone\":\"079 {caller}\",\"people\":[{listed}]",
-        urgency: model_urgencies[at],
-      )
-    }
-
-    // Some steps are listed again, or incidents would seldom get far enough to close.
-    steps =
-      Step.all.map(step => step) + [:confirm, :confirm, :find, :find, :find, :finish_errand, :close]
-    var model = Model {}, allowed = Set<Step>()
-    for _ in 0..300 {
+// Takes random steps on the server and in the model, and compares the two after each. Returns the
+// kinds of step that were allowed, and the codes of the refusals.
+fn run_night(seed: Int, length: Size) -> (Set<Step>, Set<Text>) {
+  // Some steps are listed again, or incidents would seldom get far enough to close.
+  steps = Step.all.map(step => step)
+    + [:record_call, :merge, :confirm, :confirm, :confirm, :find, :come_back, :answer, :close]
+  var rng = random.new(seed), expected = Model.new(), allowed = Set<Step>()
+  with_staff((dora, cora) => {
+    for id in model.team_ids { expect add_team(cora, "Team {id}").int_at("id") == id }
+    for _ in 0..length {
       step = steps[rng.below(steps.size)]
-      if model.take_step(cora, step, edit rng) { allowed.add(step) }
-      for group in model.groups { model.compare(cora, group) }
-    }
+      if expected.take_step(cora, step, edit rng) { allowed.add(step) }
 
-    expect allowed.size == Step.all.size
+      expected.compare(dora, edit rng)
+    }
   })
+
+  (allowed, expected.refusals_seen)
+}
+
+test "the server agrees with the model through three long nights" {
+  set_time_limit(5m)
+  var refusals = Set<Text>()
+  for seed in 1..=3 {
+    (allowed, refused) = run_night(seed, 300)
+    expect allowed.size == Step.all.size
+    refusals.add_all(refused)
+  }
+
+  for code in ["same_caller", "closed", "person_missing", "team_is_out", "task_unanswered"] {
+    expect refusals.has(code)
+  }
 }
