@@ -877,16 +877,31 @@ test "the database lets nothing unaccounted for into a closed incident" {
 fn run_night(seed: Int, length: Size) -> (Set<Step>, Set<Text>) {
   // Some steps are listed again, or incidents would seldom get far enough to close.
   steps = Step.all.map(step => step)
-    + [:record_call, :merge, :confirm, :confirm, :confirm, :find, :come_back, :answer, :close]
+    + [:record_call, :merge, :confirm, :confirm, :confirm, :find, :come_back, :answer]
+    + [:close, :close, :reopen]
   var rng = random.new(seed), expected = Model.new(), allowed = Set<Step>()
   with_staff((dora, cora) => {
+    members = [
+      model.Member { id: 2, client: dora },
+      model.Member { id: 3, client: cora },
+      model.Member { id: 4, client: add_member("Curdin", "coordinator") },
+    ]
     for id in model.team_ids { expect add_team(cora, "Team {id}").int_at("id") == id }
-    for _ in 0..length {
+    var taken = 0
+    while taken < length {
       step = steps[rng.below(steps.size)]
-      if expected.take_step(cora, step, edit rng) { allowed.add(step) }
+      by = members[if step.is_for_coordinators() { 1 + rng.below(2) } else { rng.below(3) }]
+      match expected.take_step(by, step, edit rng) {
+        :done => allowed.add(step)
+        :refused => {}
+        :skipped => continue
+      }
 
+      taken += 1
       expected.compare(dora, edit rng)
     }
+
+    expected.compare_whole_logs(dora)
   })
 
   (allowed, expected.refusals_seen)
@@ -897,7 +912,7 @@ test "the server agrees with the model through three long nights" {
   var refusals = Set<Text>()
   for seed in 1..=3 {
     (allowed, refused) = run_night(seed, 300)
-    expect allowed.size == Step.all.size
+    expect Step.all.filter(step => not allowed.has(step)) == []
     refusals.add_all(refused)
   }
 

@@ -8,16 +8,22 @@ import server/scenarios { Reply, TestClient }
 const max_calls = 6
 const max_descriptions = 9
 pub const team_ids = [1, 2, 3]
+const leader_ids = [2, 3, 4]
+
+fn name_of(leader_id: Int) -> Text { ["Dora", "Cora", "Curdin"][leader_id - 2] }
 
 const urgencies = ["low", "medium", "high", "critical"]
 const accounted_for = ["safe", "evacuated", "deceased", "not_involved"]
 
-data Call { id: Int, caller_id: Int, phone: Int?, urgency: Text }
+pub data Member { id: Int, client: TestClient }
+
+data Call { id: Int, caller_id: Int, phone: Int?, reported_urgency: Text, urgency: Text }
 data Description is Json { id: Int, call_id: Int, caller_id: Int, details: Text, status: Text }
-data Match is Json { id: Int, first_id: Int, second_id: Int }
+data Match is Json { id: Int, first_id: Int, second_id: Int, confirmed_by: Int }
 data Deployment is Json { id: Int, call_id: Int, team_id: Int, is_back: Bool }
 data Task is Json { id: Int, call_id: Int, text: Text, answer: Text? }
-data Incident { call_ids: List<Int>, is_closed: Bool = false }
+data Incident { call_ids: List<Int>, leader_id: Int, is_closed: Bool = false }
+data Line is Json { incident_id: Int, author_id: Int, kind: Text, text: Text }
 
 pub type Model {
   calls: List<Call> = [],
@@ -26,6 +32,7 @@ pub type Model {
   deployments: List<Deployment> = [],
   tasks: List<Task> = [],
   incidents: List<Incident> = [],
+  log: List<(List<Int>, Line)> = [],  // with the calls that each line is about
   pub readonly refusals_seen: Set<Text> = Set(),
 }
 
@@ -47,6 +54,16 @@ fn Model.incident(self, call_id: Int) -> Incident {
 fn Model.put(edit self, incidents: [Incident]) {
   @incidents.retain(was => not incidents.any(now => now.call_ids.has(was.call_ids[0])))
   @incidents.extend(incidents)
+}
+
+fn Model.write(edit self, by: Member, call_id: Int, kind: Str, text: Str) {
+  call_ids = @incident(call_id).call_ids
+  line = Line { incident_id: call_ids[0], author_id: by.id, kind, text }
+  @log.push((call_ids, line))
+}
+
+fn highest(among: [Text]) -> Text {
+  urgencies.last_where(urgency => among.any(one => one == urgency)) else panic("there's one")
 }
 
 // All the descriptions that matches lead to from this one.
@@ -83,14 +100,20 @@ pub type Step =
   | answer
   | close
   | reopen
+  | set_leader
+  | set_urgency
+  | note
 
-// The server refused a step, and the model agrees.
-type Refused {}
+pub fn Step.is_for_coordinators(self) -> Bool {
+  self is :merge | :separate | :confirm | :withdraw | :close | :reopen | :set_leader | :set_urgency
+}
 
-// There's nothing yet to take the step on, or the night has enough of what it adds.
-type Skipped {}
+// A step is skipped if there's nothing yet to take it on, or the night has enough of what it adds.
+pub type Outcome = done | refused | skipped
 
-fn pick<T: Copy>(edit rng: Rng, items: [T]) -> T { copy rng.choice(items) else fail Skipped {} }
+fn pick<T: Copy>(edit rng: Rng, items: [T]) -> T {
+  copy rng.choice(items) else fail Outcome.skipped
+}
 
 // Usually picks one that suits the step, or most steps would be refused.
 fn pick_suited<T: Copy>(edit rng: Rng, items: [T], suits: fn(T) -> Bool) -> T {
@@ -109,31 +132,34 @@ fn Model.check(edit self, reply: Reply, refusals: [(Text, Bool)]) {
 
   expect reply.status() == 409 and codes.has(reply.text_at("code"))
   @refusals_seen.add(reply.text_at("code"))
-  fail Refused {}
+  fail Outcome.refused
 }
 
-// Takes one step on the server and in the model, and returns whether it changed anything.
-pub fn Model.take_step(edit self, cora: TestClient, step: Step, edit rng: Rng) -> Bool {
+// Takes one step on the server and in the model.
+pub fn Model.take_step(edit self, by: Member, step: Step, edit rng: Rng) -> Outcome {
   match step {
-    :record_call => @record_call(cora, edit rng)
-    :describe => @describe(cora, edit rng)
-    :merge => @merge(cora, edit rng)
-    :separate => @separate(cora, edit rng)
-    :confirm => @confirm(cora, edit rng)
-    :withdraw => @withdraw(cora, edit rng)
-    :find => @set_status(cora, pick_suited(edit rng, accounted_for, is_usual), edit rng)
-    :lose => @set_status(cora, "missing", edit rng)
-    :deploy => @deploy(cora, edit rng)
-    :come_back => @come_back(cora, edit rng)
-    :add_task => @add_task(cora, edit rng)
-    :answer => @answer(cora, edit rng)
-    :close => @close(cora, edit rng)
-    :reopen => @reopen(cora, edit rng)
-  } catch _ {
-    return false
+    :record_call => @record_call(by, edit rng)
+    :describe => @describe(by, edit rng)
+    :merge => @merge(by, edit rng)
+    :separate => @separate(by, edit rng)
+    :confirm => @confirm(by, edit rng)
+    :withdraw => @withdraw(by, edit rng)
+    :find => @set_status(by, pick_suited(edit rng, accounted_for, is_usual), edit rng)
+    :lose => @set_status(by, "missing", edit rng)
+    :deploy => @deploy(by, edit rng)
+    :come_back => @come_back(by, edit rng)
+    :add_task => @add_task(by, edit rng)
+    :answer => @answer(by, edit rng)
+    :close => @close(by, edit rng)
+    :reopen => @reopen(by, edit rng)
+    :set_leader => @set_leader(by, edit rng)
+    :set_urgency => @set_urgency(by, edit rng)
+    :note => @note(by, edit rng)
+  } catch outcome {
+    return outcome
   }
 
-  true
+  :done
 }
 
 // People who were accounted for in different ways can't be matched, so most are safe.
@@ -153,8 +179,8 @@ data NewCall is Json {
 
 fn any_person(edit rng: Rng) -> NewPerson { NewPerson { details: "jacket {rng.below(1_000)}" } }
 
-fn Model.record_call(edit self, cora: TestClient, edit rng: Rng) {
-  if @calls.size == max_calls { fail Skipped {} }
+fn Model.record_call(edit self, by: Member, edit rng: Rng) {
+  if @calls.size == max_calls { fail Outcome.skipped }
   phone: Int? = if rng.below(3) > 0 { rng.below(5) } else { none }
   named: Call? = if rng.below(5) == 0 { pick(edit rng, @calls) } else { none }
   new = NewCall {
@@ -164,7 +190,7 @@ fn Model.record_call(edit self, cora: TestClient, edit rng: Rng) {
     people: List.filled_by(rng.below(3), _ => any_person(edit rng)),
   }
 
-  reply = cora.post("/calls", json.encode(new))
+  reply = by.client.post("/calls", json.encode(new))
   known = @calls.first_where(call => phone is not none and call.phone == phone)?.caller_id
   @check(reply, [
     ("another_caller", named is some(call) and known is some(other) and call.caller_id != other),
@@ -172,8 +198,9 @@ fn Model.record_call(edit self, cora: TestClient, edit rng: Rng) {
 
   id = reply.int_at("call_id")
   caller_id = named?.caller_id else known else id
-  @calls.push(Call { id, caller_id, phone, urgency: new.urgency })
-  @incidents.push(Incident { call_ids: [id] })
+  @calls.push(Call { id, caller_id, phone, reported_urgency: new.urgency, urgency: new.urgency })
+  @incidents.push(Incident { call_ids: [id], leader_id: by.id })
+  @write(by, id, "call", "Call {id}, {new.place}: {new.summary}")
   for at, person in new.people {
     @add_description(reply.int_at("incident.people.{at}.id"), id, person)
   }
@@ -192,34 +219,40 @@ fn Model.add_description(edit self, id: Int, call_id: Int, new: NewPerson) {
 
 fn Model.closed(self, call_id: Int) -> (Text, Bool) { ("closed", @incident(call_id).is_closed) }
 
-fn Model.describe(edit self, cora: TestClient, edit rng: Rng) {
-  if @descriptions.size >= max_descriptions { fail Skipped {} }
+fn Model.describe(edit self, by: Member, edit rng: Rng) {
+  if @descriptions.size >= max_descriptions { fail Outcome.skipped }
   (call, new) = (pick(edit rng, @calls), any_person(edit rng))
-  reply = cora.post("/calls/{call.id}/people", json.encode(new))
+  reply = by.client.post("/calls/{call.id}/people", json.encode(new))
   @check(reply, [@closed(call.id)])
-  @add_description(reply.int_at("id"), call.id, new)
+  id = reply.int_at("id")
+  @add_description(id, call.id, new)
+  @write(by, call.id, "person", "Description {id} added to call {call.id}: {new.details}")
 }
 
-fn Model.merge(edit self, cora: TestClient, edit rng: Rng) {
+fn Model.merge(edit self, by: Member, edit rng: Rng) {
   (id, other_id) = (pick(edit rng, @calls).id, pick(edit rng, @calls).id)
   (one, other) = (@incident(id), @incident(other_id))
-  body = json.object().put("incident_id", other_id).put("leader_id", 3).finish()
-  reply = cora.post("/incidents/{id}/merge", body)
+  leader_id = pick(edit rng, leader_ids)
+  body = json.object().put("incident_id", other_id).put("leader_id", leader_id).finish()
+  reply = by.client.post("/incidents/{id}/merge", body)
   @check(reply, [("already_merged", one == other)])
 
   call_ids = (one.call_ids + other.call_ids).sorted()
   expect reply.int_at("id") == call_ids[0]
-  @put([Incident { call_ids }])
+  @put([Incident { call_ids, leader_id }])
+  numbers = "{one.call_ids[0]} and {other.call_ids[0]}"
+  @write(by, id, "merge", "Incidents {numbers} merged, led by {name_of(leader_id)}")
 }
 
-fn Model.separate(edit self, cora: TestClient, edit rng: Rng) {
+fn Model.separate(edit self, by: Member, edit rng: Rng) {
   id = pick(edit rng, @calls).id
   whole = @incident(id)
   var leaving = whole.call_ids.filter(_ => rng.below(2) == 0)
   if rng.below(5) == 0 { leaving.push_unique(pick(edit rng, @calls).id) }
   staying = whole.call_ids.filter(one => not leaving.has(one))
-  body = json.object().put("call_ids", leaving).put("leader_id", 2).finish()
-  reply = cora.post("/incidents/{id}/separate", body)
+  leader_id = pick(edit rng, leader_ids)
+  body = json.object().put("call_ids", leaving).put("leader_id", leader_id).finish()
+  reply = by.client.post("/incidents/{id}/separate", body)
   @check(reply, [
     @closed(id),
     ("not_in_incident", leaving.any(one => not whole.call_ids.has(one))),
@@ -230,10 +263,21 @@ fn Model.separate(edit self, cora: TestClient, edit rng: Rng) {
   expect reply.int_at("remaining_id") == staying[0] and reply.int_at("separated_id") == leaving[0]
   gone = @descriptions.filter(one => leaving.has(one.call_id)).map(one => one.id)
   @matches.retain(pair => gone.has(pair.first_id) == gone.has(pair.second_id))
-  @put([Incident { call_ids: staying }, Incident { call_ids: leaving }])
+  for edit call in @calls {
+    if whole.call_ids.has(call.id) {
+      call.urgency = highest([call.urgency, call.reported_urgency])
+    }
+  }
+
+  sides = "incident {staying[0]}, and incident {leaving[0]}"
+  @write(by, id, "separation", "Separated into {sides} led by {name_of(leader_id)}")
+  @put([
+    Incident { call_ids: staying, leader_id: whole.leader_id },
+    Incident { call_ids: leaving, leader_id },
+  ])
 }
 
-fn Model.confirm(edit self, cora: TestClient, edit rng: Rng) {
+fn Model.confirm(edit self, by: Member, edit rng: Rng) {
   first = pick_suited(edit rng, @descriptions, one => {
     @incident(one.call_id).call_ids.size > 1 and not @incident(one.call_id).is_closed
   })
@@ -248,7 +292,7 @@ fn Model.confirm(edit self, cora: TestClient, edit rng: Rng) {
   both = @same_person(first.id) + @same_person(second.id)
   is_one = @same_person(first.id).has(second)
   body = json.object().put("first_id", first.id).put("second_id", second.id).finish()
-  reply = cora.post("/matches", body)
+  reply = by.client.post("/matches", body)
   @check(reply, [
     @closed(first.call_id),
     ("different_incidents", not incident.call_ids.has(second.call_id)),
@@ -256,23 +300,32 @@ fn Model.confirm(edit self, cora: TestClient, edit rng: Rng) {
     ("same_caller", not is_one and Set.of(both.map(one => one.caller_id)).size < both.size),
     ("statuses_differ", accounted_for.count(status => both.any(one => one.status == status)) > 1),
   ])
-  @matches.push(Match { id: reply.int_at("id"), first_id: first.id, second_id: second.id })
+  @matches.push(Match {
+    id: reply.int_at("id"),
+    first_id: first.id,
+    second_id: second.id,
+    confirmed_by: by.id,
+  })
+
+  @write(by, first.call_id, "matching", "Descriptions {first.id} and {second.id} are one person")
 }
 
-fn Model.withdraw(edit self, cora: TestClient, edit rng: Rng) {
+fn Model.withdraw(edit self, by: Member, edit rng: Rng) {
   pair = pick(edit rng, @matches)
   call_id = @description(pair.first_id).call_id
-  @check(cora.delete("/matches/{pair.id}"), [@closed(call_id)])
+  @check(by.client.delete("/matches/{pair.id}"), [@closed(call_id)])
   @matches.retain(other => other != pair)
+  text = "Descriptions {pair.first_id} and {pair.second_id} no longer count as one person"
+  @write(by, call_id, "matching", text)
 }
 
-fn Model.set_status(edit self, cora: TestClient, status: Str, edit rng: Rng) {
+fn Model.set_status(edit self, by: Member, status: Str, edit rng: Rng) {
   named = pick_suited(edit rng, @descriptions, one => {
     (@person(one.id).status == "missing") != (status == "missing")
   })
 
   body = json.object().put("status", status).finish()
-  @check(cora.put("/descriptions/{named.id}/status", body), [@closed(named.call_id)])
+  @check(by.client.put("/descriptions/{named.id}/status", body), [@closed(named.call_id)])
 
   same = @same_person(named.id)
   for edit one in @descriptions {
@@ -280,66 +333,112 @@ fn Model.set_status(edit self, cora: TestClient, status: Str, edit rng: Rng) {
       one.status = if one.id == named.id { status } else { "missing" }
     }
   }
+
+  @write(by, named.call_id, "person", "Description {named.id}: {status}")
 }
 
-fn Model.deploy(edit self, cora: TestClient, edit rng: Rng) {
+fn Model.deploy(edit self, by: Member, edit rng: Rng) {
   (call_id, team_id) = (pick(edit rng, @calls).id, pick(edit rng, team_ids))
   body = json.object().put("team_id", team_id).finish()
-  reply = cora.post("/incidents/{call_id}/deployments", body)
+  reply = by.client.post("/incidents/{call_id}/deployments", body)
   is_out = @deployments.any(one => one.team_id == team_id and not one.is_back)
   @check(reply, [@closed(call_id), ("team_is_out", is_out)])
   @deployments.push(Deployment { id: reply.int_at("id"), call_id, team_id, is_back: false })
+  @write(by, call_id, "team", "Team {team_id} deployed")
 }
 
-fn Model.come_back(edit self, cora: TestClient, edit rng: Rng) {
+fn Model.come_back(edit self, by: Member, edit rng: Rng) {
   named = pick_suited(edit rng, @deployments, one => not one.is_back)
-  reply = cora.post("/deployments/{named.id}/return", "")
+  reply = by.client.post("/deployments/{named.id}/return", "")
   @check(reply, [@closed(named.call_id), ("already_back", named.is_back)])
   for edit one in @deployments {
     if one.id == named.id { one.is_back = true }
   }
+
+  @write(by, named.call_id, "team", "Team {named.team_id} is back")
 }
 
-fn Model.add_task(edit self, cora: TestClient, edit rng: Rng) {
+fn Model.add_task(edit self, by: Member, edit rng: Rng) {
   (call_id, text) = (pick(edit rng, @calls).id, "Ask {rng.below(1_000)}")
-  reply = cora.post("/incidents/{call_id}/tasks", json.object().put("text", text).finish())
+  reply = by.client.post("/incidents/{call_id}/tasks", json.object().put("text", text).finish())
   @check(reply, [@closed(call_id)])
-  @tasks.push(Task { id: reply.int_at("id"), call_id, text, answer: none })
+  id = reply.int_at("id")
+  @tasks.push(Task { id, call_id, text, answer: none })
+  @write(by, call_id, "task", "Task {id}: {text}")
 }
 
-fn Model.answer(edit self, cora: TestClient, edit rng: Rng) {
+fn Model.answer(edit self, by: Member, edit rng: Rng) {
   named = pick_suited(edit rng, @tasks, task => task.answer is none)
   text = "They say {rng.below(1_000)}"
-  reply = cora.post("/tasks/{named.id}/answer", json.object().put("text", text).finish())
+  reply = by.client.post("/tasks/{named.id}/answer", json.object().put("text", text).finish())
   @check(reply, [@closed(named.call_id), ("already_answered", named.answer is not none)])
   for edit task in @tasks {
     if task.id == named.id { task.answer = text }
   }
+
+  @write(by, named.call_id, "task", "Task {named.id} answered: {text}")
 }
 
-fn Model.close(edit self, cora: TestClient, edit rng: Rng) {
-  id = pick(edit rng, @calls).id
-  incident = @incident(id)
-  shown = @view(incident)
-  @check(cora.post("/incidents/{id}/close", ""), [
-    @closed(id),
+fn Model.refusals_to_close(self, call_id: Int) -> List<(Text, Bool)> {
+  shown = @view(@incident(call_id))
+  [
+    @closed(call_id),
     ("person_missing", shown.people.any(person => person.status == "missing")),
     ("team_is_out", shown.deployments.any(one => not one.is_back)),
     ("task_unanswered", shown.tasks.any(task => task.answer is none)),
-  ])
-  @put([Incident { ..incident, is_closed: true }])
+  ]
 }
 
-fn Model.reopen(edit self, cora: TestClient, edit rng: Rng) {
+fn Model.close(edit self, by: Member, edit rng: Rng) {
+  id = pick_suited(edit rng, @calls, call => not @refusals_to_close(call.id).any(one => one.1)).id
+  @check(by.client.post("/incidents/{id}/close", ""), @refusals_to_close(id))
+  @put([Incident { ..@incident(id), is_closed: true }])
+  @write(by, id, "closing", "Closed")
+}
+
+fn Model.reopen(edit self, by: Member, edit rng: Rng) {
   id = pick_suited(edit rng, @calls, call => @incident(call.id).is_closed).id
   incident = @incident(id)
-  @check(cora.post("/incidents/{id}/reopen", ""), [("already_open", not incident.is_closed)])
+  @check(by.client.post("/incidents/{id}/reopen", ""), [("already_open", not incident.is_closed)])
   @put([Incident { ..incident, is_closed: false }])
+  @write(by, id, "closing", "Reopened")
+}
+
+fn Model.set_leader(edit self, by: Member, edit rng: Rng) {
+  (id, leader_id) = (pick(edit rng, @calls).id, pick(edit rng, leader_ids))
+  body = json.object().put("leader_id", leader_id).finish()
+  @check(by.client.put("/incidents/{id}/leader", body), [@closed(id)])
+  @put([Incident { ..@incident(id), leader_id }])
+  @write(by, id, "leader", "{name_of(leader_id)} leads")
+}
+
+fn Model.set_urgency(edit self, by: Member, edit rng: Rng) {
+  (id, urgency) = (pick(edit rng, @calls).id, pick(edit rng, urgencies))
+  body = json.object().put("urgency", urgency).finish()
+  @check(by.client.put("/incidents/{id}/urgency", body), [@closed(id)])
+
+  incident = @incident(id)
+  for edit call in @calls {
+    if incident.call_ids.has(call.id) { call.urgency = urgency }
+  }
+
+  @write(by, id, "urgency", "Urgency: {urgency}")
+}
+
+fn Model.note(edit self, by: Member, edit rng: Rng) {
+  (id, text) = (pick(edit rng, @calls).id, "Wind at {rng.below(100)} km/h")
+  @check(by.client.post("/incidents/{id}/log", json.object().put("text", text).finish()), [])
+  @write(by, id, "note", text)
 }
 
 // ## What the server has to show
 
-data ShownCall is Json { id: Int, caller_id: Int }
+data Page<T> { items: List<T>, next: Text? }
+
+Page<T: Json> is Json
+data Newest is Json { items: List<Line> }
+data Leader is Json { id: Int, name: Text }
+data ShownCall is Json { id: Int, caller_id: Int, reported_urgency: Text }
 data Person is Json { id: Int, status: Text, descriptions: List<Description> }
 data Headcount is Json { at_least: Int, at_most: Int, missing_at_most: Int }
 
@@ -347,18 +446,27 @@ data View is Json {
   id: Int,
   is_closed: Bool,
   urgency: Text,
+  leader: Leader,
   headcount: Headcount,
   people: List<Person>,
   matches: List<Match>,
   deployments: List<Deployment>,
   tasks: List<Task>,
   calls: List<ShownCall>,
+  log: Newest,
 }
 
 fn Model.person(self, id: Int) -> Person {
   descriptions = @same_person(id)
   status = accounted_for.first_where(status => descriptions.any(one => one.status == status))
   Person { id: descriptions[0].id, status: status else "missing", descriptions }
+}
+
+fn Model.lines(self, incident: Incident) -> List<Line> {
+  @log
+    .filter(((call_ids, _)) => call_ids.any(id => incident.call_ids.has(id)))
+    .map(((_, line)) => line)
+    .reversed()
 }
 
 fn Model.view(self, incident: Incident) -> View {
@@ -370,8 +478,8 @@ fn Model.view(self, incident: Incident) -> View {
   View {
     id: incident.call_ids[0],
     is_closed: incident.is_closed,
-    urgency: urgencies.last_where(urgency => calls.any(call => call.urgency == urgency))
-      else panic("each call has one"),
+    urgency: highest(calls.map(call => call.urgency)),
+    leader: Leader { id: incident.leader_id, name: name_of(incident.leader_id) },
     headcount: Headcount {
       at_least: listed.max() else panic("an incident has a call"),
       at_most: people.size,
@@ -381,7 +489,12 @@ fn Model.view(self, incident: Incident) -> View {
     matches: @matches.filter(pair => described.any(one => one.id == pair.first_id)),
     deployments: @deployments.filter(one => incident.call_ids.has(one.call_id)),
     tasks: @tasks.filter(task => incident.call_ids.has(task.call_id)),
-    calls: calls.map(call => ShownCall { id: call.id, caller_id: call.caller_id }),
+    calls: calls.map(call => ShownCall {
+      id: call.id,
+      caller_id: call.caller_id,
+      reported_urgency: call.reported_urgency,
+    }),
+    log: Newest { items: @lines(incident).first_items(100) },
   }
 }
 
@@ -391,10 +504,56 @@ fn read_as<T: Json + Owned>(client: TestClient, path: Str) -> T {
   json.decode<T>(reply.body) catch e { panic("{path} has another shape: {e}") }
 }
 
+// Reads a whole list, a page at a time.
+fn read_all<T: Json + Owned>(client: TestClient, path: Str) -> List<T> {
+  var items = List<T>(), after = ""
+  loop {
+    Page { items: more, next } = take read_as<Page<T>>(client, "{path}&after={after}")
+    items.append(more)
+    after = next else return items
+  }
+}
+
+data Summary is Json { id: Int, urgency: Text, leader_id: Int, call_ids: List<Int> }
+data Team is Json { id: Int, incident_id: Int? }
+
+// The most urgent come first, and among those the newest.
+fn Model.summaries(self, is_closed: Bool) -> List<Summary> {
+  @incidents
+    .filter(one => one.is_closed == is_closed)
+    .map(one => Summary {
+      id: one.call_ids[0],
+      urgency: highest(one.call_ids.map(id => @call(id).urgency)),
+      leader_id: one.leader_id,
+      call_ids: one.call_ids,
+    })
+    .sorted_by(one => (urgencies.find(one.urgency) else panic("it's an urgency"), one.id))
+    .reversed()
+}
+
+fn Model.team(self, id: Int) -> Team {
+  out = @deployments.first_where(one => one.team_id == id and not one.is_back)
+  Team { id, incident_id: out.map(one => @incident(one.call_id).call_ids[0]) }
+}
+
 // Any of an incident's calls reaches it.
 pub fn Model.compare(self, client: TestClient, edit rng: Rng) {
   for incident in @incidents {
     id = incident.call_ids[rng.below(incident.call_ids.size)]
     expect read_as<View>(client, "/incidents/{id}") == @view(incident)
+  }
+
+  for is_closed in [false, true] {
+    expect read_all<Summary>(client, "/incidents?is_closed={is_closed}&limit=3")
+      == @summaries(is_closed)
+  }
+
+  expect read_all<Team>(client, "/teams?limit=3") == team_ids.map(id => @team(id))
+}
+
+pub fn Model.compare_whole_logs(self, client: TestClient) {
+  for incident in @incidents {
+    path = "/incidents/{incident.call_ids[0]}/log?limit=30"
+    expect read_all<Line>(client, path) == @lines(incident)
   }
 }
