@@ -875,10 +875,7 @@ test "the database lets nothing unaccounted for into a closed incident" {
 // Takes random steps on the server and in the model, and compares the two after each. Returns the
 // kinds of step that were allowed, and the codes of the refusals.
 fn run_night(seed: Int, length: Size) -> (Set<Step>, Set<Text>) {
-  // Some steps are listed again, or incidents would seldom get far enough to close.
-  steps = Step.all.map(step => step)
-    + [:record_call, :merge, :confirm, :confirm, :confirm, :find, :come_back, :answer]
-    + [:close, :close, :reopen]
+  steps = Step.all.flat_map(step => List.filled(step.weight, step))
   var rng = random.new(seed), expected = Model.new(), allowed = Set<Step>()
   with_staff((dora, cora) => {
     members = [
@@ -890,7 +887,7 @@ fn run_night(seed: Int, length: Size) -> (Set<Step>, Set<Text>) {
     var taken = 0
     while taken < length {
       step = steps[rng.below(steps.size)]
-      by = members[if step.is_for_coordinators() { 1 + rng.below(2) } else { rng.below(3) }]
+      by = members[if step.is_for_coordinators { 1 + rng.below(2) } else { rng.below(3) }]
       match expected.take_step(by, step, edit rng) {
         :done => allowed.add(step)
         :refused => {}
@@ -919,4 +916,10 @@ test "the server agrees with the model through three long nights" {
   for code in ["same_caller", "closed", "person_missing", "team_is_out", "task_unanswered"] {
     expect refusals.has(code)
   }
+}
+
+// Each night has other calls, and so other suggestions.
+test "the server agrees with the model through a short night" (seed: u32) {
+  set_time_limit(2m)
+  _ = run_night(seed, 20)
 }

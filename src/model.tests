@@ -15,10 +15,32 @@ fn name_of(leader_id: Int) -> Text { ["Dora", "Cora", "Curdin"][leader_id - 2] }
 const urgencies = ["low", "medium", "high", "critical"]
 const accounted_for = ["safe", "evacuated", "deceased", "not_involved"]
 
+// Ways to write a place, each with its plain words.
+const places = [
+  ("Piz Palü", "piz palu"),
+  ("below PIZ-PALUE", "below piz palu"),
+  ("Piz Pal", "piz pal"),
+  ("Palü Piz", "palu piz"),
+  ("Val Roseg", "val roseg"),
+  ("Diavolezza", "diavolezza"),
+]
+
+// Ways to write a name, each with whose it is.
+const names = [("Urs Müller", 1), ("Mueller, Urs", 1), ("Urs", 2), ("Zoé", 3), ("ZOE", 3)]
+
 pub data Member { id: Int, client: TestClient }
 
-data Call { id: Int, caller_id: Int, phone: Int?, reported_urgency: Text, urgency: Text }
-data Description is Json { id: Int, call_id: Int, caller_id: Int, details: Text, status: Text }
+data Call { id: Int, caller_id: Int, phone: Int?, report: NewCall, urgency: Text }
+
+data Description is Json {
+  id: Int,
+  call_id: Int,
+  caller_id: Int,
+  name: Text?,
+  details: Text,
+  status: Text,
+}
+
 data Match is Json { id: Int, first_id: Int, second_id: Int, confirmed_by: Int }
 data Deployment is Json { id: Int, call_id: Int, team_id: Int, is_back: Bool }
 data Task is Json { id: Int, call_id: Int, text: Text, answer: Text? }
@@ -85,27 +107,25 @@ fn Model.described_in(self, incident: Incident) -> List<Description> {
 
 // ## Steps
 
-pub type Step =
-  | record_call
-  | describe
-  | merge
-  | separate
-  | confirm
-  | withdraw
-  | find
-  | lose
-  | deploy
-  | come_back
-  | add_task
-  | answer
-  | close
-  | reopen
-  | set_leader
-  | set_urgency
-  | note
-
-pub fn Step.is_for_coordinators(self) -> Bool {
-  self is :merge | :separate | :confirm | :withdraw | :close | :reopen | :set_leader | :set_urgency
+// Some steps are drawn more often, or incidents would seldom get far enough to close.
+pub table Step | weight: Size | is_for_coordinators: Bool {
+  record_call  | 8            | false
+  describe     | 1            | false
+  merge        | 2            | true
+  separate     | 2            | true
+  confirm      | 5            | true
+  withdraw     | 1            | true
+  find         | 4            | false
+  lose         | 1            | false
+  deploy       | 1            | false
+  come_back    | 2            | false
+  add_task     | 1            | false
+  answer       | 2            | false
+  close        | 3            | true
+  reopen       | 2            | true
+  set_leader   | 1            | true
+  set_urgency  | 1            | true
+  note         | 1            | false
 }
 
 // A step is skipped if there's nothing yet to take it on, or the night has enough of what it adds.
@@ -165,25 +185,44 @@ pub fn Model.take_step(edit self, by: Member, step: Step, edit rng: Rng) -> Outc
 // People who were accounted for in different ways can't be matched, so most are safe.
 fn is_usual(status: Str) -> Bool { status == "safe" }
 
-data NewPerson is Json { details: Text }
+data NewPerson is Json { name: Text?, details: Text }
 
 data NewCall is Json {
   relation: Text = "witness",
   summary: Text = "A fall",
-  place: Text = "Piz Palü",
+  place: Text,
+  east: Int?,
+  north: Int?,
+  radius: Int,
+  happened_at: Moment,
+  received_at: Moment,
   phone: Text?,
   same_caller_as: Int?,
   urgency: Text,
   people: List<NewPerson>,
 }
 
-fn any_person(edit rng: Rng) -> NewPerson { NewPerson { details: "jacket {rng.below(1_000)}" } }
+fn any_person(edit rng: Rng) -> NewPerson {
+  name: Text? = if rng.below(2) == 0 { pick(edit rng, names).0 } else { none }
+  NewPerson { name, details: "jacket {rng.below(1_000)}" }
+}
 
 fn Model.record_call(edit self, by: Member, edit rng: Rng) {
   if @calls.size == max_calls { fail Outcome.skipped }
   phone: Int? = if rng.below(3) > 0 { rng.below(5) } else { none }
   named: Call? = if rng.below(5) == 0 { pick(edit rng, @calls) } else { none }
+  has_position = rng.below(4) > 0
+
+  // Positions and times often fall on a limit, or just past it.
+  midnight = Moment.from_seconds(1_803_859_200)  // as the tests' first day begins
+  received_at = midnight - pick(edit rng, [0s, 24h, 24h + 1s, 60h])
   new = NewCall {
+    place: pick(edit rng, places).0,
+    east: if has_position { 2_600_000 + pick(edit rng, [0, 1_600, 2_001, 4_500]) } else { none },
+    north: if has_position { 1_200_000 + pick(edit rng, [0, 0, 1_200]) } else { none },
+    radius: pick(edit rng, [0, 0, 500, 2_000]),
+    happened_at: received_at - pick(edit rng, [0s, 0s, 36h]),
+    received_at,
     phone: phone.map(last => "{["079", "+41 79", "004179"][@calls.size % 3]} 123 45 6{last}"),
     same_caller_as: named?.id,
     urgency: pick(edit rng, urgencies),
@@ -198,7 +237,7 @@ fn Model.record_call(edit self, by: Member, edit rng: Rng) {
 
   id = reply.int_at("call_id")
   caller_id = named?.caller_id else known else id
-  @calls.push(Call { id, caller_id, phone, reported_urgency: new.urgency, urgency: new.urgency })
+  @calls.push(Call { id, caller_id, phone, report: new, urgency: new.urgency })
   @incidents.push(Incident { call_ids: [id], leader_id: by.id })
   @write(by, id, "call", "Call {id}, {new.place}: {new.summary}")
   for at, person in new.people {
@@ -212,6 +251,7 @@ fn Model.add_description(edit self, id: Int, call_id: Int, new: NewPerson) {
     id,
     call_id,
     caller_id,
+    name: new.name,
     details: new.details,
     status: "missing",
   })
@@ -264,9 +304,7 @@ fn Model.separate(edit self, by: Member, edit rng: Rng) {
   gone = @descriptions.filter(one => leaving.has(one.call_id)).map(one => one.id)
   @matches.retain(pair => gone.has(pair.first_id) == gone.has(pair.second_id))
   for edit call in @calls {
-    if whole.call_ids.has(call.id) {
-      call.urgency = highest([call.urgency, call.reported_urgency])
-    }
+    if whole.call_ids.has(call.id) { call.urgency = highest([call.urgency, call.report.urgency]) }
   }
 
   sides = "incident {staying[0]}, and incident {leaving[0]}"
@@ -453,6 +491,7 @@ data View is Json {
   deployments: List<Deployment>,
   tasks: List<Task>,
   calls: List<ShownCall>,
+  suggestions: List<Suggestion>,
   log: Newest,
 }
 
@@ -492,8 +531,9 @@ fn Model.view(self, incident: Incident) -> View {
     calls: calls.map(call => ShownCall {
       id: call.id,
       caller_id: call.caller_id,
-      reported_urgency: call.reported_urgency,
+      reported_urgency: call.report.urgency,
     }),
+    suggestions: @suggestions(incident),
     log: Newest { items: @lines(incident).first_items(100) },
   }
 }
@@ -556,4 +596,73 @@ pub fn Model.compare_whole_logs(self, client: TestClient) {
     path = "/incidents/{incident.call_ids[0]}/log?limit=30"
     expect read_all<Line>(client, path) == @lines(incident)
   }
+}
+
+// ## Suggestions
+
+data Suggestion is Json { incident_id: Int, is_closed: Bool, reasons: List<Text>, distance: Int? }
+
+const reasons = ["nearby", "same_place", "same_caller", "same_name", "close_in_time"]
+
+fn distance(one: NewCall, other: NewCall) -> F64? {
+  (east, north) = ((try one.east) - (try other.east), (try one.north) - (try other.north))
+  F64(east * east + north * north).sqrt()
+}
+
+fn words_of(place: Str) -> Text {
+  " {places.first_where(known => known.0 == place)?.1 else panic("it's one of the places")} "
+}
+
+fn Model.people_named(self, call: Call) -> List<Int> {
+  described = @descriptions.filter(one => one.call_id == call.id)
+  names.filter(known => described.any(one => one.name == known.0)).map(known => known.1)
+}
+
+fn Model.shared_by(self, one: Call, other: Call) -> List<Text> {
+  (ours, theirs) = (one.report, other.report)
+  (our_words, their_words) = (words_of(ours.place), words_of(theirs.place))
+  gap = max(ours.happened_at - theirs.received_at, theirs.happened_at - ours.received_at)
+  var found = List<Text>()
+  if distance(ours, theirs) is some(meters) and meters <= F64(2_000 + ours.radius + theirs.radius) {
+    found.push("nearby")
+  }
+
+  if our_words.contains(their_words) or their_words.contains(our_words) { found.push("same_place") }
+  if one.caller_id == other.caller_id { found.push("same_caller") }
+  if @people_named(one).any(who => @people_named(other).has(who)) { found.push("same_name") }
+
+  // The time isn't a reason by itself.
+  if not found.is_empty() and gap <= 24h { found.push("close_in_time") }
+  found
+}
+
+fn Model.suggestion(self, shown: Incident, other: Incident) -> Suggestion? {
+  var found = List<Text>(), distances = List<Int>()
+  for ours in shown.call_ids.map(id => @call(id)) {
+    for theirs in other.call_ids.map(id => @call(id)) {
+      shared = @shared_by(ours, theirs)
+      if shared.is_empty() { continue }
+      if (shown.is_closed or other.is_closed) and not shared.has("close_in_time") { continue }
+      found.extend(shared)
+      if distance(ours.report, theirs.report) is some(meters) {
+        distances.push(meters.round().to_int() else panic("it's a few kilometers"))
+      }
+    }
+  }
+
+  if found.is_empty() { return none }
+  Suggestion {
+    incident_id: other.call_ids[0],
+    is_closed: other.is_closed,
+    reasons: reasons.filter(reason => found.has(reason)).map(reason => copy reason),
+    distance: distances.min(),
+  }
+}
+
+// Those with the most reasons come first, then the nearest, and then the newest.
+fn Model.suggestions(self, shown: Incident) -> List<Suggestion> {
+  @incidents
+    .filter(other => other != shown)
+    .filter_map(other => @suggestion(shown, other))
+    .sorted_by(one => (-one.reasons.size, one.distance else Int.max_value(), -one.incident_id))
 }
