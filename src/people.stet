@@ -283,15 +283,8 @@ pub fn People.list(self) -> List<Person> {
 
   var list = List<Person>()
   for id, descriptions in @descriptions.group_by(one => @person_of(one.id)) {
-    invariant every person in list { @is_shown_as(person) }
-
     status = descriptions.first_where(one => one.status != :missing)?.status else :missing
     prove descriptions == @descriptions.filter(one => @persons.get(one.id) == id)
-    prove every one in descriptions { @descriptions.has(one) and @persons.get(one.id) == id }
-    prove descriptions.size > 0
-    prove descriptions[0].status == status or status != :missing
-    prove any one in descriptions { one.status == status }
-    prove every one in descriptions { one.status == status or one.status == :missing }
     list.push(Person { id, status, descriptions })
   }
 

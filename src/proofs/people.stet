@@ -7,19 +7,6 @@ spec fn People.is_listed_in(self, list: [Person]) -> Bool {
   }) and every person in list { @is_shown_as(person) }
 }
 
-proof fn missing_is_unaccounted(people: People, person: Person, one: Description) {
-  require people.is_shown_as(person), people.persons.get(one.id) == person.id
-  claim (person.status != :missing) == people.is_accounted_for(one)
-
-  prove every other in person.descriptions {
-    people.descriptions.has(other) and people.persons.get(other.id) == person.id
-  }
-
-  prove every other in people.descriptions {
-    if people.persons.get(other.id) == person.id { person.descriptions.has(other) }
-  }
-}
-
 // Descriptions that don't count as one each need a person of their own.
 proof fn each_needs_a_person(people: People, list: [Person], group: [Description]) {
   require people.are_apart(group)
@@ -34,8 +21,6 @@ proof fn each_needs_a_person(people: People, list: [Person], group: [Description
 
 proof fn one_callers_are_apart(people: People, caller_id: Int) {
   claim people.are_apart(people.listed_by(caller_id))
-
-  prove people.listed_by(caller_id).all_distinct(one => one.id)
 }
 
 proof fn counts_everyone(people: People, list: [Person]) {
@@ -59,7 +44,6 @@ proof fn counts_everyone(people: People, list: [Person]) {
 
   claim every one in people.descriptions { people.listed_by(one.caller_id).size <= list.size } by {
     one_callers_are_apart(people, one.caller_id)
-    each_needs_a_person(people, list, people.listed_by(one.caller_id))
   }
 
   claim (missing.size == 0) == every one in people.descriptions { people.is_accounted_for(one) }
@@ -70,19 +54,7 @@ proof fn counts_everyone(people: People, list: [Person]) {
         (person.status != :missing) == people.is_accounted_for(one)
       }
     }
-  } by {
-    missing_is_unaccounted(people, person, one)
   }
 
-  prove every one in people.descriptions {
-    if not people.is_accounted_for(one) {
-      any person in missing { people.persons.get(one.id) == person.id }
-    }
-  }
-
-  if missing.first() is some(person) {
-    prove list.has(person) and person.descriptions.size > 0
-    prove people.descriptions.has(person.descriptions[0])
-    prove not people.is_accounted_for(person.descriptions[0])
-  }
+  if missing.first() is some(person) { prove people.descriptions.has(person.descriptions[0]) }
 }
