@@ -32,6 +32,7 @@ data Merge is Json { incident_id: Int, leader_id: Int }
 data Merged is Json { id: Int }
 
 fn merge(coordinator: Coordinator, edit tx: Tx, id: Int, wanted: Merge) -> Merged {
+  store.lock(edit tx, [id, wanted.incident_id])
   one = store.load(edit tx, id)
   other = store.load(edit tx, wanted.incident_id)
   leader = find_leader(edit tx, wanted.leader_id)
@@ -46,6 +47,7 @@ data Separation is Json { call_ids: List<Int>, leader_id: Int }
 data Separated is Json { remaining_id: Int, separated_id: Int }
 
 fn separate(coordinator: Coordinator, edit tx: Tx, id: Int, wanted: Separation) -> Separated {
+  store.lock(edit tx, [id])
   whole = store.load(edit tx, id)
   leader = find_leader(edit tx, wanted.leader_id)
   (remaining, separated) = whole.separated(wanted.call_ids, leader.id)

@@ -40,6 +40,9 @@ claim before store.save(_, loaded, saved) inside db.change {
   }
 }
 
+// No route leaves out the lock that keeps changes from deadlocking.
+claim before store.save(_, _, _) inside db.change { store.lock returned _ }
+
 fn add_routes(edit router: http.Router<Text>) {
   accounts.add_routes(edit router)
   calls.add_routes(edit router)

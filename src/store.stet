@@ -97,8 +97,22 @@ pub fn open(edit tx: Tx, report: Report) {
   })
 }
 
+// Call this first, with a call of each incident that will be saved. It isn't what keeps the rules.
+// But without it, two changes to one incident can deadlock in the checks that the database makes as
+// they commit, and requests that pile up behind those get 503. It locks all of their calls, since
+// an incident's own row comes and goes.
+pub fn lock(edit tx: Tx, call_ids: [Int]) {
+  _ = tx.all<Int>("""
+    select id from {Calls.rows()}
+    where incident_id in (
+      select named.incident_id from {Calls.rows()} named where named.id = any({call_ids}))
+    order by id for no key update
+    """)
+}
+
 // Edits the incident that this call is in, and returns it as it's saved.
 pub fn change(edit tx: Tx, call_id: Int, f: pure fn(edit Incident) fails error.Error) -> Incident {
+  lock(edit tx, [call_id])
   before = load(edit tx, call_id)
   var after = copy before
   f(edit after)

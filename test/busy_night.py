@@ -15,7 +15,7 @@ PORT = int(os.environ["PORT"])
 def work(cora, seed, calls, descriptions):
     """Returns the ids of the tasks that were added, and how often each status came back."""
     rng, tasks, statuses = random.Random(seed), [], collections.Counter()
-    for _ in range(60):
+    for _ in range(300):
         call, other = rng.sample(calls, 2)
         first, second = rng.sample(descriptions, 2)
         method, path, body = rng.choice([
