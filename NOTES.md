@@ -19,12 +19,13 @@
 - A recorded call or description can't be edited. Correct it by a note, or mark the person `not_involved`.
 - A call's time can't be in the future, nor the accident after the call, give or take five minutes.
 - An incident is suggested if two calls, one from each, are within 2 km plus both radii, or share a caller or a described person's name, or one's place is part of the other's. Case, accents and the order of a person's names don't count.
-- Those two calls also have to be within a day of each other, each counted from its accident to its call, unless both incidents are open. The 20 with the most reasons are shown, the nearest first among equals.
+- Those two calls also have to be within a day of each other, each counted from its accident to its call, unless both incidents are open. The 20 with the most reasons are shown, the nearest first among equals, and then the newest. A suggestion's distance is the least between two such calls.
 - A match needs both descriptions to be in one incident, and is refused if they were accounted for in different ways, such as `safe` and `deceased`.
 - A person's status is kept on the description that it was last set through. If a match is withdrawn or separated, those that are no longer linked to that description are missing again.
 - A separation drops the matches between its two sides, and merging again doesn't bring them back.
 - A deployment or a task belongs to the call whose number was in its path, and goes with that call in a separation.
 - After a separation, both sides have the log from the time that they were one, and neither is less urgent than its calls were reported to be. The calls that stay keep their leader.
+- An urgency that a coordinator sets goes to every call that's in the incident then, so both sides keep it in a separation. One that came by a merge leaves with the call that brought it.
 - A closed incident takes only notes, a reopening or a merge. A merged incident is always open.
 - A team is out on one incident at a time. A return or an answer is final.
 - A leader is a dispatcher or a coordinator. An admin can't see or change incidents.

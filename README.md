@@ -69,12 +69,22 @@ In the headcount, `at_most` takes all who haven't been matched to be different p
 
 ## What makes sure of the rules
 **Proved,** of an incident as the server holds it in memory:
-- A merge keeps every call, description, match, deployment and task, makes no new match, and has the higher urgency and the one leader who was named.
-- A separation puts each call on exactly one side, with its descriptions, deployments and tasks unchanged, and makes no new match. No other change drops any description, deployment or task.
-- Two descriptions count as one person if a chain of confirmed matches links them, and otherwise never.
-- Two descriptions with the same caller never count as one.
-- A closed incident has nobody missing, no team out and no task unanswered, and an open one like that can always be closed.
+- A merge keeps every call, description, match, deployment and task, and makes no new match. The result is open, with the higher urgency and the one leader who was named.
+- A separation puts each call on exactly one side, with its descriptions, deployments and tasks unchanged. Each side has just the matches that lie within it, and is as urgent as its calls were, or were reported to be. No other change drops any description, deployment or task.
+- A new person starts out missing, a new team out and a new task unanswered. A status changes only that person, a return only that deployment and an answer only that task. A return or an answer is final.
+- Apart from a merge or a separation, the urgency and the leader only change when they're set, and the matches only when one is confirmed or withdrawn.
+- Two descriptions count as one person if a chain of confirmed matches links them, and otherwise never. Two with the same caller never count as one, and nobody is accounted for in two different ways.
+- The view lists each person once, with all of their descriptions. `at_most` is how many there are, `missing_at_most` is how many of them aren't accounted for, and `at_least` is the most that one caller listed, which is never more than `at_most`.
+- A closed incident has nobody missing, no team out and no task unanswered, and an open one like that can always be closed. It then can't be changed, except by a reopening or a merge.
 
-**Checked by the database** at each commit: an incident has one leader, a person has no two descriptions from one caller, a closed incident has nothing left, and a team is out once at a time. No description, deployment, task or line of the log can be deleted.
+**Proved of every route,** including any that's added later: it only merges, separates, confirms or withdraws a match, sets the leader or the urgency, closes or reopens if its caller has the coordinator's role. A match names the coordinator who confirmed it.
 
-**Only tested:** loading and saving incidents, who may call each route, recognizing a caller who rings again, the headcount and the rest of the view, the combined log, the suggestions, and that a separation keeps the matches within each side. The tests compare the server with a plain model, race requests against each other, and retry them through crashes. The scripts in test/ run the largest allowed incident, and two copies of the server on one database.
+**Where the proofs stop:** they don't see any SQL or JSON. They don't show that a route asks for the right change with the right values, that a token leads to the right role, or that a caller who rings again is recognized. Nor do they rule out a panic, which fails that request and saves nothing.
+
+**Checked by the database** at each commit, whoever writes to it:
+- An incident has one leader, and a team is out once at a time.
+- Descriptions are stored as one person just when a chain of matches links them, and a match lies within one incident. A person has no two descriptions from one caller.
+- A closed incident has nothing left, whether it's being closed or something is being added to it.
+- No description, deployment, task or line of the log can be deleted, moved to another call or rewritten, and no return or answer taken back.
+
+**Only tested:** all that's past the proofs, which includes loading and saving incidents, who may call the other routes, the rest of the view, the lists, the combined log, the suggestions and the limits. The tests take random steps on the server and on a plain model (src/model.tests), and after each they compare the incidents, their logs and suggestions, and the lists of incidents and teams. They also race requests against each other, retry them through crashes, and send the database writes that it has to refuse. The scripts in test/ run the largest allowed incident, and two copies of the server on one database.
