@@ -322,6 +322,23 @@ test "two people from one caller aren't matched, whether in one call or in two" 
   })
 }
 
+test "one caller's two people aren't matched, though the number was typed in two ways" {
+  (first, second) = each(
+    ("079 123 45 67", "79 123 45 67"),
+    ("+49 171 1234567", "+49 0171 1234567"),
+    ("+39 0471 123456", "+39 (0)471 123456"),
+    ("079 123 45 67", "(+41) 79 123 45 67"),
+  )
+  with_staff((dora, cora) => {
+    for phone in [first, second] {
+      expect call(dora, "\"phone\":\"{phone}\",{listing(1)}").status() == 201
+    }
+
+    expect merge(cora, 1, 2).status() == 200
+    expect confirm(cora, 1, 2).status() == 409 and headcount(dora, 1) == [2, 2, 2]
+  })
+}
+
 // ## Separating
 
 fn separate(client: TestClient, id: Int, call_ids: [Int], leader_id: Int = 2) -> Reply {
