@@ -14,7 +14,8 @@
 6. Only a coordinator merges, separates, matches or closes.
 
 ## Other rules
-- Calls with the same phone number have the same caller, however the number is written. For a phone that several people use, such as a hut's, leave the number out.
+- Calls with the same phone number have the same caller. For a phone that several people use, such as a hut's, leave the number out.
+- A number's spaces, dashes and brackets don't count, and its country's code may follow +, 00 or nothing. One that has no code is Swiss, if it has a leading 0 or nine digits. A 0 after the code is dropped for Switzerland, France, Austria and Germany, and a "(0)" for any country but Italy.
 - `same_caller_as` is refused if the call's phone number is already another caller's.
 - A recorded call or description can't be edited. Correct it by a note, or mark the person `not_involved`.
 - A call's time can't be in the future, nor the accident after the call, give or take five minutes.

@@ -99,9 +99,12 @@ fn times_of(new: NewCall, now: Moment) -> (Moment, Moment) {
   (happened_at, received_at)
 }
 
-// Returns the caller's id if they have rung before.
+// Returns the caller's id if they have rung before. Calls from before the migration
+// `respell_phones` may have two callers for one number, and then it's the latest.
 fn known_caller(edit tx: Tx, number: Text?, same_caller_as: Int?) -> Int? {
-  by_phone = tx.one<Int>("select caller_id from {store.calls()} where phone = {number} limit 1")
+  by_phone = tx.one<Int>(
+    "select caller_id from {store.calls()} where phone = {number} order by id desc limit 1"
+  )
   call_id = same_caller_as else return by_phone
   named = tx.one<Int>("select caller_id from {store.calls()} where id = {call_id}")
   caller_id = error.check_field("same_caller_as", named, "isn't a call")

@@ -217,5 +217,14 @@ pub Migrations is db.Schema {
           check (status in ('missing', 'safe', 'evacuated', 'deceased', 'not_involved'))
         """,
     ),
+    // A caller is found by their stored number, so it has to be spelled as phone.stet now does it.
+    db.step(
+      "respell_phones",
+      """
+        update call set phone = '+41' || phone where phone ~ '^[0-9]\{9}$';
+        update call set phone = regexp_replace(phone, '^[+]?0*(?:(41|33|43|49)0*)?', '+\\1')
+        where phone ~ '^([0-9]\{11}|[+]0|[+](41|33|43|49)0)'
+        """,
+    ),
   ]
 }

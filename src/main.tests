@@ -887,6 +887,50 @@ test "the database lets nothing unaccounted for into a closed incident" {
   })
 }
 
+// ## Data from an earlier build
+
+// Starts the server on a database that has only had the migrations up to `check_statuses`. Each of
+// the calls in it has a stored phone number and place's key, and one person with a name's key.
+fn with_old_calls(calls: [(Text, Text, Text)], scene: fn(TestClient)) {
+  var inserts = List<Sql>()
+  for at, (phone, place_key, name_key) in calls {
+    id = at + 1
+    inserts.push("insert into incident (id, leader_id) values ({id}, 1)")
+    inserts.push("""
+      insert into call (incident_id, caller_id, phone, relation, place, place_key, radius,
+        happened_at, received_at, reported_urgency, urgency, summary, recorded_by)
+      values ({id}, {id}, {phone}, 'witness', '', {place_key}, 0, now(), now(), 'low', 'low', '', 1)
+      """)
+    inserts.push("""
+      insert into description (call_id, caller_id, person_id, name_key, details, status)
+      values ({id}, {id}, {id}, {name_key}, '', 'missing')
+      """)
+  }
+
+  test_db.run(main, database.Migrations.steps[..24], inserts: inserts, () => {
+    scene(add_member("Dora", "dispatcher"))
+  })
+}
+
+test "a caller is still known by a number that an earlier build spelled otherwise" {
+  // Each is as it was typed, and as it was stored.
+  numbers = [
+    ("79 123 45 67", "791234567"),
+    ("41 078 123 45 67", "410781234567"),
+    ("+0041 77 123 45 67", "+0041771234567"),
+    ("+49 0171 1234567", "+4901711234567"),
+    ("44 20 1234 5678", "442012345678"),
+    ("+39 0471 123456", "+390471123456"),
+    ("076 123 45 67", "+41761234567"),
+    ("1414", "1414"),
+  ]
+  with_old_calls(numbers.map(((_, stored)) => (stored, " hut ", "urs")), dora => {
+    for at, (typed, _) in numbers {
+      expect call(dora, "\"phone\":\"{typed}\"").int_at("incident.calls.0.caller_id") == at + 1
+    }
+  })
+}
+
 // ## A model
 
 // Takes random steps on the server and in the model, and compares the two after each. Returns the

@@ -1,28 +1,70 @@
 // Phone numbers, which are how a caller who rings again is recognized.
+import unicode
 
-// Returns one spelling for all the usual ways of writing a number, or none if it isn't one. A
-// number with one leading 0 is Swiss.
+// Returns one spelling for all the usual ways of writing a number, or none if it isn't one. It's
+// also the one that a dispatcher rings back. A number with no country's code is Swiss.
 pub fn normalize(typed: Str) -> Text? {
-  var digits = ""
-  compact = typed.trim().replace("(0)", if typed.trim().starts_with("(0)") { "0" } else { "" })
-  for char in compact.trim_prefix("+").chars {
-    if char.is_digit() { digits.push_char(char) } else if not is_separator(char) { return none }
+  keyed = try keys_of(if needs_bracketed_zero(typed) { typed } else { typed.replace("(0)", "") })
+  number = with_code(keyed)
+  if has_usual_size(keyed) and has_usual_size(number) { number } else { none }
+}
+
+fn has_usual_size(number: Str) -> Bool { 3 <= number.trim_prefix("+").size <= 20 }
+
+// A "(0)" isn't dialed after a country's code, apart from Italy's.
+fn needs_bracketed_zero(typed: Str) -> Bool {
+  keys_of(typed.cut_text("(0)").0) is some(before)
+    and (before.is_empty() or without_zeros(before.trim_prefix("+")) == "39")
+}
+
+// Returns the digits, and a + that comes before them.
+fn keys_of(typed: Str) -> Text? {
+  var keys = ""
+  for char in typed.chars {
+    if char.is_digit() or (char == '+' and keys.is_empty()) {
+      keys.push_char(char)
+    } else if not is_separator(char) {
+      return none
+    }
   }
 
-  if not (3 <= digits.size <= 20) { return none }
-  if compact.starts_with("+") { return international(digits) }
-  if digits.strip_prefix("00") is some(rest) { return international(rest) }
-  if digits.strip_prefix("0") is some(rest) { return "+41{rest}" }
-  if digits.size == 11 and digits.starts_with("41") { return "+{digits}" }
-  digits
+  keys
 }
 
-fn is_separator(char: Char) -> Bool { char.is_space() or char is '-' | '.' | '/' | '(' | ')' }
+// A number that's pasted may have any dash, and marks that can't be seen.
+fn is_separator(char: Char) -> Bool {
+  char.is_space()
+    or char is '.' | '/' | '(' | ')'
+    or unicode.category(char).label == "Pd"
+    or unicode.is_default_ignorable(char)
+}
 
-// People often leave a Swiss number's 0 in after the country's code.
+// A Swiss number has this many digits after its 0.
+const swiss_size = 9
+
+fn with_code(keyed: Str) -> Text {
+  if keyed.starts_with("+") or keyed.starts_with("00") {
+    return international(keyed.trim_prefix("+"))
+  }
+
+  if keyed.starts_with("0") or keyed.size == swiss_size { return international("41{keyed}") }
+  if keyed.size >= swiss_size + 2 { return international(keyed) }
+  keyed
+}
+
+// In these countries, people often leave in a 0 that's only dialed at home.
+const codes_with_home_zero = ["41", "33", "43", "49"]
+
 fn international(digits: Str) -> Text {
-  if digits.strip_prefix("410") is some(rest) { "+41{rest}" } else { "+{digits}" }
+  number = without_zeros(digits)
+  for code in codes_with_home_zero {
+    if number.strip_prefix(code) is some(rest) { return "+{code}{without_zeros(rest)}" }
+  }
+
+  "+{number}"
 }
+
+fn without_zeros(digits: Str) -> Str { digits[digits.skip(0, "0")..] }
 
 test "every spelling of a Swiss number is the same number" {
   typed = each(
@@ -41,4 +83,4 @@ test "every spelling of a Swiss number is the same number" {
 
 expect normalize("0049 171 1234567") == "+491711234567"
 expect normalize("1414") == "1414"
-expect normalize(each("", "+", "12", "unknown", "079 123+45")) is none
+expect normalize(each("", "+", "12", "+410", "0000", "unknown", "079 123+45")) is none
