@@ -581,6 +581,22 @@ test "a witness, a warden and a relative are suggested for each other, best firs
   })
 }
 
+test "a name or a place is found when it's typed without its special letters" {
+  (proper, typed) = each(
+    ("Rüegg", "Rueegg"),
+    ("Flüela", "Flueela"),
+    ("Château-d'Œx", "Chateau d'Oex"),
+    ("Søren Łukasz", "Soren Lukasz"),
+  )
+  with_staff((dora, _) => {
+    for word in [proper, typed] {
+      _ = call(dora, `"people":[{"details":"red","name":"` + word + `"}]`, place: word)
+    }
+
+    expect suggested(dora, 1) == ["2 [same_place,same_name,close_in_time]"]
+  })
+}
+
 test "nearby is within two kilometers, and what each position may be off by" {
   with_staff((dora, _) => {
     _ = call(dora, `"east":2600000,"north":1200000,"radius":100`, place: "A")
