@@ -19,7 +19,7 @@
 - `same_caller_as` is refused if the call's phone number is already another caller's.
 - A recorded call or description can't be edited. Correct it by a note, or mark the person `not_involved`.
 - A call's time can't be in the future, nor the accident after the call, give or take five minutes.
-- An incident is suggested if two calls, one from each, are within 2 km plus both radii, or share a caller or a described person's name, or one's place is part of the other's. Case, accents and the order of a person's names don't count.
+- An incident is suggested if two calls, one from each, are within 2 km plus both radii, or share a caller or a described person's name, or one's place is part of the other's. Case, accents and the order of a person's names don't count, nor whether ä, ö or ü is typed out with an e.
 - Those two calls also have to be within a day of each other, each counted from its accident to its call, unless both incidents are open. The 20 with the most reasons are shown, the nearest first among equals, and then the newest. A suggestion's distance is the least between two such calls.
 - A match needs both descriptions to be in one incident, and is refused if they were accounted for in different ways, such as `safe` and `deceased`.
 - A person's status is kept on the description that it was last set through. If a match is withdrawn or separated, those that are no longer linked to that description are missing again.

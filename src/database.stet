@@ -226,5 +226,24 @@ pub Migrations is db.Schema {
         where phone ~ '^([0-9]\{11}|[+]0|[+](41|33|43|49)0)'
         """,
     ),
+    // These bring the stored keys up to spelling.stet, for the letters of Europe's languages.
+    db.step(
+      "respell_place_keys",
+      """
+        update call set place_key = regexp_replace(regexp_replace(
+          translate(place_key, 'æœøðđħıłŋŧəʻʼ', 'aooddhilnte  '), '([aou])e+', '\\1', 'g'), ' +', ' ', 'g')
+        where place_key ~ '[aou]e|[æœøðđħıłŋŧəʻʼ]'
+        """,
+    ),
+    db.step(
+      "respell_name_keys",
+      """
+        update description set name_key = (
+          select string_agg(word, ' ' order by word collate "C")
+          from string_to_table(regexp_replace(
+            translate(name_key, 'æœøðđħıłŋŧəʻʼ', 'aooddhilnte  '), '([aou])e+', '\\1', 'g'), ' ', '') word)
+        where name_key ~ '[aou]e|[æœøðđħıłŋŧəʻʼ]'
+        """,
+    ),
   ]
 }

@@ -947,6 +947,24 @@ test "a caller is still known by a number that an earlier build spelled otherwis
   })
 }
 
+test "a name or a place is still found by a key that an earlier build made" {
+  // Each is as it was typed, and then its stored keys as a place and as a name.
+  words = [
+    ("Rueegg Urs", " ruegg urs ", "ruegg urs"),
+    ("Château-d'Œx", " chateau d œx ", "chateau d œx"),
+    ("Łukasz Søren", " łukasz søren ", "søren łukasz"),
+    ("Col dʼ Hérens", " col dʼ herens ", "col dʼ herens"),
+    ("Piz Palü", " piz palu ", "palu piz"),
+  ]
+  with_old_calls(words.map(((_, place_key, name_key)) => ("1414", place_key, name_key)), dora => {
+    for at, (typed, _, _) in words {
+      id = call(dora, `"people":[{"details":"red","name":"` + typed + `"}]`, place: typed)
+        .int_at("call_id")
+      expect suggested(dora, id) == ["{at + 1} [same_place,same_name,close_in_time]"]
+    }
+  })
+}
+
 // ## A model
 
 // Takes random steps on the server and in the model, and compares the two after each. Returns the

@@ -1,10 +1,14 @@
 // Keys for comparing names that different people have heard and typed.
+// They're stored, so a change here or in `text_search.fold` needs a migration of the old ones.
+import text_search
 import unicode
 
-// Drops case, accents and punctuation. A dispatcher may type ü as u or as ue.
+// Drops case, accents and punctuation. A dispatcher may type ü as u or as ue, and so Rüegg as Ruegg
+// or as Rueegg. So no e counts after an a, an o or a u.
 fn plain_words(text: Str) -> List<Text> {
   var plain = ""
-  for char in unicode.nfkd(unicode.fold_full(text)).chars {
+  for char in text_search.fold(unicode.nfkd(unicode.fold_full(text))).chars {
+    if char == 'e' and plain.bytes.last() is some('a' | 'o' | 'u') { continue }
     if unicode.is_letter(char) or char.is_digit() {
       plain.push_char(char)
     } else if unicode.category(char).label != "Mn" {
@@ -12,7 +16,7 @@ fn plain_words(text: Str) -> List<Text> {
     }
   }
 
-  plain.replace("ae", "a").replace("oe", "o").replace("ue", "u").words().map(word => copy word)
+  plain.words().map(word => copy word)
 }
 
 // Each word has a space on both sides, so one key is inside another only if its whole words are.
