@@ -53,6 +53,7 @@ pub Coordinator is verbs.Caller<Text> {
   checks = ["not admin", "not dispatcher"]
   fn admit(take by: SignedIn<Text>, _given: (), edit _tx: verbs.NoDatabase) -> Coordinator {
     claim succeeds == (by.role == Int(Role.coordinator))
+    claim if succeeds { by.id.to_int() == result.id }
 
     if by.role != Int(Role.coordinator) { fail error.forbidden() }
     Coordinator { id: account_id(by) }

@@ -40,8 +40,12 @@ claim before store.save(_, loaded, saved) inside db.change {
   }
 }
 
-// No route leaves out the lock that keeps changes from deadlocking.
-claim before store.save(_, _, _) inside db.change { store.lock returned _ }
+// No route leaves out the lock that keeps changes from deadlocking, for any incident that it loads.
+claim before store.save(_, _, _) inside db.change {
+  store.lock returned _ and every store.load(_, call_id) returned _ {
+    any store.lock(_, locked) returned _ { locked.has(call_id) }
+  }
+}
 
 fn add_routes(edit router: http.Router<Text>) {
   accounts.add_routes(edit router)
