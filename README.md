@@ -29,7 +29,7 @@ Once it's up, add a coordinator, record two calls, and merge them:
     api /incidents/1/close -X POST   # 409, someone is still missing
 
 ## Routes
-Send a bearer token, and JSON. A write that's repeated with the same `Idempotency-Key` header is done once, apart from making a token. A refusal by a rule is a 409 with a `code`, such as `same_caller`. A list takes `limit`, and `after` with the last page's `next`.
+Send a bearer token, and JSON. A write that's repeated with the same `Idempotency-Key` header is done once, apart from making a token. So send one, and repeat the write after any 5xx. A refusal by a rule is a 409 with a `code`, such as `same_caller`. A list takes `limit`, and `after` with the last page's `next`.
 
 | Dispatchers and coordinators | Body, or what it shows |
 |-|-|
@@ -79,7 +79,7 @@ In the headcount, `at_most` takes all who haven't been matched to be different p
 
 **Proved of every route,** including any that's added later: it only merges, separates, confirms or withdraws a match, sets the leader or the urgency, closes or reopens if its caller has the coordinator's role. A match names the coordinator who confirmed it.
 
-**Where the proofs stop:** they don't see any SQL or JSON. They don't show that a route asks for the right change with the right values, that a token leads to the right role, or that a caller who rings again is recognized. Nor do they rule out a panic, which fails that request and saves nothing.
+**Where the proofs stop:** they don't see any SQL or JSON. They don't show that a route asks for the right change with the right values, that a token leads to the right role, or that a caller who rings again is recognized. Nor do they rule out a panic, which fails that request and saves nothing, unless it comes while `POST /calls` makes its reply, after the call is saved.
 
 **Checked by the database** at each commit, whoever writes to it:
 - An incident has one leader, and a team is out once at a time.
@@ -87,4 +87,4 @@ In the headcount, `at_most` takes all who haven't been matched to be different p
 - A closed incident has nothing left, whether it's being closed or something is being added to it.
 - No description, deployment, task or line of the log can be deleted, moved to another call or rewritten, and no return or answer taken back.
 
-**Only tested:** all that's past the proofs, which includes loading and saving incidents, who may call the other routes, the rest of the view, the lists, the combined log, the suggestions and the limits. The tests take random steps on the server and on a plain model (src/model.tests), and after each they compare the incidents, their logs and suggestions, and the lists of incidents and teams. They also race requests against each other, retry them through crashes, and send the database writes that it has to refuse. The scripts in test/ run the largest allowed incident, and two copies of the server on one database.
+**Only tested:** all that's past the proofs, which includes loading and saving incidents, who may call the other routes, the rest of the view, the lists, the combined log, the suggestions, the migrations of stored spellings and the limits. The tests take random steps on the server and on a plain model (src/model.tests), and after each they compare the incidents, their logs and suggestions, and the lists of incidents and teams. They also draw ways of writing a phone number or a name, race requests against each other, retry them through crashes, and send the database writes that it has to refuse. The scripts in test/ run the largest allowed incident, and two copies of the server on one database.
