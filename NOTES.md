@@ -3,12 +3,6 @@
 ## Open questions
 - **Who was found, if a match turns out to be wrong?** Here it's the description that the status was last set through, and a person's `id` is their first description's. So if a missing son is matched with a climber who was found, and that person is then marked `evacuated` by their `id`, a separation leaves the son evacuated, and his incident can close. The safer way is to make both missing again, and have someone say anew who was found.
 - **Should `not_involved` reach every description of a person?** Here it does, like any status. So if a relative's son turns out to be at home, the climber whom he was matched with is written off too, unless the match is withdrawn first. It could be refused for anyone who is matched. Such people also still count in `at_least` and `at_most`.
-- **Should a coordinator be able to correct who a caller is?** Here that's fixed when the call is recorded. A wrong `same_caller_as` or a shared phone stops two descriptions from ever being matched, and two calls that were taken for different callers' can't be joined later.
-- **How many changes a second are needed?** Most changes that overlap conflict, even in different incidents, and are run again. At about 250 a second, from a dozen or more clients that never pause, some are refused with 503. One lock for all changes, at read committed, would queue them instead, but the database would no longer catch a route that read before it locked.
-- **Should an admin be kept from acting as a coordinator?** Here an admin can make a token for any account, and the incident's log then names that account. Nor can an admin list accounts, or remove one: someone who has left is shut out by replacing their token, but can still be named as a leader.
-- **Does an unanswered task stop an incident from closing?** The spec names only people and teams, but also says that no task is lost. Here it does stop it. "No longer needed" is an answer.
-- **Does "the same caller listed both" reach across calls?** Here it does, since counting one too many is the safer mistake. So when someone rings again, list only the people whom they haven't described yet.
-- **Who leads an incident that was never merged?** Here it's whoever recorded the call, until a coordinator names someone else.
 
 ## What must always hold
 1. Merging or separating never loses a described person, a deployed team, a task or a line of the log.
@@ -22,6 +16,8 @@
 - Calls with the same phone number have the same caller. For a phone that several people use, such as a hut's, leave the number out.
 - A number's spaces, dashes and brackets don't count, and its country's code may follow +, 00 or nothing. One that has no code is Swiss, if it has a leading 0 or nine digits. A 0 after the code is dropped for Switzerland, France, Austria and Germany, and a "(0)" for any country but Italy.
 - `same_caller_as` is refused if the call's phone number is already another caller's.
+- For now, who a caller is stays fixed once the call is recorded. So a wrong `same_caller_as` or a shared phone stops two descriptions from ever being matched, and two calls that were taken for different callers' can't be joined later.
+- "The same caller listed both" reaches across calls. So when someone rings again, list only the people whom they haven't described yet.
 - A recorded call or description can't be edited. Correct it by a note, or withdraw its matches and mark it `not_involved`.
 - A call's time can't be in the future, nor the accident after the call, give or take five minutes.
 - An incident is suggested if two calls, one from each, are within 2 km plus both radii, or share a caller or a described person's name, or one's place is part of the other's. Case, accents and the order of a person's names don't count, nor whether ä, ö or ü is typed out with an e.
@@ -34,7 +30,11 @@
 - An urgency that a coordinator sets goes to every call that's in the incident then, so both sides keep it in a separation. One that came by a merge leaves with the call that brought it.
 - A closed incident takes only notes, a reopening or a merge. A merged incident is always open.
 - A team is out on one incident at a time. A return or an answer is final.
+- An unanswered task stops a closing. "No longer needed" is an answer.
 - Teams' names are compared exactly, so "Samedan" and "samedan" are two teams.
+- Whoever records a call leads it until a coordinator names someone else.
 - A leader is a dispatcher or a coordinator. An admin's own token can't see or change incidents.
+- Admins are trusted, and may make a token for any account. The log names the account whose token was used. Accounts aren't removed, so someone who has left is shut out by replacing their token.
 - The first admin signs in with `ADMIN_TOKEN`, and with the last token that was made for account 1, if any. Replacing one doesn't end the other.
 - An incident has at most 200 calls, and 1,000 each of descriptions, deployments and tasks. A call starts with at most 200 people. A name or a place has up to 200 characters, other text 2,000, and a request 64 KiB.
+- Changes that overlap are run again, which is ample for today's rate. Under far heavier load, such as 250 changes a second, some get 503, and can be repeated.
