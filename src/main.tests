@@ -398,6 +398,34 @@ test "a separation needs a coordinator, and some of the incident's calls on each
   })
 }
 
+// ## A match that turns out to be wrong
+
+// Incident 1 then has that many calls, each from its own caller, with one description of its
+// number.
+fn merge_callers(dora: TestClient, cora: TestClient, count: Size) {
+  for _ in 0..count { _ = call_about(dora, ["someone"]) }
+  for id in 2..=count { expect merge(cora, 1, id).status() == 200 }
+}
+
+// Returns the status of each of an incident's people.
+fn statuses_in(client: TestClient, id: Int) -> List<Text> {
+  each_of(client.get("/incidents/{id}"), "people", "status")
+}
+
+test "a rescue counts for neither of two who were matched, once they're separated" {
+  with_staff((dora, cora) => {
+    merge_callers(dora, cora, 2)
+    _ = [confirm(cora, 1, 2), set_status(dora, each(1, 2), "evacuated")]
+    expect statuses_in(dora, 1) == ["evacuated"]
+    expect separate(cora, 1, [2]).status() == 200
+    for id in [1, 2] {
+      expect statuses_in(dora, id) == ["missing"]
+      refused = close(cora, id)
+      expect refused.status() == 409 and refused.text_at("code") == "person_missing"
+    }
+  })
+}
+
 // ## Teams
 
 fn add_team(cora: TestClient, name: Str) -> Reply {
