@@ -51,6 +51,7 @@ pub type Model {
   calls: List<Call> = [],
   descriptions: List<Description> = [],
   matches: List<Match> = [],
+  marked_together: List<List<Int>> = [],  // the descriptions that each standing status was set for
   deployments: List<Deployment> = [],
   tasks: List<Task> = [],
   incidents: List<Incident> = [],
@@ -99,6 +100,15 @@ fn Model.same_person(self, id: Int) -> List<Description> {
   }
 
   @descriptions.filter(one => reached.has(one.id))
+}
+
+// A status lapses for all whom it was set for, once any two of them are parted.
+fn Model.lapse_statuses(edit self) {
+  parted = @marked_together.filter(ids => ids.any(id => @person(id).id != @person(ids[0]).id))
+  @marked_together.retain(ids => not parted.has(ids))
+  for edit one in @descriptions {
+    if parted.any(ids => ids.has(one.id)) { one.status = "missing" }
+  }
 }
 
 fn Model.described_in(self, incident: Incident) -> List<Description> {
@@ -303,6 +313,7 @@ fn Model.separate(edit self, by: Member, edit rng: Rng) {
   expect reply.int_at("remaining_id") == staying[0] and reply.int_at("separated_id") == leaving[0]
   gone = @descriptions.filter(one => leaving.has(one.call_id)).map(one => one.id)
   @matches.retain(pair => gone.has(pair.first_id) == gone.has(pair.second_id))
+  @lapse_statuses()
   for edit call in @calls {
     if whole.call_ids.has(call.id) { call.urgency = highest([call.urgency, call.report.urgency]) }
   }
@@ -353,6 +364,7 @@ fn Model.withdraw(edit self, by: Member, edit rng: Rng) {
   call_id = @description(pair.first_id).call_id
   @check(by.client.delete("/matches/{pair.id}"), [@closed(call_id)])
   @matches.retain(other => other != pair)
+  @lapse_statuses()
   text = "Descriptions {pair.first_id} and {pair.second_id} no longer count as one person"
   @write(by, call_id, "matching", text)
 }
@@ -365,11 +377,11 @@ fn Model.set_status(edit self, by: Member, status: Str, edit rng: Rng) {
   body = json.object().put("status", status).finish()
   @check(by.client.put("/descriptions/{named.id}/status", body), [@closed(named.call_id)])
 
-  same = @same_person(named.id)
+  same = @same_person(named.id).map(one => one.id)
+  @marked_together.retain(ids => not ids.any(id => same.has(id)))
+  @marked_together.push(same)
   for edit one in @descriptions {
-    if same.has(one) {
-      one.status = if one.id == named.id { status } else { "missing" }
-    }
+    if same.has(one.id) { one.status = status }
   }
 
   @write(by, named.call_id, "person", "Description {named.id}: {status}")

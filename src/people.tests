@@ -1,3 +1,5 @@
+import random
+
 // The descriptions are numbered from 1, and each is by the caller at its position.
 fn described_by(callers: [Int]) -> People {
   var people = People.new()
@@ -90,4 +92,47 @@ test "two descriptions that were only linked by a third come apart when it leave
 
   (rest, first) = people.split([1])
   expect rest.person_ids() == [2, 2] and rest.along_with(first).person_ids() == [2, 2, 1]
+}
+
+// ## Drawn histories
+
+// What a dispatcher said, and the descriptions that counted as one when they said it.
+data Finding { status: Status, ids: List<Int> }
+
+fn People.same_person(self, id: Int) -> List<Int> {
+  @descriptions.map(one => one.id).filter(other => @person_of(other) == @person_of(id))
+}
+
+// Five callers' descriptions are matched, marked, and parted again in both ways.
+test "someone is accounted for just while a finding about them hasn't been put in doubt" (
+  seed: u32,
+) {
+  var rng = random.new(seed), people = described_by([1, 2, 3, 4, 5]), findings = List<Finding>()
+  for _ in 0..60 {
+    (id, other_id) = (1 + rng.below(5), 1 + rng.below(5))
+    match rng.below(8) {
+      0..=3 => _ = people.try_match(id, other_id)
+      4 | 5 => {
+        status = if rng.below(2) == 0 { Status.safe } else { Status.all[rng.below(5)] }
+        people.set_status(id, status)
+        ids = people.same_person(id)
+        findings.retain(earlier => not earlier.ids.any(one => ids.has(one)))
+        findings.push(Finding { status, ids })
+      }
+      6 => people = people.without_match(rng.choice(people.matches)?.id else continue)
+      else => {
+        (staying, leaving) = people.split([id, other_id])
+        people = staying.along_with(leaving)
+      }
+    }
+
+    findings.retain(found => found.ids.all(one => people.same_person(found.ids[0]).has(one)))
+    for person in people.list() {
+      about = findings.first_where(found => {
+        found.status != :missing and person.descriptions.any(one => found.ids.has(one.id))
+      })
+
+      expect person.status == (about?.status else :missing)
+    }
+  }
 }
