@@ -1,16 +1,16 @@
 # Notes
 
 ## Open questions
-- **Who was found, if a match turns out to be wrong?** Here it's the description that the status was last set through, and a person's `id` is their first description's. So if a missing son is matched with a climber who was found, and that person is then marked `evacuated` by their `id`, a separation leaves the son evacuated, and his incident can close. The safer way is to make both missing again, and have someone say anew who was found.
 - **Should `not_involved` reach every description of a person?** Here it does, like any status. So if a relative's son turns out to be at home, the climber whom he was matched with is written off too, unless the match is withdrawn first. It could be refused for anyone who is matched. Such people also still count in `at_least` and `at_most`.
 
 ## What must always hold
-1. Merging or separating never loses a described person, a deployed team, a task or a line of the log.
+1. Merging or separating never loses a described person, a deployed team, a task or a line of the log. A withdrawal or a separation loses no description, and changes nothing of one but a status that lapses.
 2. Two descriptions count as one person only while a coordinator's confirmations link them.
 3. Two people whom the same caller listed never count as one, even by way of a third description.
 4. A merged incident has the higher urgency, and every incident has exactly one leader.
 5. No incident is closed while a person is missing, a team is out or a task is unanswered.
 6. Only a coordinator merges, separates, matches or closes.
+7. When a match is taken back, by a withdrawal or a separation, nobody stays accounted for by a status that was set for them along with somebody from whom they're now parted.
 
 ## Other rules
 - Calls with the same phone number have the same caller. For a phone that several people use, such as a hut's, leave the number out.
@@ -23,7 +23,9 @@
 - An incident is suggested if two calls, one from each, are within 2 km plus both radii, or share a caller or a described person's name, or one's place is part of the other's. Case, accents and the order of a person's names don't count, nor whether ä, ö or ü is typed out with an e.
 - Those two calls also have to be within a day of each other, each counted from its accident to its call, unless both incidents are open. The 20 with the most reasons are shown, the nearest first among equals, and then the newest. A suggestion's distance is the least between two such calls.
 - A match needs both descriptions to be in one incident, and is refused if they were accounted for in different ways, such as `safe` and `deceased`.
-- A person's status is kept on the description that it was last set through. If a match is withdrawn or separated, those that are no longer linked to that description are missing again.
+- A status is set for all the descriptions that count as one person at that moment, whichever is named, and replaces any that they had. One that's matched with them later still shows its own status, but the person is accounted for.
+- A status stands while all whom it was set for count as one. Once a withdrawal or a separation parts them, it lapses for all of them, and matching them again doesn't bring it back. Anyone with no standing status is `missing`.
+- A status that was stored before the migration `set_statuses_together` counts as set for all the descriptions that its person had then.
 - A separation drops the matches between its two sides, and merging again doesn't bring them back.
 - A deployment or a task belongs to the call whose number was in its path, and goes with that call in a separation.
 - After a separation, both sides have the log from the time that they were one, and neither is less urgent than its calls were reported to be. The calls that stay keep their leader.

@@ -245,5 +245,19 @@ pub Migrations is db.Schema {
         where name_key ~ '[aou]e|[æœøðđħıłŋŧəʻʼ]'
         """,
     ),
+    // A stored status counts as set for all of its person's descriptions. An older build would
+    // leave it on each of them when they're parted, so one mustn't start.
+    db.step(
+      "set_statuses_together",
+      """
+        alter table description add set_with bigint[] not null default '\{}';
+        update description
+        set status = person.status, set_with = array_remove(person.ids, description.id)
+        from (
+          select person_id, array_agg(id order by id) as ids, max(nullif(status, 'missing')) as status
+          from description group by person_id having count(*) > 1) person
+        where person.person_id = description.person_id and person.status is not null
+        """,
+    ).block_rollback(),
   ]
 }

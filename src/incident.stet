@@ -50,7 +50,7 @@ pub type Incident {
   }
 
   // Only the changes that are about people, matches, teams or tasks touch those.
-  claim every method except [describe, set_status] {
+  claim every method except [describe, set_status, withdraw] {
     @people.descriptions == (old @people).descriptions
   }
 
@@ -232,13 +232,14 @@ spec fn Incident.can_separate(self, call_ids: [Int]) -> Bool {
 }
 
 // This is open, and has exactly what belongs to the calls that are leaving, or to those that
-// aren't. It's as urgent as any of those calls was, or was reported to be.
+// aren't, less any status that has lapsed. It's as urgent as any of those calls was, or was
+// reported to be.
 spec fn Incident.is_part_of(self, whole: Incident, leaving: [Int], is_leaving: Bool) -> Bool {
   calls = whole.calls.filter(call => leaving.has(call.id) == is_leaving)
+  described = whole.people.descriptions.filter(one => leaving.has(one.call_id) == is_leaving)
   not @is_closed
-    and @people.descriptions
-      == whole.people.descriptions.filter(one => leaving.has(one.call_id) == is_leaving)
-    and @people.matches == whole.people.matches_among(@people.descriptions)
+    and @people.keeps_what_stands(described)
+    and @people.matches == whole.people.matches_among(described)
     and @deployments == whole.deployments.filter(one => leaving.has(one.call_id) == is_leaving)
     and @tasks == whole.tasks.filter(one => leaving.has(one.call_id) == is_leaving)
     and @calls.size == calls.size
@@ -298,6 +299,8 @@ pub fn Incident.withdraw(edit self, match_id: Int) {
   claim if succeeds {
     @people.matches == (old @people).matches.filter(pair => pair.id != match_id)
   }
+
+  claim if succeeds { @people.keeps_what_stands((old @people).descriptions) }
 
   @check_open()
   @people = @people.without_match(match_id)

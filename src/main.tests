@@ -303,7 +303,7 @@ test "a coordinator confirms a match, and can take it back" {
       and shown.int_at("matches.0.confirmed_by") == 3
 
     expect dora.delete("/matches/{id}").status() == 403
-    expect cora.delete("/matches/{id}").status() == 204 and headcount(dora, 1) == [2, 4, 3]
+    expect cora.delete("/matches/{id}").status() == 204 and headcount(dora, 1) == [2, 4, 4]
     expect cora.delete("/matches/{id}").status() == 404
   })
 }
@@ -349,7 +349,7 @@ fn separate(client: TestClient, id: Int, call_ids: [Int], leader_id: Int = 2) ->
 test "after a wrong merge is undone, the person who wasn't found is missing again" {
   with_staff((dora, cora) => {
     merge_three_calls(dora, cora)
-    _ = [confirm(cora, 1, 3), confirm(cora, 3, 4), set_status(dora, 1, "evacuated")]
+    _ = [set_status(dora, 1, "evacuated"), confirm(cora, 1, 3), confirm(cora, 3, 4)]
     expect separate(cora, 1, [3]).body == `{"remaining_id":1,"separated_id":3}`
     expect headcount(dora, 1) == [2, 2, 1] and headcount(dora, 3) == [1, 1, 1]
     expect dora.get("/incidents/1").int_at("leader.id") == 3
@@ -423,6 +423,58 @@ test "a rescue counts for neither of two who were matched, once they're separate
       refused = close(cora, id)
       expect refused.status() == 409 and refused.text_at("code") == "person_missing"
     }
+  })
+}
+
+fn withdraw(cora: TestClient, match_id: Int) {
+  expect cora.delete("/matches/{match_id}").status() == 204
+}
+
+test "a status that has lapsed doesn't come back with the match" {
+  with_staff((dora, cora) => {
+    merge_callers(dora, cora, 2)
+    _ = [confirm(cora, 1, 2), set_status(dora, 1, "safe")]
+    withdraw(cora, 1)
+    expect headcount(dora, 1) == [1, 2, 2]
+    expect confirm(cora, 1, 2).status() == 201 and statuses_in(dora, 1) == ["missing"]
+  })
+}
+
+test "a status from before a match outlasts it, unless it was replaced in between" {
+  with_staff((dora, cora) => {
+    merge_callers(dora, cora, 2)
+    _ = [set_status(dora, 2, "evacuated"), confirm(cora, 1, 2)]
+    withdraw(cora, 1)
+    expect statuses_in(dora, 1) == ["missing", "evacuated"]
+
+    _ = [confirm(cora, 1, 2), set_status(dora, 2, "deceased")]
+    withdraw(cora, 2)
+    expect statuses_in(dora, 1) == ["missing", "missing"]
+  })
+}
+
+test "two who were marked together keep their status when a later match is separated" {
+  with_staff((dora, cora) => {
+    merge_callers(dora, cora, 3)
+    _ = [confirm(cora, 1, 2), set_status(dora, 1, "evacuated"), confirm(cora, 3, 2)]
+    expect separate(cora, 1, [3]).status() == 200
+    expect statuses_in(dora, 3) == ["missing"] and statuses_in(dora, 1) == ["evacuated"]
+    expect close(cora, 1).status() == 204
+
+    // Whom a status was set with isn't shown.
+    expect dora.get("/incidents/1").json_at("people.0.descriptions.1")
+      == `{"id":2,"call_id":2,"caller_id":2,"details":"someone","status":"evacuated"}`
+  })
+}
+
+test "someone whose status lapses is still accounted for by another that stands" {
+  with_staff((dora, cora) => {
+    merge_callers(dora, cora, 3)
+    _ = [confirm(cora, 1, 2), set_status(dora, 1, "safe")]
+    _ = [set_status(dora, 3, "safe"), confirm(cora, 3, 2)]
+    withdraw(cora, 1)
+    expect statuses_in(dora, 1) == ["missing", "safe"]
+    expect each_of(dora.get("/incidents/1"), "people.1.descriptions", "id") == ["2", "3"]
   })
 }
 
@@ -906,7 +958,7 @@ test "the database lets nothing unaccounted for into a closed incident" {
     _ = [call_about(dora, ["red jacket"]), call_about(dora, ["my son"]), call_about(dora, ["lost"])]
     _ = [call(dora), call(dora), add_team(cora, "Samedan"), add_team(cora, "Pontresina")]
     _ = [deploy(dora, 4, 1), add_task(dora, 5, "Ring back")]
-    _ = [merge(cora, 1, 2), confirm(cora, 1, 2), set_status(dora, 1, "safe")]
+    _ = [merge(cora, 1, 2), set_status(dora, 1, "safe"), confirm(cora, 1, 2)]
     expect close(cora, 1).status() == 204
 
     left: Str = "closed_with_nothing_left"
@@ -990,6 +1042,51 @@ test "a name or a place is still found by a key that an earlier build made" {
         .int_at("call_id")
       expect suggested(dora, id) == ["{at + 1} [same_place,same_name,close_in_time]"]
     }
+  })
+}
+
+// Starts the server on a database from before `set_statuses_together`. Incident 1 has a call and a
+// description for each stored status and person's id. A match links each to its person's first.
+fn with_old_people(stored: [(Text, Int)], scene: fn(TestClient, TestClient)) {
+  var inserts: List<Sql> = ["insert into incident (id, leader_id) values (1, 1)"]
+  inserts.push("""
+    with stored as (
+      select * from unnest({stored.map(one => one.0)}::text[], {stored.map(one => one.1)}::bigint[])
+        with ordinality as stored (status, person_id, id)
+    ), calls as (
+      insert into call (id, incident_id, caller_id, relation, place, radius, happened_at,
+        received_at, reported_urgency, urgency, summary, recorded_by)
+      select id, 1, id, 'witness', '', 0, now(), now(), 'low', 'low', '', 1 from stored
+    ), descriptions as (
+      insert into description (id, call_id, caller_id, person_id, details, status)
+      select id, id, id, person_id, '', status from stored
+    )
+    insert into confirmed_match (first_id, second_id, confirmed_by)
+    select person_id, id, 1 from stored where id <> person_id order by id
+    """)
+  test_db.run(main, database.Migrations.steps[..27], inserts: inserts, () => {
+    (dora, cora) = (add_member("Dora", "dispatcher"), add_member("Cora", "coordinator"))
+    expect cora.put("/incidents/1/leader", `{"leader_id":3}`).status() == 204
+    scene(dora, cora)
+  })
+}
+
+test "a status that an earlier build stored counts as set for all of its person's descriptions" {
+  stored: List<(Text, Int)> = [
+    ("missing", 1),
+    ("evacuated", 1),
+    ("safe", 3),
+    ("missing", 4),
+    ("missing", 4),
+  ]
+  with_old_people(stored, (dora, cora) => {
+    expect statuses_in(dora, 1) == ["evacuated", "safe", "missing"]
+
+    // It isn't set for one that's matched after the upgrade.
+    withdraw(cora, confirm(cora, 2, 4).int_at("id"))
+    expect statuses_in(dora, 1) == ["evacuated", "safe", "missing"]
+    withdraw(cora, 1)
+    expect statuses_in(dora, 1) == ["missing", "missing", "safe", "missing"]
   })
 }
 

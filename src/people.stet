@@ -15,14 +15,17 @@ fn Status.contradicts(self, other: Status) -> Bool {
 }
 
 // What one caller said about one person.
-pub data Description is Json, Row {
+pub data Description is Row {
   id: Int,
   call_id: Int,
   caller_id: Int,
   name: Text?,
   details: Text,
   status: Status = :missing,
+  set_with: List<Int> = [],  // the other descriptions that this status was set for
 }
+
+pub Description is Json { skip set_with }
 
 // A coordinator's confirmation that two descriptions are of one person.
 pub data Match is Json, Row { id: Int, first_id: Int, second_id: Int, confirmed_by: Int }
@@ -167,11 +170,40 @@ pub fn People.of(descriptions: [Description], matches: [Match]) -> People {
   people
 }
 
+// Like `of`, once some matches have been taken back. If a status was set for descriptions that are
+// now parted, nobody knows which of them was found, so it lapses.
+fn People.regrouped(descriptions: [Description], matches: [Match]) -> People {
+  claim result.keeps_what_stands(descriptions) and result.matches == matches
+
+  var people = People.of(descriptions, matches)
+  for edit one in people.descriptions {
+    person = people.persons.get(one.id)
+    if one.set_with.any(id => people.persons.get(id) != person) {
+      one.status = :missing
+      one.set_with = []
+    }
+  }
+
+  people
+}
+
+// All whom this description's status was set for count as one.
+pub spec fn People.status_stands(self, one: Description) -> Bool {
+  every id in one.set_with { @persons.get(id) == @persons.get(one.id) }
+}
+
+// It has just these descriptions, and nothing of them has changed but each status that has lapsed.
+pub spec fn People.keeps_what_stands(self, earlier: [Description]) -> Bool {
+  @descriptions == earlier.map(was => {
+    if @status_stands(was) { was } else { Description { ..was, status: :missing, set_with: [] } }
+  })
+}
+
 pub fn People.without_match(self, id: Int) -> People {
-  claim result.descriptions == @descriptions
+  claim result.keeps_what_stands(@descriptions)
   claim result.matches == @matches.filter(pair => pair.id != id)
 
-  People.of(@descriptions, @matches.filter(pair => pair.id != id))
+  People.regrouped(@descriptions, @matches.filter(pair => pair.id != id))
 }
 
 // The people of two incidents, side by side.
@@ -185,10 +217,10 @@ pub fn People.along_with(self, other: People) -> People {
 // Returns those who were described in other calls, and those who were described in these. A match
 // between the two sides is dropped.
 pub fn People.split(self, call_ids: [Int]) -> (People, People) {
-  claim result.0.descriptions == @descriptions.filter(one => not call_ids.has(one.call_id))
-  claim result.1.descriptions == @descriptions.filter(one => call_ids.has(one.call_id))
-  claim result.0.matches == @matches_among(result.0.descriptions)
-  claim result.1.matches == @matches_among(result.1.descriptions)
+  spec staying = @descriptions.filter(one => not call_ids.has(one.call_id))
+  spec leaving = @descriptions.filter(one => call_ids.has(one.call_id))
+  claim result.0.keeps_what_stands(staying) and result.0.matches == @matches_among(staying)
+  claim result.1.keeps_what_stands(leaving) and result.1.matches == @matches_among(leaving)
 
   (
     @only(@descriptions.filter(one => not call_ids.has(one.call_id))),
@@ -205,10 +237,10 @@ pub spec fn People.matches_among(self, descriptions: [Description]) -> [Match] {
 }
 
 fn People.only(self, descriptions: [Description]) -> People {
-  claim result.descriptions == descriptions and result.matches == @matches_among(descriptions)
+  claim result.keeps_what_stands(descriptions) and result.matches == @matches_among(descriptions)
 
   ids = Set.of(descriptions.map(one => one.id))
-  People.of(
+  People.regrouped(
     descriptions,
     @matches.filter(pair => ids.has(pair.first_id) and ids.has(pair.second_id)),
   )
@@ -216,35 +248,37 @@ fn People.only(self, descriptions: [Description]) -> People {
 
 // ## Accounting for people
 
-// The status is kept on this description alone. So if a match turns out to be wrong, the person's
-// other descriptions are missing again, and one rescue never accounts for two people.
+// The status is set for all that count as one with this description, and each notes the others.
 pub fn People.set_status(edit self, id: Int, status: Status) {
   claim @descriptions == (old self).with_status(id, status)
 
   // Nobody else is accounted for by it.
   claim every one in @descriptions {
-    if one.id == id {
+    if @persons.get(one.id) == @persons.get(id) {
       one.status == status
     } else {
-      one.status == :missing or (old @descriptions).has(one)
+      (old @descriptions).has(one)
     }
   }
 
   person = @person_of(id)
+  ids = @descriptions.map(one => one.id).filter(other => @persons.get(other) == person)
   for edit one in @descriptions {
     if @persons.get(one.id) == person {
-      one.status = if one.id == id { status } else { :missing }
+      one.status = status
+      one.set_with = ids.filter(other => other != one.id)
     }
   }
 }
 
-// The descriptions once this one has the status. Other people's are as they were.
+// The descriptions once this one's person has the status. Other people's are as they were.
 pub spec fn People.with_status(self, id: Int, status: Status) -> [Description] {
+  ids = @descriptions.map(one => one.id).filter(other => @persons.get(other) == @persons.get(id))
   @descriptions.map(one => {
-    is_same_person = @persons.get(one.id) == @persons.get(id)
-    Description {
-      ..one,
-      status: if one.id == id { status } else if is_same_person { :missing } else { one.status },
+    if @persons.get(one.id) == @persons.get(id) {
+      Description { ..one, status, set_with: ids.filter(other => other != one.id) }
+    } else {
+      one
     }
   })
 }

@@ -72,15 +72,18 @@ test "someone who is safe isn't matched with someone who has died" {
   expect people.try_match(1, 3) == "ok" and people.try_match(3, 2) == "statuses_differ"
 }
 
-test "when a match is withdrawn, the one who wasn't found is missing again" {
+test "when a match is withdrawn, only one who was found before it stays accounted for" {
   var people = described_by([1, 2, 3])
-  expect people.try_match(1, 2) == "ok" and people.try_match(2, 3) == "ok"
   people.set_status(1, :safe)
+  expect people.try_match(1, 2) == "ok" and people.try_match(2, 3) == "ok"
   expect people.counts() == (1, 1, 0)
 
   apart = people.without_match(12)
   expect apart.person_ids() == [1, 2, 2]
   expect apart.list().map(person => person.status) == [Status.safe, :missing]
+
+  people.set_status(1, :safe)
+  expect people.without_match(each(12, 23)).counts() == (1, 2, 2)
 }
 
 test "two descriptions that were only linked by a third come apart when it leaves" {
