@@ -259,5 +259,17 @@ pub Migrations is db.Schema {
         where person.person_id = description.person_id and person.status is not null
         """,
     ).block_rollback(),
+    // No status outlasts the parting of those whom it was set for, even if an older build is
+    // serving.
+    db_rules.always(
+      "status_is_one_persons",
+      "description",
+      """
+        not exists (
+          select 1 from description member
+          where member.person_id = description.id and not member.set_with <@ array(
+            select other.id from description other where other.person_id = description.id))
+        """,
+    ),
   ]
 }

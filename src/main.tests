@@ -952,6 +952,20 @@ test "the database counts descriptions as one just when matches in their inciden
   })
 }
 
+test "the database refuses to part descriptions and leave a status that was set for both" {
+  with_staff((dora, cora) => {
+    merge_callers(dora, cora, 2)
+    _ = [confirm(cora, 1, 2), set_status(dora, 1, "safe"), close(cora, 1)]
+    parting: List<Sql> = ["delete from confirmed_match", "update description set person_id = id"]
+    expect outcome(parting) == "status_is_one_persons"
+
+    _ = cora.post("/incidents/1/reopen", "")
+    lapse: Sql = "update description set status = 'missing', set_with = '\{}'"
+    expect outcome(parting + ["{lapse} where id = {each(1, 2)}"]) == "status_is_one_persons"
+    expect outcome(parting + [lapse]) == "saved"
+  })
+}
+
 test "the database lets nothing unaccounted for into a closed incident" {
   with_staff((dora, cora) => {
     // Incident 1 is closed over two descriptions of one person, and the next three are open.
