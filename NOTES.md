@@ -25,6 +25,7 @@
 - A match needs both descriptions to be in one incident, and is refused if they were accounted for in different ways, such as `safe` and `deceased`.
 - A status is set for all the descriptions that count as one person at that moment, whichever is named, and replaces any that they had. One that's matched with them later still shows its own status, but the person is accounted for.
 - A status stands while all whom it was set for count as one. Once a withdrawal or a separation parts them, it lapses for all of them, and matching them again doesn't bring it back. Anyone with no standing status is `missing`.
+- The log's line for a withdrawal or a separation names, by number, each description whose person was accounted for and is now missing, as in "Missing again: descriptions 1, 2".
 - A status that was stored before the migration `set_statuses_together` counts as set for all the descriptions that its person had then.
 - A separation drops the matches between its two sides, and merging again doesn't bring them back.
 - A deployment or a task belongs to the call whose number was in its path, and goes with that call in a separation.

@@ -54,7 +54,9 @@ fn separate(coordinator: Coordinator, edit tx: Tx, id: Int, wanted: Separation) 
   store.save(edit tx, [whole], [remaining, separated])
   text =
     "Separated into incident {remaining.id()}, and incident {separated.id()} led by {leader.name}"
-  log.add(edit tx, whole, coordinator.id, :separation, text)
+  again =
+    remaining.people.missing_again(whole.people) + separated.people.missing_again(whole.people)
+  log.add(edit tx, whole, coordinator.id, :separation, log.with_missing_again(text, again))
   Separated { remaining_id: remaining.id(), separated_id: separated.id() }
 }
 

@@ -65,7 +65,12 @@ fn confirm(coordinator: Coordinator, edit tx: Tx, new: NewMatch) -> Created<Adde
 fn withdraw(coordinator: Coordinator, edit tx: Tx, id: Int) {
   pair = store.find_match(edit tx, id)
   call_id = store.call_of_description(edit tx, pair.first_id)
-  changed = store.change(edit tx, call_id, incident => incident.withdraw(id))
+  store.lock(edit tx, [call_id])
+  before = store.load(edit tx, call_id)
+  var changed = copy before
+  changed.withdraw(id)
+  store.save(edit tx, [before], [changed])
+  again = changed.people.missing_again(before.people)
   text = "Descriptions {pair.first_id} and {pair.second_id} no longer count as one person"
-  log.add(edit tx, changed, coordinator.id, :matching, text)
+  log.add(edit tx, changed, coordinator.id, :matching, log.with_missing_again(text, again))
 }

@@ -50,6 +50,13 @@ pub fn add(edit tx: Tx, about: Incident, author_id: Int, kind: Kind, text: Str) 
   _ = insert(edit tx, about, author_id, kind, text)
 }
 
+// Ends the line of a withdrawal or a separation with the descriptions that it left missing again.
+pub fn with_missing_again(text: Str, ids: [Int]) -> Text {
+  if ids.is_empty() { return text }
+  noun = if ids.size == 1 { "description" } else { "descriptions" }
+  "{text}. Missing again: {noun} {ids.sorted().map(id => "{id}").join(", ")}"
+}
+
 fn insert(edit tx: Tx, about: Incident, author_id: Int, kind: Kind, text: Str) -> Added {
   row.required(tx.execute_one<Added>("""
     insert into {Lines.rows()} (incident_id, call_ids, author_id, kind, text)

@@ -412,6 +412,10 @@ fn statuses_in(client: TestClient, id: Int) -> List<Text> {
   each_of(client.get("/incidents/{id}"), "people", "status")
 }
 
+fn newest_line(client: TestClient, id: Int) -> Text {
+  client.get("/incidents/{id}").text_at("log.items.0.text")
+}
+
 test "a rescue counts for neither of two who were matched, once they're separated" {
   with_staff((dora, cora) => {
     merge_callers(dora, cora, 2)
@@ -420,6 +424,9 @@ test "a rescue counts for neither of two who were matched, once they're separate
     expect separate(cora, 1, [2]).status() == 200
     for id in [1, 2] {
       expect statuses_in(dora, id) == ["missing"]
+      expect newest_line(dora, id)
+        == "Separated into incident 1, and incident 2 led by Dora. Missing again: descriptions 1, 2"
+
       refused = close(cora, id)
       expect refused.status() == 409 and refused.text_at("code") == "person_missing"
     }
@@ -446,10 +453,17 @@ test "a status from before a match outlasts it, unless it was replaced in betwee
     _ = [set_status(dora, 2, "evacuated"), confirm(cora, 1, 2)]
     withdraw(cora, 1)
     expect statuses_in(dora, 1) == ["missing", "evacuated"]
+    expect newest_line(dora, 1)
+      == "Descriptions 1 and 2 no longer count as one person. Missing again: description 1"
 
     _ = [confirm(cora, 1, 2), set_status(dora, 2, "deceased")]
     withdraw(cora, 2)
     expect statuses_in(dora, 1) == ["missing", "missing"]
+    expect newest_line(dora, 1).ends_with("Missing again: descriptions 1, 2")
+
+    // Here both were missing all along.
+    withdraw(cora, confirm(cora, 1, 2).int_at("id"))
+    expect newest_line(dora, 1) == "Descriptions 1 and 2 no longer count as one person"
   })
 }
 
@@ -459,6 +473,7 @@ test "two who were marked together keep their status when a later match is separ
     _ = [confirm(cora, 1, 2), set_status(dora, 1, "evacuated"), confirm(cora, 3, 2)]
     expect separate(cora, 1, [3]).status() == 200
     expect statuses_in(dora, 3) == ["missing"] and statuses_in(dora, 1) == ["evacuated"]
+    expect newest_line(dora, 3).ends_with("Missing again: description 3")
     expect close(cora, 1).status() == 204
 
     // Whom a status was set with isn't shown.
@@ -474,6 +489,7 @@ test "someone whose status lapses is still accounted for by another that stands"
     _ = [set_status(dora, 3, "safe"), confirm(cora, 3, 2)]
     withdraw(cora, 1)
     expect statuses_in(dora, 1) == ["missing", "safe"]
+    expect newest_line(dora, 1).ends_with("Missing again: description 1")
     expect each_of(dora.get("/incidents/1"), "people.1.descriptions", "id") == ["2", "3"]
   })
 }

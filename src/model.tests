@@ -102,12 +102,22 @@ fn Model.same_person(self, id: Int) -> List<Description> {
   @descriptions.filter(one => reached.has(one.id))
 }
 
-// A status lapses for all whom it was set for, once any two of them are parted.
-fn Model.lapse_statuses(edit self) {
+// Keeps just these matches. A status lapses for all whom it was set for, once any two of them are
+// parted. Returns what the log's line has to end with.
+fn Model.keep_matches(edit self, keeps: fn(Match) -> Bool) -> Text {
+  found = @descriptions.map(one => one.id).filter(id => @person(id).status != "missing")
+  @matches.retain(keeps)
   parted = @marked_together.filter(ids => ids.any(id => @person(id).id != @person(ids[0]).id))
   @marked_together.retain(ids => not parted.has(ids))
   for edit one in @descriptions {
     if parted.any(ids => ids.has(one.id)) { one.status = "missing" }
+  }
+
+  again = found.filter(id => @person(id).status == "missing").map(id => "{id}")
+  match again.size {
+    0 => ""
+    1 => ". Missing again: description {again[0]}"
+    else => ". Missing again: descriptions {again.join(", ")}"
   }
 }
 
@@ -312,14 +322,13 @@ fn Model.separate(edit self, by: Member, edit rng: Rng) {
   leaving.sort()
   expect reply.int_at("remaining_id") == staying[0] and reply.int_at("separated_id") == leaving[0]
   gone = @descriptions.filter(one => leaving.has(one.call_id)).map(one => one.id)
-  @matches.retain(pair => gone.has(pair.first_id) == gone.has(pair.second_id))
-  @lapse_statuses()
+  again = @keep_matches(pair => gone.has(pair.first_id) == gone.has(pair.second_id))
   for edit call in @calls {
     if whole.call_ids.has(call.id) { call.urgency = highest([call.urgency, call.report.urgency]) }
   }
 
   sides = "incident {staying[0]}, and incident {leaving[0]}"
-  @write(by, id, "separation", "Separated into {sides} led by {name_of(leader_id)}")
+  @write(by, id, "separation", "Separated into {sides} led by {name_of(leader_id)}{again}")
   @put([
     Incident { call_ids: staying, leader_id: whole.leader_id },
     Incident { call_ids: leaving, leader_id },
@@ -363,9 +372,8 @@ fn Model.withdraw(edit self, by: Member, edit rng: Rng) {
   pair = pick(edit rng, @matches)
   call_id = @description(pair.first_id).call_id
   @check(by.client.delete("/matches/{pair.id}"), [@closed(call_id)])
-  @matches.retain(other => other != pair)
-  @lapse_statuses()
-  text = "Descriptions {pair.first_id} and {pair.second_id} no longer count as one person"
+  again = @keep_matches(other => other != pair)
+  text = "Descriptions {pair.first_id} and {pair.second_id} no longer count as one person{again}"
   @write(by, call_id, "matching", text)
 }
 

@@ -293,8 +293,25 @@ pub spec fn People.is_accounted_for(self, one: Description) -> Bool {
 pub fn People.are_all_accounted_for(self) -> Bool {
   claim result == every one in @descriptions { @is_accounted_for(one) }
 
-  found = Set.of(@descriptions.filter(one => one.status != :missing).map(one => @person_of(one.id)))
+  found = @found_persons()
   @descriptions.all(one => found.has(@person_of(one.id)))
+}
+
+fn People.found_persons(self) -> Set<Int> {
+  Set.of(@descriptions.filter(one => one.status != :missing).map(one => @person_of(one.id)))
+}
+
+// The ids of the descriptions here that were accounted for earlier, and no longer are.
+pub fn People.missing_again(self, earlier: People) -> List<Int> {
+  claim result
+    == @descriptions
+      .filter(one => earlier.is_accounted_for(one) and not @is_accounted_for(one))
+      .map(one => one.id)
+
+  (were_found, found) = (earlier.found_persons(), @found_persons())
+  @descriptions
+    .filter(one => were_found.has(earlier.person_of(one.id)) and not found.has(@person_of(one.id)))
+    .map(one => one.id)
 }
 
 pub data Person is Json { id: Int, status: Status, descriptions: List<Description> }
