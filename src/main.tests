@@ -494,6 +494,40 @@ test "someone whose status lapses is still accounted for by another that stands"
   })
 }
 
+// ## False alarms
+
+fn is_refused(reply: Reply, code: Str) -> Bool {
+  reply.status() == 409 and reply.text_at("code") == code
+}
+
+test "someone who is matched can't be marked as not involved" {
+  with_staff((dora, cora) => {
+    merge_callers(dora, cora, 2)
+    _ = confirm(cora, 1, 2)
+    before = dora.get("/incidents/1").body
+    refused = set_status(dora, each(1, 2), "not_involved")
+    expect is_refused(refused, "is_matched") and refused.contains("withdraw its matches first")
+    expect dora.get("/incidents/1").body == before
+
+    withdraw(cora, 1)
+    expect set_status(dora, 1, "not_involved").status() == 204
+    expect is_refused(close(cora, 1), "person_missing")
+  })
+}
+
+test "someone who isn't involved can't be matched until they're missing again" {
+  with_staff((dora, cora) => {
+    merge_callers(dora, cora, 2)
+    _ = set_status(dora, 1, "not_involved")
+    (first, second) = each((1, 2), (2, 1))
+    expect is_refused(confirm(cora, first, second), "not_involved")
+    expect is_refused(close(cora, 1), "person_missing")
+
+    _ = set_status(dora, 1, "missing")
+    expect confirm(cora, first, second).status() == 201
+  })
+}
+
 // ## Teams
 
 fn add_team(cora: TestClient, name: Str) -> Reply {
