@@ -44,6 +44,9 @@ pub type Incident {
   // No change drops a description, a team or a task, or moves one to another call.
   claim every method { @has_all_of(old self) }
 
+  // One caller's false alarm never cancels another's accident.
+  claim every method { @people.spreads_no_false_alarm(old @people) }
+
   // Nothing but a confirmation makes a match.
   claim every method except [confirm] {
     every pair in @people.matches { (old @people).matches.has(pair) }

@@ -162,9 +162,10 @@ fn pick_suited<T: Copy>(edit rng: Rng, items: [T], suits: fn(T) -> Bool) -> T {
 }
 
 // Each code comes with whether it applies. The reply has to be a refusal with one that does, or a
-// success if none does.
-fn Model.check(edit self, reply: Reply, refusals: [(Text, Bool)]) {
-  codes = refusals.filter(refusal => refusal.1).map(refusal => refusal.0)
+// success if none does. Those in `then` only count if none of the others applies.
+fn Model.check(edit self, reply: Reply, refusals: [(Text, Bool)], then: [(Text, Bool)] = []) {
+  counted = if refusals.any(refusal => refusal.1) { refusals } else { then }
+  codes = counted.filter(refusal => refusal.1).map(refusal => refusal.0)
   if codes.is_empty() {
     expect 200 <= reply.status() < 300
     return
@@ -351,13 +352,17 @@ fn Model.confirm(edit self, by: Member, edit rng: Rng) {
   is_one = @same_person(first.id).has(second)
   body = json.object().put("first_id", first.id).put("second_id", second.id).finish()
   reply = by.client.post("/matches", body)
-  @check(reply, [
-    @closed(first.call_id),
-    ("different_incidents", not incident.call_ids.has(second.call_id)),
-    ("already_matched", is_one),
-    ("same_caller", not is_one and Set.of(both.map(one => one.caller_id)).size < both.size),
-    ("statuses_differ", accounted_for.count(status => both.any(one => one.status == status)) > 1),
-  ])
+  @check(
+    reply,
+    [
+      @closed(first.call_id),
+      ("different_incidents", not incident.call_ids.has(second.call_id)),
+      ("already_matched", is_one),
+      ("same_caller", not is_one and Set.of(both.map(one => one.caller_id)).size < both.size),
+      ("statuses_differ", accounted_for.count(status => both.any(one => one.status == status)) > 1),
+    ],
+    then: [("not_involved", both.any(one => one.status == "not_involved"))],
+  )
   @matches.push(Match {
     id: reply.int_at("id"),
     first_id: first.id,
@@ -383,9 +388,11 @@ fn Model.set_status(edit self, by: Member, status: Str, edit rng: Rng) {
   })
 
   body = json.object().put("status", status).finish()
-  @check(by.client.put("/descriptions/{named.id}/status", body), [@closed(named.call_id)])
-
   same = @same_person(named.id).map(one => one.id)
+  @check(by.client.put("/descriptions/{named.id}/status", body), [@closed(named.call_id)], then: [
+    ("is_matched", status == "not_involved" and same.size > 1),
+  ])
+
   @marked_together.retain(ids => not ids.any(id => same.has(id)))
   @marked_together.push(same)
   for edit one in @descriptions {

@@ -290,6 +290,20 @@ pub spec fn People.is_accounted_for(self, one: Description) -> Bool {
   }
 }
 
+// No description is written off by another's `not_involved`, unless it already was.
+pub spec fn People.spreads_no_false_alarm(self, earlier: People) -> Bool {
+  every one in @descriptions {
+    every other in @descriptions {
+      if one.status == :not_involved
+          and one.id != other.id
+          and @persons.get(one.id) == @persons.get(other.id) {
+        earlier.descriptions.has(one)
+          and earlier.persons.get(one.id) == earlier.persons.get(other.id)
+      }
+    }
+  }
+}
+
 pub fn People.are_all_accounted_for(self) -> Bool {
   claim result == every one in @descriptions { @is_accounted_for(one) }
 
