@@ -1,7 +1,7 @@
 # Notes
 
 ## Open questions
-- **Should `not_involved` reach every description of a person?** Here it does, like any status. So if a relative's son turns out to be at home, the climber whom he was matched with is written off too, unless the match is withdrawn first. It could be refused for anyone who is matched. Such people also still count in `at_least` and `at_most`.
+None.
 
 ## What must always hold
 1. Merging or separating never loses a described person, a deployed team, a task or a line of the log. A withdrawal or a separation loses no description, and changes nothing of one but a status that lapses.
@@ -11,6 +11,7 @@
 5. No incident is closed while a person is missing, a team is out or a task is unanswered.
 6. Only a coordinator merges, separates, matches or closes.
 7. When a match is taken back, by a withdrawal or a separation, nobody stays accounted for by a status that was set for them along with somebody from whom they're now parted.
+8. Marking a description `not_involved` never accounts for any other description, then or by a later match.
 
 ## Other rules
 - Calls with the same phone number have the same caller. For a phone that several people use, such as a hut's, leave the number out.
@@ -27,6 +28,7 @@
 - A status stands while all whom it was set for count as one. Once a withdrawal or a separation parts them, it lapses for all of them, and matching them again doesn't bring it back. Anyone with no standing status is `missing`.
 - The log's line for a withdrawal or a separation names, by number, each description whose person was accounted for and is now missing, as in "Missing again: descriptions 1, 2".
 - A status that was stored before the migration `set_statuses_together` counts as set for all the descriptions that its person had then.
+- `not_involved` is refused for a description that counts as one with another (`is_matched`), and a match is refused if either person is `not_involved` (`not_involved`). Any other refusal comes before these.
 - A separation drops the matches between its two sides, and merging again doesn't bring them back.
 - A deployment or a task belongs to the call whose number was in its path, and goes with that call in a separation.
 - After a separation, both sides have the log from the time that they were one, and neither is less urgent than its calls were reported to be. The calls that stay keep their leader.

@@ -280,7 +280,7 @@ pub fn Incident.describe(edit self, id: Int, call_id: Int, name: Text?, details:
 }
 
 pub fn Incident.set_status(edit self, description_id: Int, status: Status) {
-  claim succeeds == not @is_closed
+  claim succeeds == (not @is_closed and (old @people).may_have_status(description_id, status))
   claim if succeeds {
     @people.descriptions == (old @people).with_status(description_id, status)
   }

@@ -655,6 +655,7 @@ test "a closed incident takes nothing but notes until it's reopened" {
     ]
     for refused in [
       set_status(dora, 1, "missing"),
+      set_status(dora, 1, "not_involved"),
       dora.post("/calls/1/people", `{"details":"another"}`),
       cora.delete("/matches/1"),
       deploy(dora, 1, 1),
@@ -804,6 +805,37 @@ test "of two matches at once that would join one caller's two people, only one i
     merge_three_calls(dora, cora)
     statuses = at_once(2, i => confirm(cora, i + 1, 3)).map(reply => reply.status())
     expect statuses.sorted() == [201, 409] and headcount(dora, 1) == [2, 3, 3]
+  })
+}
+
+test "of a false alarm and a match at the same time, only one is taken" {
+  with_staff((dora, cora) => {
+    merge_callers(dora, cora, 2)
+    statuses = at_once(2, i => if i == 0 {
+      set_status(dora, 1, "not_involved")
+    } else {
+      confirm(cora, 1, 2)
+    }).map(reply => reply.status())
+
+    expect statuses == [204, 409] or statuses == [409, 201]
+    expect is_refused(close(cora, 1), "person_missing")
+  })
+}
+
+test "a status that's set as a match is withdrawn never counts for both" {
+  with_staff((dora, cora) => {
+    merge_callers(dora, cora, 2)
+    _ = confirm(cora, 1, 2)
+    statuses = at_once(2, i => if i == 0 {
+      set_status(dora, 1, "safe")
+    } else {
+      cora.delete("/matches/1")
+    }).map(reply => reply.status())
+
+    expect statuses == [204, 204]
+
+    was_set_last = newest_line(dora, 1) == "Description 1: safe"
+    expect statuses_in(dora, 1) == [if was_set_last { "safe" } else { "missing" }, "missing"]
   })
 }
 
@@ -1154,6 +1186,22 @@ test "a status that an earlier build stored counts as set for all of its person'
   })
 }
 
+test "a matched person who was stored as not involved stays so until that's changed or lapses" {
+  with_old_people([("not_involved", 1), ("missing", 1), ("missing", 3)], (dora, cora) => {
+    expect statuses_in(dora, 1) == ["not_involved", "missing"]
+    expect is_refused(confirm(cora, 3, each(1, 2)), "not_involved")
+    expect is_refused(set_status(dora, 1, "not_involved"), "is_matched")
+
+    if each(true, false) {
+      withdraw(cora, 1)
+      expect statuses_in(dora, 1) == ["missing", "missing", "missing"]
+    } else {
+      expect set_status(dora, 2, "safe").status() == 204
+      expect statuses_in(dora, 1) == ["safe", "missing"]
+    }
+  })
+}
+
 // ## A model
 
 // Takes random steps on the server and in the model, and compares the two after each. Returns the
@@ -1197,7 +1245,10 @@ test "the server agrees with the model through three long nights" {
     refusals.add_all(refused)
   }
 
-  for code in ["same_caller", "closed", "person_missing", "team_is_out", "task_unanswered"] {
+  for code in [
+    "same_caller", "is_matched", "not_involved", "closed", "person_missing", "team_is_out",
+    "task_unanswered",
+  ] {
     expect refusals.has(code)
   }
 }

@@ -102,7 +102,7 @@ fn People.listings_of(self, person: Int) -> List<Listing> {
   })
 }
 
-pub spec fn People.may_match(self, first_id: Int, second_id: Int) -> Bool {
+spec fn People.may_be_one(self, first_id: Int, second_id: Int) -> Bool {
   (first, second) = (@persons.get(first_id), @persons.get(second_id))
   first is not none and second is not none and first != second and every one in @descriptions {
     every other in @descriptions {
@@ -114,12 +114,38 @@ pub spec fn People.may_match(self, first_id: Int, second_id: Int) -> Bool {
   }
 }
 
+// This description was marked `not_involved`, or one that counts as the same person was.
+spec fn People.is_not_involved(self, id: Int) -> Bool {
+  any other in @descriptions {
+    @persons.get(other.id) == @persons.get(id) and other.status == :not_involved
+  }
+}
+
+pub spec fn People.may_match(self, first_id: Int, second_id: Int) -> Bool {
+  @may_be_one(first_id, second_id)
+    and not @is_not_involved(first_id)
+    and not @is_not_involved(second_id)
+}
+
 // Makes two people one, along with all that has already been matched with either.
 pub fn People.confirm(edit self, pair: Match) {
   claim @descriptions == old @descriptions
   claim if succeeds { @matches == old @matches + [pair] }
   claim if fails { identical(self, old self) }
   claim succeeds == (old self).may_match(pair.first_id, pair.second_id)
+
+  @check_may_be_one(pair)
+  not_involved = @persons_with(status => status == :not_involved)
+  if not_involved.has(@person_of(pair.first_id)) or not_involved.has(@person_of(pair.second_id)) {
+    fail error.conflict("one of them is marked as not involved", code: "not_involved")
+  }
+
+  @link(pair)
+}
+
+// A stored match passes this too. It may be of someone who's `not_involved`, from an earlier build.
+fn People.check_may_be_one(self, pair: Match) {
+  claim succeeds == @may_be_one(pair.first_id, pair.second_id)
 
   first = @persons.get(pair.first_id) else fail not_in_one_incident()
   second = @persons.get(pair.second_id) else fail not_in_one_incident()
@@ -135,7 +161,13 @@ pub fn People.confirm(edit self, pair: Match) {
   if ones.any(one => others.any(other => one.status.contradicts(other.status))) {
     fail error.conflict("they were accounted for in different ways", code: "statuses_differ")
   }
+}
 
+fn People.link(edit self, pair: Match) {
+  proved require @may_be_one(pair.first_id, pair.second_id)
+  claim @descriptions == old @descriptions and @matches == old @matches + [pair]
+
+  (first, second) = (@person_of(pair.first_id), @person_of(pair.second_id))
   for _, edit person in @persons {
     if person == max(first, second) { person = min(first, second) }
   }
@@ -164,7 +196,8 @@ pub fn People.of(descriptions: [Description], matches: [Match]) -> People {
   for at, pair in matches {
     invariant people.descriptions == descriptions and people.matches == matches[..at]
 
-    people.confirm(pair) catch _ { panic("these matches were all confirmed before") }
+    people.check_may_be_one(pair) catch _ { panic("these matches were all confirmed before") }
+    people.link(pair)
   }
 
   people
@@ -250,11 +283,13 @@ fn People.only(self, descriptions: [Description]) -> People {
 
 // The status is set for all that count as one with this description, and each notes the others.
 pub fn People.set_status(edit self, id: Int, status: Status) {
-  claim @descriptions == (old self).with_status(id, status)
+  claim succeeds == (old self).may_have_status(id, status)
+  claim if succeeds { @descriptions == (old self).with_status(id, status) }
+  claim if fails { identical(self, old self) }
 
   // Nobody else is accounted for by it.
   claim every one in @descriptions {
-    if @persons.get(one.id) == @persons.get(id) {
+    if succeeds and @persons.get(one.id) == @persons.get(id) {
       one.status == status
     } else {
       (old @descriptions).has(one)
@@ -263,12 +298,24 @@ pub fn People.set_status(edit self, id: Int, status: Status) {
 
   person = @person_of(id)
   ids = @descriptions.map(one => one.id).filter(other => @persons.get(other) == person)
+  if status == :not_involved and ids.any(other => other != id) {
+    fail error.conflict(
+      "it counts as one with another description, so withdraw its matches first",
+      code: "is_matched",
+    )
+  }
+
   for edit one in @descriptions {
     if @persons.get(one.id) == person {
       one.status = status
       one.set_with = ids.filter(other => other != one.id)
     }
   }
+}
+
+pub spec fn People.may_have_status(self, id: Int, status: Status) -> Bool {
+  status != :not_involved
+    or every other in @descriptions { other.id == id or @persons.get(other.id) != @persons.get(id) }
 }
 
 // The descriptions once this one's person has the status. Other people's are as they were.
@@ -311,9 +358,12 @@ pub fn People.are_all_accounted_for(self) -> Bool {
   @descriptions.all(one => found.has(@person_of(one.id)))
 }
 
-fn People.found_persons(self) -> Set<Int> {
-  Set.of(@descriptions.filter(one => one.status != :missing).map(one => @person_of(one.id)))
+// Those who have a description with such a status.
+fn People.persons_with(self, suits: fn(Status) -> Bool) -> Set<Int> {
+  Set.of(@descriptions.filter(one => suits(one.status)).map(one => @person_of(one.id)))
 }
+
+fn People.found_persons(self) -> Set<Int> { @persons_with(status => status != :missing) }
 
 // The ids of the descriptions here that were accounted for earlier, and no longer are.
 pub fn People.missing_again(self, earlier: People) -> List<Int> {

@@ -72,6 +72,17 @@ test "someone who is safe isn't matched with someone who has died" {
   expect people.try_match(1, 3) == "ok" and people.try_match(3, 2) == "statuses_differ"
 }
 
+test "someone who isn't involved is refused a match, after any other refusal" {
+  var people = described_by([1, 1, 2, 3, 4])
+  people.set_status(1, :not_involved)
+  people.set_status(4, :safe)
+  people.set_status(5, :not_involved)
+  expect [1, 2, 3, 4, 5, 6].map(id => people.try_match(1, id)) == [
+    "already_matched", "same_caller", "not_involved", "statuses_differ", "not_involved",
+    "different_incidents",
+  ]
+}
+
 test "when a match is withdrawn, only one who was found before it stays accounted for" {
   var people = described_by([1, 2, 3])
   people.set_status(1, :safe)
@@ -117,8 +128,13 @@ test "someone is accounted for just while a finding about them hasn't been put i
       0..=3 => _ = people.try_match(id, other_id)
       4 | 5 => {
         status = if rng.below(2) == 0 { Status.safe } else { Status.all[rng.below(5)] }
-        people.set_status(id, status)
         ids = people.same_person(id)
+        if status == :not_involved and ids.size > 1 {
+          expect people.set_status(id, status) fails error.Error { status: 409, .. }
+          continue
+        }
+
+        people.set_status(id, status)
         findings.retain(earlier => not earlier.ids.any(one => ids.has(one)))
         findings.push(Finding { status, ids })
       }
@@ -136,6 +152,7 @@ test "someone is accounted for just while a finding about them hasn't been put i
       })
 
       expect person.status == (about?.status else :missing)
+      expect person.status != :not_involved or person.descriptions.size == 1
     }
   }
 }
