@@ -65,7 +65,7 @@ A call needs a `place`, a `summary`, an `urgency` (`low`, `medium`, `high` or `c
 - `east` and `north` on the Swiss grid (LV95), and a `radius` in meters that they may be off by
 - `received_at`, which is otherwise now, and `happened_at`, which is otherwise the same
 
-In the headcount, `at_most` takes all who haven't been matched to be different people, and `missing_at_most` is how many of those are missing. `at_least` is the most that one caller listed.
+In the headcount, `at_most` takes all who haven't been matched to be different people, and `missing_at_most` is how many of those are missing. `at_least` is the most that one caller listed. Someone who is `not_involved` is listed among the people and is accounted for, but counts in none of these.
 
 ## What makes sure of the rules
 **Proved,** of an incident as the server holds it in memory:

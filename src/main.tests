@@ -511,6 +511,7 @@ test "someone who is matched can't be marked as not involved" {
 
     withdraw(cora, 1)
     expect set_status(dora, 1, "not_involved").status() == 204
+    expect headcount(dora, 1) == [1, 1, 1]
     expect is_refused(close(cora, 1), "person_missing")
   })
 }
@@ -525,6 +526,18 @@ test "someone who isn't involved can't be matched until they're missing again" {
 
     _ = set_status(dora, 1, "missing")
     expect confirm(cora, first, second).status() == 201
+  })
+}
+
+test "someone who isn't involved is listed and accounted for, but not counted" {
+  with_staff((dora, cora) => {
+    _ = call_about(dora, ["red jacket", "blue helmet", "a child"])
+    _ = [set_status(dora, 1, "not_involved"), set_status(dora, 2, "safe")]
+    expect statuses_in(dora, 1) == ["not_involved", "safe", "missing"]
+    expect headcount(dora, 1) == [2, 2, 1]
+
+    for id in [2, 3] { _ = set_status(dora, id, "not_involved") }
+    expect headcount(dora, 1) == [0, 0, 0] and close(cora, 1).status() == 204
   })
 }
 
@@ -1189,6 +1202,7 @@ test "a status that an earlier build stored counts as set for all of its person'
 test "a matched person who was stored as not involved stays so until that's changed or lapses" {
   with_old_people([("not_involved", 1), ("missing", 1), ("missing", 3)], (dora, cora) => {
     expect statuses_in(dora, 1) == ["not_involved", "missing"]
+    expect headcount(dora, 1) == [1, 1, 1]
     expect is_refused(confirm(cora, 3, each(1, 2)), "not_involved")
     expect is_refused(set_status(dora, 1, "not_involved"), "is_matched")
 

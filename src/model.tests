@@ -540,7 +540,11 @@ fn Model.view(self, incident: Incident) -> View {
   described = @described_in(incident)
   var people = List<Person>()
   for one in described { people.push_unique(@person(one.id)) }
-  listed = calls.map(call => described.count(one => one.caller_id == call.caller_id))
+  involved = people.filter(person => person.status != "not_involved")
+  listed = calls.map(call => {
+    involved.count(person => person.descriptions.any(one => one.caller_id == call.caller_id))
+  })
+
   View {
     id: incident.call_ids[0],
     is_closed: incident.is_closed,
@@ -548,7 +552,7 @@ fn Model.view(self, incident: Incident) -> View {
     leader: Leader { id: incident.leader_id, name: name_of(incident.leader_id) },
     headcount: Headcount {
       at_least: listed.max() else panic("an incident has a call"),
-      at_most: people.size,
+      at_most: involved.size,
       missing_at_most: people.count(person => person.status == "missing"),
     },
     people,

@@ -407,11 +407,14 @@ pub fn People.list(self) -> List<Person> {
 }
 
 // How many people there may be. `at_most` takes all who haven't been matched to be different
-// people, and `at_least` is the most that one caller listed.
+// people, and `at_least` is the most that one caller listed. Those who aren't involved are left
+// out.
 pub data Headcount is Json { at_least: Int, at_most: Int, missing_at_most: Int }
 
 spec fn People.listed_by(self, caller_id: Int) -> [Description] {
-  @descriptions.filter(one => one.caller_id == caller_id)
+  @descriptions
+    .filter(one => not @is_not_involved(one.id))
+    .filter(one => one.caller_id == caller_id)
 }
 
 spec fn People.are_apart(self, group: [Description]) -> Bool {
@@ -420,7 +423,7 @@ spec fn People.are_apart(self, group: [Description]) -> Bool {
 }
 
 pub fn People.headcount(self) -> Headcount {
-  claim result.at_most == @list().size
+  claim result.at_most == @list().count(person => person.status != :not_involved)
   claim result.missing_at_most == @list().count(person => person.status == :missing)
   claim every one in @descriptions { @listed_by(one.caller_id).size <= result.at_least }
   claim if @descriptions.is_empty() {
@@ -429,10 +432,13 @@ pub fn People.headcount(self) -> Headcount {
     any one in @descriptions { @listed_by(one.caller_id).size == result.at_least }
   }
 
-  // A leader is never told of too few. Take any descriptions, of which no two count as one. There
-  // may be that many people, and if none is accounted for, that many may be missing.
+  // A leader is never told of too few. Take any descriptions, of which no two count as one. If all
+  // are involved there may be that many people, and if none is accounted for, that many may be
+  // missing.
   claim every group: List<Description> {
-    if @are_apart(group) { group.size <= result.at_most }
+    if @are_apart(group) and every one in group { not @is_not_involved(one.id) } {
+      group.size <= result.at_most
+    }
   }
 
   claim every group: List<Description> {
@@ -447,10 +453,11 @@ pub fn People.headcount(self) -> Headcount {
 
   list = @list()
   proof counts_everyone(self, list)
+  not_involved = @persons_with(status => status == :not_involved)
+  involved = @descriptions.filter(one => not not_involved.has(@person_of(one.id)))
   Headcount {
-    at_least: @descriptions.group_by(one => one.caller_id).map((_, listed) => listed.size).max()
-      else 0,
-    at_most: list.size,
+    at_least: involved.group_by(one => one.caller_id).map((_, listed) => listed.size).max() else 0,
+    at_most: list.count(person => person.status != :not_involved),
     missing_at_most: list.count(person => person.status == :missing),
   }
 }

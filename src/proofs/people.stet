@@ -26,12 +26,15 @@ proof fn one_callers_are_apart(people: People, caller_id: Int) {
 proof fn counts_everyone(people: People, list: [Person]) {
   require people.is_listed_in(list)
 
+  spec involved = list.filter(person => person.status != :not_involved)
   spec missing = list.filter(person => person.status == :missing)
 
   claim every group: List<Description> {
-    if people.are_apart(group) { group.size <= list.size }
+    if people.are_apart(group) and every one in group { not people.is_not_involved(one.id) } {
+      group.size <= involved.size
+    }
   } by {
-    each_needs_a_person(people, list, group)
+    each_needs_a_person(people, involved, group)
   }
 
   claim every group: List<Description> {
@@ -42,7 +45,9 @@ proof fn counts_everyone(people: People, list: [Person]) {
     each_needs_a_person(people, missing, group)
   }
 
-  claim every one in people.descriptions { people.listed_by(one.caller_id).size <= list.size } by {
+  claim every one in people.descriptions {
+    people.listed_by(one.caller_id).size <= involved.size
+  } by {
     one_callers_are_apart(people, one.caller_id)
   }
 
