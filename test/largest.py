@@ -56,6 +56,11 @@ with server.running(PORT):
         print(f"{time.monotonic() - began:.2f} s  {method} {target}")
         return reply
 
+    def missing_again():
+        """Returns how many descriptions the log's newest line names as missing again."""
+        line = cora.ok("GET", f"{path}/log?limit=1")["items"][0]["text"]
+        return len(line.split("Missing again: descriptions ")[1].split(", "))
+
     extra = record(cora, 0)
     assert [one["incident_id"] for one in extra["suggestions"]] == [number]
     for target, body in [
@@ -77,7 +82,9 @@ with server.running(PORT):
     timed("PUT", f"{path}/leader", {"leader_id": cora.id})
 
     last = shown["matches"][-1]
+    timed("PUT", f"/descriptions/{last['first_id']}/status", {"status": "safe"})
     timed("DELETE", f"/matches/{last['id']}")
+    assert missing_again() == CALLS
     timed("POST", "/matches", {"first_id": last["first_id"], "second_id": last["second_id"]})
     for person in people:
         timed("PUT", f"/descriptions/{person}/status", {"status": "safe"})
@@ -86,6 +93,7 @@ with server.running(PORT):
 
     leaving = [call["id"] for call in shown["calls"]][1::2]
     other = timed("POST", f"{path}/separate", {"call_ids": leaving, "leader_id": cora.id})
+    assert missing_again() == CALLS * EACH
     timed("GET", path)
     timed("POST", f"{path}/merge", {"incident_id": other["separated_id"], "leader_id": cora.id})
     shown = timed("GET", path)
