@@ -65,7 +65,7 @@ pub type People {
 
   // No others do: however you divide the descriptions in two, a person is only on both sides if a
   // confirmed match is too.
-  claim every side: Set<Int> {
+  claim every side: SpecSet<Int> {
     if every pair in @matches { side.has(pair.first_id) == side.has(pair.second_id) } {
       every id, person in @persons { side.has(id) == side.has(person) }
     }
@@ -235,8 +235,11 @@ pub spec fn People.keeps_what_stands(self, earlier: [Description]) -> Bool {
 pub fn People.without_match(self, id: Int) -> People {
   claim result.keeps_what_stands(@descriptions)
   claim result.matches == @matches.filter(pair => pair.id != id)
+  claim result.joins_no_more_than(self)
 
-  People.regrouped(@descriptions, @matches.filter(pair => pair.id != id))
+  apart = People.regrouped(@descriptions, @matches.filter(pair => pair.id != id))
+  proof fewer_matches_join_no_more(self, apart)
+  apart
 }
 
 // The people of two incidents, side by side.
@@ -360,6 +363,11 @@ pub fn People.are_all_accounted_for(self) -> Bool {
 
 // Those who have a description with such a status.
 fn People.persons_with(self, suits: fn(Status) -> Bool) -> Set<Int> {
+  claim every person: Int {
+    result.has(person)
+      == any one in @descriptions { @persons.get(one.id) == person and suits(one.status) }
+  }
+
   Set.of(@descriptions.filter(one => suits(one.status)).map(one => @person_of(one.id)))
 }
 
@@ -373,6 +381,13 @@ pub fn People.missing_again(self, earlier: People) -> List<Int> {
       .map(one => one.id)
 
   (were_found, found) = (earlier.found_persons(), @found_persons())
+  prove every one in @descriptions { found.has(@persons[one.id]) == @is_accounted_for(one) }
+  prove every one in @descriptions {
+    if earlier.persons.get(one.id) is some(person) {
+      were_found.has(person) == earlier.is_accounted_for(one)
+    }
+  }
+
   @descriptions
     .filter(one => were_found.has(earlier.person_of(one.id)) and not found.has(@person_of(one.id)))
     .map(one => one.id)
@@ -453,11 +468,26 @@ pub fn People.headcount(self) -> Headcount {
 
   list = @list()
   proof counts_everyone(self, list)
-  not_involved = @persons_with(status => status == :not_involved)
-  involved = @descriptions.filter(one => not not_involved.has(@person_of(one.id)))
   Headcount {
-    at_least: involved.group_by(one => one.caller_id).map((_, listed) => listed.size).max() else 0,
+    at_least: @most_listed(),
     at_most: list.count(person => person.status != :not_involved),
     missing_at_most: list.count(person => person.status == :missing),
   }
+}
+
+fn People.most_listed(self) -> Int {
+  claim every caller_id: Int { @listed_by(caller_id).size <= result }
+  claim result == 0 or any one in @descriptions { @listed_by(one.caller_id).size == result }
+
+  not_involved = @persons_with(status => status == :not_involved)
+  involved = @descriptions.filter(one => not not_involved.has(@person_of(one.id)))
+  prove involved == @descriptions.filter(one => not @is_not_involved(one.id))
+  by_caller = involved.group_by(one => one.caller_id)
+  prove every caller_id, listed in by_caller { listed == @listed_by(caller_id) }
+  prove every caller_id: Int { by_caller.has(caller_id) or @listed_by(caller_id).size == 0 }
+  prove every caller_id, _ in by_caller {
+    any one in @descriptions { one.caller_id == caller_id }
+  }
+
+  by_caller.map((_, listed) => listed.size).max() else 0
 }

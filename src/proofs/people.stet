@@ -1,4 +1,4 @@
-// Why the headcount leaves nobody out.
+// Why the headcount leaves nobody out, and a match that's taken back accounts for nobody.
 part of people
 
 spec fn People.is_listed_in(self, list: [Person]) -> Bool {
@@ -62,4 +62,67 @@ proof fn counts_everyone(people: People, list: [Person]) {
   }
 
   if missing.first() is some(person) { prove people.descriptions.has(person.descriptions[0]) }
+}
+
+spec fn People.joins_no_more_than(self, whole: People) -> Bool {
+  every one in @descriptions {
+    every other in @descriptions {
+      if @persons.get(one.id) == @persons.get(other.id) {
+        whole.persons.get(one.id) == whole.persons.get(other.id)
+      }
+    }
+  }
+}
+
+proof fn fewer_matches_join_no_more(whole: People, apart: People) {
+  require every pair in apart.matches { whole.matches.has(pair) }
+  require every one in apart.descriptions { whole.persons.has(one.id) }
+
+  claim apart.joins_no_more_than(whole)
+
+  prove every one in apart.descriptions {
+    every other in apart.descriptions {
+      if apart.persons.get(one.id) == apart.persons.get(other.id) {
+        whole.persons.get(one.id) == whole.persons.get(other.id)
+      }
+    }
+  } by {
+    no_match_leads_out(whole, apart, whole.persons[one.id])
+  }
+}
+
+proof fn no_match_leads_out(whole: People, apart: People, of: Int) {
+  require every pair in apart.matches { whole.matches.has(pair) }
+
+  claim every id, person in apart.persons {
+    (whole.persons.get(id) == of) == (whole.persons.get(person) == of)
+  }
+
+  spec side = SpecSet.of(whole.persons.keys()).filter(id => whole.persons.get(id) == of)
+  prove every id: Int { side.has(id) == (whole.persons.get(id) == of) }
+  prove every pair in apart.matches { side.has(pair.first_id) == side.has(pair.second_id) }
+  prove every id, person in apart.persons { side.has(id) == side.has(person) }
+}
+
+// Set any status, and then regroup any of the descriptions by any matches, as a withdrawal or a
+// separation does. Nobody who is now parted from someone whom it was set for still has it.
+pub proof fn no_status_outlasts_a_parting(
+  marked: People,
+  id: Int,
+  status: Status,
+  kept: [Description],
+  later: People,
+) {
+  require every one in kept { marked.with_status(id, status).has(one) }
+  require later.keeps_what_stands(kept)
+
+  claim every one in later.descriptions {
+    every other in marked.descriptions {
+      if marked.persons.get(one.id) == marked.persons.get(id)
+          and marked.persons.get(other.id) == marked.persons.get(id)
+          and later.persons.get(one.id) != later.persons.get(other.id) {
+        one.status == :missing
+      }
+    }
+  }
 }
