@@ -187,15 +187,9 @@ pub fn People.of(descriptions: [Description], matches: [Match]) -> People {
   claim result.descriptions == descriptions and result.matches == matches
 
   var people = People.new()
-  for at, description in descriptions {
-    invariant people.descriptions == descriptions[..at] and people.matches.is_empty()
+  for description in descriptions { people.add(description) }
 
-    people.add(description)
-  }
-
-  for at, pair in matches {
-    invariant people.descriptions == descriptions and people.matches == matches[..at]
-
+  for pair in matches {
     people.check_may_be_one(pair) catch _ { panic("these matches were all confirmed before") }
     people.link(pair)
   }

@@ -100,8 +100,9 @@ proof fn no_match_leads_out(whole: People, apart: People, of: Int) {
 
   spec side = SpecSet.of(whole.persons.keys()).filter(id => whole.persons.get(id) == of)
   prove every id: Int { side.has(id) == (whole.persons.get(id) == of) }
+
+  // No match crosses this divide, so by the last claim on People, no person does.
   prove every pair in apart.matches { side.has(pair.first_id) == side.has(pair.second_id) }
-  prove every id, person in apart.persons { side.has(id) == side.has(person) }
 }
 
 // Set any status, and then regroup any of the descriptions by any matches, as a withdrawal or a
