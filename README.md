@@ -10,7 +10,7 @@ Each call opens an incident, and the service suggests others that may be the sam
     export ADMIN_TOKEN=$(openssl rand -hex 16)
     kit/bin/with-database tmp/main &
 
-That serves http://127.0.0.1:8080 on a development database. In production, run the program by itself with `DATABASE_URL`, and with `HOST`, `PORT` and `HOSTS` (the names that it answers to) as needed. It creates its own tables.
+That serves http://127.0.0.1:8080 on a development database. In production, run the program by itself with `DATABASE_URL`, and with `HOST`, `PORT` and `HOSTS` (the names that it answers to) as needed. It creates its own tables. Stop any copies of an older build before you start a newer one.
 
 Once it's up, add a coordinator, record two calls, and merge them:
 
@@ -67,14 +67,18 @@ A call needs a `place`, a `summary`, an `urgency` (`low`, `medium`, `high` or `c
 
 In the headcount, `at_most` takes all who haven't been matched to be different people, and `missing_at_most` is how many of those are missing. `at_least` is the most that one caller listed. Someone who is `not_involved` is listed among the people and is accounted for, but counts in none of these.
 
+A status is set for all the descriptions that count as one person. If a withdrawal or a separation parts them, it lapses, and the log names those who are missing again. Someone who is matched can't be marked `not_involved` (`is_matched`), and someone who is marked so can't be matched (`not_involved`). A matched person whom an earlier build stored as `not_involved` stays so until that's changed or lapses.
+
 ## What makes sure of the rules
 **Proved,** of an incident as the server holds it in memory:
 - A merge keeps every call, description, match, deployment and task, and makes no new match. The result is open, with the higher urgency and the one leader who was named.
-- A separation puts each call on exactly one side, with its descriptions, deployments and tasks unchanged. Each side has just the matches that lie within it, and is as urgent as its calls were, or were reported to be. No other change drops any description, deployment or task.
+- A separation puts each call on exactly one side, with its descriptions, deployments and tasks. Each side has just the matches that lie within it, and is as urgent as its calls were, or were reported to be. No other change drops any description, deployment or task.
+- A status is set for all the descriptions that count as one. A withdrawal or a separation makes it lapse for all of them if it parts any two, and changes nothing else of a description, a deployment or a task. The descriptions that are then found to be missing again are just those that were accounted for and no longer are. Writing them in the log is only tested.
+- No change makes one description's `not_involved` account for another, unless it already did. That status is refused just when the description is matched or the incident is closed, and a match is refused if either person has it.
 - A new person starts out missing, a new team out and a new task unanswered. A status changes only that person, a return only that deployment and an answer only that task. A return or an answer is final.
 - Apart from a merge or a separation, the urgency and the leader only change when they're set, and the matches only when one is confirmed or withdrawn.
 - Two descriptions count as one person if a chain of confirmed matches links them, and otherwise never. Two with the same caller never count as one, and nobody is accounted for in two different ways.
-- The view lists each person once, with all of their descriptions. `at_most` is how many there are, `missing_at_most` is how many of them aren't accounted for, and `at_least` is the most that one caller listed, which is never more than `at_most`.
+- The view lists each person once, with all of their descriptions. Leaving out those who are `not_involved`, `at_most` is how many there are, `missing_at_most` is how many of them aren't accounted for, and `at_least` is the most that one caller listed, which is never more than `at_most`.
 - A closed incident has nobody missing, no team out and no task unanswered, and an open one like that can always be closed. It then can't be changed, except by a reopening or a merge.
 
 **Proved of every route,** including any that's added later: it only merges, separates, confirms or withdraws a match, sets the leader or the urgency, closes or reopens if its caller has the coordinator's role. A match names the coordinator who confirmed it.
@@ -84,7 +88,8 @@ In the headcount, `at_most` takes all who haven't been matched to be different p
 **Checked by the database** at each commit, whoever writes to it:
 - An incident has one leader, and a team is out once at a time.
 - Descriptions are stored as one person just when a chain of matches links them, and a match lies within one incident. A person has no two descriptions from one caller.
+- Descriptions can't be parted while one of them is stored with a status that was set with the other.
 - A closed incident has nothing left, whether it's being closed or something is being added to it.
 - No description, deployment, task or line of the log can be deleted, moved to another call or rewritten, and no return or answer taken back.
 
-**Only tested:** all that's past the proofs, which includes loading and saving incidents, who may call the other routes, the rest of the view, the lists, the combined log, the suggestions, the migrations of stored spellings and the limits. The tests take random steps on the server and on a plain model (src/model.tests), and after each they compare the incidents, their logs and suggestions, and the lists of incidents and teams. They also draw ways of writing a phone number or a name, race requests against each other, retry them through crashes, and send the database writes that it has to refuse. The scripts in test/ run the largest allowed incident, and two copies of the server on one database.
+**Only tested:** all that's past the proofs, which includes loading and saving incidents, who may call the other routes, the rest of the view, the lists, the combined log, the suggestions, the migrations of stored spellings and statuses, and the limits. The tests take random steps on the server and on a plain model (src/model.tests), and after each they compare the incidents, their logs and suggestions, and the lists of incidents and teams. They also draw histories of matches and statuses, and ways of writing a phone number or a name. They race requests against each other, retry them through crashes, and send the database writes that it has to refuse. The scripts in test/ run the largest allowed incident, and two copies of the server on one database.
