@@ -6,20 +6,26 @@ None.
 ## What must always hold
 1. Merging or separating never loses a described person, a deployed team, a task or a line of the log. A withdrawal or a separation loses no description, and changes nothing of one but a status that lapses.
 2. Two descriptions count as one person only while a coordinator's confirmations link them.
-3. Two people whom the same caller listed never count as one, even by way of a third description.
+3. Two people whom the same caller listed never count as one, even by way of a third description, and however callers are corrected.
 4. A merged incident has the higher urgency, and every incident has exactly one leader.
 5. No incident is closed while a person is missing, a team is out or a task is unanswered.
-6. Only a coordinator merges, separates, matches or closes.
+6. Only a coordinator merges, separates, matches or closes, or corrects a caller or a description that counts as one with another.
 7. When a match is taken back, by a withdrawal or a separation, nobody stays accounted for by a status that was set for them along with somebody from whom they're now parted.
 8. Marking a description `not_involved` never accounts for any other description, then or by a later match.
+9. Whatever was once recorded of a call or a description can still be read, with who changed it, when and why. No correction is ever edited or lost, through any merge or separation.
+10. A correction never makes or removes a match, changes a status, or lowers an incident's urgency.
 
 ## Other rules
 - Calls with the same phone number have the same caller. For a phone that several people use, such as a hut's, leave the number out.
 - A number's spaces, dashes and brackets don't count, and its country's code may follow +, 00 or nothing. One that has no code is Swiss, if it has a leading 0 or nine digits. A 0 after the code is dropped for Switzerland, France, Austria and Germany, and a "(0)" for any country but Italy.
 - `same_caller_as` is refused if the call's phone number is already another caller's.
-- For now, who a caller is stays fixed once the call is recorded. So a wrong `same_caller_as` or a shared phone stops two descriptions from ever being matched, and two calls that were taken for different callers' can't be joined later.
+- A correction of a caller decides the call's number and caller afresh, against all the other calls. So a `phone` that's left out is cleared, even if `same_caller_as` is sent. Only that call and its descriptions change hands.
+- A `caller_id` is the lowest number among that caller's calls. So correcting one call's caller may renumber others, even in closed incidents. They get no correction and no line in the log.
 - "The same caller listed both" reaches across calls. So when someone rings again, list only the people whom they haven't described yet.
-- A recorded call or description can't be edited. Correct it by a note, or withdraw its matches and mark it `not_involved`.
+- A corrected call has to pass the checks on a new one, and a field that isn't sent stays as it is. So `happened_at` doesn't follow a corrected `received_at`, and `radius` stays when the position is cleared.
+- Raising a call's reported urgency makes the call at least that urgent. Lowering it, or sending the one that it has, leaves the call as urgent as it is, even through a separation.
+- A correction's refusals come in this order: 400, the 403 for a matched description, `closed`, and any other 409. One that changes nothing is refused as `unchanged`.
+- A correction's changes go by the request's names, so the reported urgency is `urgency`. Its line in the log reads like `Call 2 corrected: east from 2739000 to 2793000; caller_name from none to "Urs". Reason: Misheard`. Earlier lines stay as written.
 - A call's time can't be in the future, nor the accident after the call, give or take five minutes.
 - An incident is suggested if two calls, one from each, are within 2 km plus both radii, or share a caller or a described person's name, or one's place is part of the other's. Case, accents and the order of a person's names don't count, nor whether ä, ö or ü is typed out with an e.
 - Those two calls also have to be within a day of each other, each counted from its accident to its call, unless both incidents are open. The 20 with the most reasons are shown, the nearest first among equals, and then the newest. A suggestion's distance is the least between two such calls.
@@ -31,7 +37,7 @@ None.
 - `not_involved` is refused for a description that counts as one with another (`is_matched`), and a match is refused if either person is `not_involved` (`not_involved`). Any other refusal comes before these.
 - A separation drops the matches between its two sides, and merging again doesn't bring them back.
 - A deployment or a task belongs to the call whose number was in its path, and goes with that call in a separation.
-- After a separation, both sides have the log from the time that they were one, and neither is less urgent than its calls were reported to be. The calls that stay keep their leader.
+- After a separation, both sides have the log from the time that they were one, and neither is less urgent than its calls' reports, as corrected. The calls that stay keep their leader.
 - An urgency that a coordinator sets goes to every call that's in the incident then, so both sides keep it in a separation. One that came by a merge leaves with the call that brought it.
 - A closed incident takes only notes, a reopening or a merge. A merged incident is always open.
 - A team is out on one incident at a time. A return or an answer is final.
