@@ -6,7 +6,7 @@ limits src/main.stet
   may connect to $DATABASE_URL
 
   // A table is declared by the one module that writes it.
-  only src/access, src/log, src/store, src/teams may use server/tables
+  only src/access, src/corrections, src/log, src/store, src/teams may use server/tables
   nobody may use db.unchecked
 
   // A route can't build an incident, and so get round the claims on its changes.

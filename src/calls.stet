@@ -1,10 +1,11 @@
-// Dispatchers record calls.
+// Dispatchers record calls, and correct them.
 import error
 import json { Json }
 import server/db { Tx }
 import server/http { Created }
 import server/verbs { Verbs }
 import ./access { Member }
+import ./corrections { NewCorrection }
 import ./descriptions { NewPerson }
 import ./fields { Name, Prose }
 import ./incident { Urgency }
@@ -16,6 +17,7 @@ import ./view { IncidentView }
 
 pub fn add_routes(edit router: http.Router<Text>) {
   router.change_then("POST /calls", record_call, show_recorded)
+  router.change("PATCH /calls/:id", correct_call)
 }
 
 // Meters on the Swiss grid, LV95, as far as it reaches across the borders.
@@ -42,11 +44,11 @@ data NewCall is Json {
 }
 
 fn record_call(member: Member, edit tx: Tx, new: NewCall) -> http.Noted<db.NoNote, Int> {
-  if (new.east is none) != (new.north is none) {
-    fail error.bad_request("send both east and north, or neither")
-  }
-
-  (happened_at, received_at) = times_of(new, Clock.now())
+  now = Clock.now()
+  received_at = new.received_at else now
+  happened_at = new.happened_at else received_at
+  check_position(new.east, new.north)
+  check_times(happened_at, received_at, now)
   var number: Text? = none
   if new.phone is some(typed) {
     number = error.check_field("phone", phone.normalize(typed), "isn't a phone number")
@@ -84,19 +86,20 @@ fn record_call(member: Member, edit tx: Tx, new: NewCall) -> http.Noted<db.NoNot
   http.Noted { note: (), reply: id }
 }
 
+fn check_position(east: Int?, north: Int?) {
+  if (east is none) != (north is none) {
+    fail error.bad_request("send both east and north, or neither")
+  }
+}
+
 // How far a dispatcher's clock may be ahead of the server's.
 const clock_leeway = 5m
 
-// Returns when the accident happened and when the call came in.
-fn times_of(new: NewCall, now: Moment) -> (Moment, Moment) {
-  received_at = new.received_at else now
-  happened_at = new.happened_at else received_at
+fn check_times(happened_at: Moment, received_at: Moment, now: Moment) {
   if received_at > now + clock_leeway { fail error.bad_request("received_at is in the future") }
   if happened_at > received_at + clock_leeway {
     fail error.bad_request("happened_at is after the call")
   }
-
-  (happened_at, received_at)
 }
 
 // Returns the caller's id if they have rung before. Calls from before the migration
@@ -119,4 +122,53 @@ data Recorded is Json { call_id: Int, incident: IncidentView }
 
 fn show_recorded(_: Member, edit tx: Tx, call_id: Int) -> Created<Recorded>? {
   Created(Recorded { call_id, incident: view.of(edit tx, call_id) })
+}
+
+// ## Correcting
+
+// A field that's left out stays as it is. Only those with `??` may be null, which clears them.
+data CallCorrection {
+  reason: Prose,
+  caller_name: Name??,
+  relation: Relation?,
+  place: Name?,
+  east: East??,
+  north: North??,
+  radius: Radius?,
+  happened_at: Moment?,
+  received_at: Moment?,
+  summary: Prose?,
+}
+
+CallCorrection is Json { null_is_none = false }
+
+fn CallCorrection.applied_to(self, was: Report) -> Report {
+  Report {
+    ..was,
+    caller_name: if @caller_name is some(sent) { sent } else { was.caller_name },
+    relation: @relation else was.relation,
+    place: @place else was.place,
+    east: if @east is some(sent) { sent } else { was.east },
+    north: if @north is some(sent) { sent } else { was.north },
+    radius: @radius else was.radius,
+    happened_at: @happened_at else was.happened_at,
+    received_at: @received_at else was.received_at,
+    summary: @summary else was.summary,
+  }
+}
+
+fn correct_call(member: Member, edit tx: Tx, id: Int, wanted: CallCorrection) {
+  was = store.find_report(edit tx, id)
+  report = wanted.applied_to(was)
+  check_position(report.east, report.north)
+  check_times(report.happened_at, report.received_at, Clock.now())
+  changed = store.change(edit tx, id, incident => incident.check_open())
+  corrections.record(edit tx, changed, NewCorrection {
+    call_id: id,
+    author_id: member.id,
+    reason: wanted.reason,
+    changes: was.changes_to(report),
+  })
+
+  store.save_report(edit tx, report)
 }

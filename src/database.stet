@@ -271,5 +271,22 @@ pub Migrations is db.Schema {
             select other.id from description other where other.person_id = description.id))
         """,
     ),
+    // An older build can't read a correction's line in the log, so one mustn't start.
+    db.step(
+      "create_correction",
+      """
+        create table correction (
+          id bigserial primary key,
+          at timestamptz not null default now(),
+          call_id bigint not null references call,
+          description_id bigint references description,
+          author_id bigint not null references account,
+          reason text not null,
+          changes jsonb not null);
+        create index correction_by_call on correction (call_id, id)
+        """,
+    ).block_rollback(),
+    db_rules.on_update("correction_is_final", "correction", "false"),
+    db_rules.on_delete("correction_is_kept", "correction", "false"),
   ]
 }

@@ -373,7 +373,7 @@ pub fn Incident.answer_task(edit self, task_id: Int, answer: Str) {
 
 // ## Closing
 
-fn Incident.check_open(self) {
+pub fn Incident.check_open(self) {
   if @is_closed {
     fail error.conflict("the incident is closed", code: "closed")
   }

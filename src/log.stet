@@ -33,6 +33,7 @@ pub type Kind =
   | leader
   | urgency
   | closing
+  | correction
 
 pub Kind is Json
 pub Kind is Row

@@ -12,6 +12,7 @@ import ./access { Coordinator, Role }
 import ./accounts
 import ./calls
 import ./coordination
+import ./corrections
 import ./database
 import ./descriptions
 import ./incident { Incident }
@@ -51,6 +52,7 @@ fn add_routes(edit router: http.Router<Text>) {
   accounts.add_routes(edit router)
   calls.add_routes(edit router)
   coordination.add_routes(edit router)
+  corrections.add_routes(edit router)
   descriptions.add_routes(edit router)
   incident_tasks.add_routes(edit router)
   log.add_routes(edit router)

@@ -806,6 +806,156 @@ test "the list has the open incidents, most urgent first" {
   })
 }
 
+// ## Correcting a call
+
+// Returns a correction's body, with these fields and a reason.
+fn with_reason(fields: Str) -> Text {
+  `{"reason":"Misheard"` + (if fields.is_empty() { "" } else { "," }) + fields + "}"
+}
+
+fn correct_call(client: TestClient, id: Int, fields: Str) -> Reply {
+  client.patch("/calls/{id}", with_reason(fields))
+}
+
+fn corrections_of(client: TestClient, call_id: Int) -> Reply {
+  client.get("/calls/{call_id}/corrections")
+}
+
+// Returns each change in one of a call's corrections, as its field and its two values in JSON.
+fn changes_in(client: TestClient, call_id: Int, at: Int = 0) -> List<Text> {
+  listed = corrections_of(client, call_id)
+  List.filled_by(listed.int_at("items.{at}.changes.size"), index => {
+    path = "items.{at}.changes.{index}"
+    "{listed.text_at("{path}.field")} {listed.json_at("{path}.from")} {listed.json_at("{path}.to")}"
+  })
+}
+
+test "once two swapped digits are corrected, the right incident is suggested" {
+  with_staff((dora, _) => {
+    _ = call(dora, `"east":2793000,"north":1139000`)
+    _ = call(dora, `"east":2739000,"north":1140000`, place: "Val Bodengo")
+    expect suggested(dora, 1).is_empty() and suggested(dora, 2).is_empty()
+
+    expect correct_call(dora, 2, `"east":2793000,"north":1140000,"place":"Vadret Pers"`).status()
+      == 204
+    expect suggested(dora, 1) == ["2 [nearby,close_in_time]"]
+    expect suggested(dora, 2) == ["1 [nearby,close_in_time]"]
+    expect dora.get("/incidents/{each(1, 2)}").int_at("suggestions.0.distance") == 1_000
+    expect each_of(dora.get("/incidents"), "items", "place") == ["Vadret Pers", "Piz Palü"]
+    expect changes_in(dora, 2) == [`place "Val Bodengo" "Vadret Pers"`, "east 2739000 2793000"]
+    expect each_of(dora.get("/incidents/2"), "log.items", "kind") == ["correction", "call"]
+    expect each_of(dora.get("/incidents/2"), "log.items", "text") == [
+      `Call 2 corrected: place from "Val Bodengo" to "Vadret Pers"; east from 2739000 to 2793000.`
+        + " Reason: Misheard",
+      "Call 2, Val Bodengo: A fall",
+    ]
+
+    expect correct_call(dora, 2, `"east":null,"north":null`).status() == 204
+    expect suggested(dora, 1).is_empty() and suggested(dora, 2).is_empty()
+    expect changes_in(dora, 2, 1) == ["east 2793000 null", "north 1140000 null"]
+  })
+}
+
+test "a corrected place is suggested by its new name, and no longer by its old one" {
+  with_staff((dora, _) => {
+    _ = [call(dora), call(dora, place: "Val Roseg"), call(dora, place: "Val Roseg")]
+    _ = correct_call(dora, 3, `"place":"below PIZ-PALUE"`)
+    expect suggested(dora, 3) == ["1 [same_place,close_in_time]"]
+  })
+}
+
+test "a correction that makes no sense or changes nothing is refused, and leaves no trace" {
+  with_staff((dora, cora) => {
+    _ = call(dora, `"east":2793000,"north":1139000,"received_at":"2027-03-01T07:00:00Z"`)
+    before = dora.get("/incidents/1").body
+    for fields in [
+      `"east":null`,
+      `"east":1139000`,
+      `"happened_at":"2027-03-01T08:00:00Z"`,
+      `"received_at":"2027-03-01T06:00:00Z"`,
+      `"received_at":"2027-03-02T07:00:00Z"`,
+      `"phone":"079 123 45 67"`,
+      `"place":" "`,
+      `"place":"a\u0000b"`,
+    ] {
+      expect correct_call(dora, 1, fields).status() == 400
+    }
+
+    for field in ["place", "radius", "happened_at", "received_at", "summary", "relation"] {
+      expect correct_call(dora, 1, "\"{field}\":null").status() == 400
+    }
+
+    expect dora.patch("/calls/1", `{"place":"Val Roseg"}`).status() == 400
+    for reason in ["", "ü".repeat(2_001)] {
+      body = json.object().put("place", "Val Roseg").put("reason", reason).finish()
+      expect dora.patch("/calls/1", body).status() == 400
+    }
+
+    for fields in [
+      "",
+      `"place":"Piz Palü"`,
+      `"caller_name":null`,
+      `"received_at":"2027-03-01T08:00:00+01:00"`,
+    ] {
+      expect is_refused(correct_call(dora, 1, fields), "unchanged")
+    }
+
+    expect correct_call(dora, 2, `"place":"Val Roseg"`).status() == 404
+    expect corrections_of(dora, 2).status() == 404
+    expect dora.get("/incidents/1").body == before
+
+    _ = close(cora, 1)
+    for place in ["Piz Palü", "Val Roseg"] {
+      expect is_refused(correct_call(dora, 1, "\"place\":\"{place}\""), "closed")
+    }
+
+    expect corrections_of(dora, 1).int_at("items.size") == 0
+    expect each_of(dora.get("/incidents/1"), "log.items", "kind") == ["closing", "call"]
+  })
+}
+
+test "a correction keeps a field's old value just as the view showed it" {
+  (field, value) = each(
+    ("place", `"the \"Nose\"\n\\"`),
+    ("east", "2793001"),
+    ("north", "1139001"),
+    ("radius", "500"),
+    ("happened_at", `"0000-01-01T00:00:00.000Z"`),
+    ("received_at", `"2027-03-01T09:01:00.123456Z"`),
+    ("summary", `"null"`),
+    ("relation", `"hut_warden"`),
+    ("caller_name", `"Ürs 🏔"`),
+  )
+  with_staff((dora, cora) => {
+    first = call(dora, `"east":2793000,"north":1139000,"caller_name":"Urs"`)
+    was = first.json_at("incident.calls.0.{field}")
+    expect is_refused(correct_call(cora, 1, "\"{field}\":{was}"), "unchanged")
+    expect correct_call(cora, 1, "\"{field}\":{value}").status() == 204
+    expect dora.get("/incidents/1").json_at("calls.0.{field}") == value
+    expect changes_in(dora, 1) == ["{field} {was} {value}"]
+
+    expect correct_call(cora, 1, "\"{field}\":{was}").status() == 204
+    expect dora.get("/incidents/1").json_at("calls") == first.json_at("incident.calls")
+  })
+}
+
+test "a call's corrections are listed oldest first, with who made each, when and why" {
+  with_staff((dora, cora) => {
+    _ = [call(dora), correct_call(dora, 1, `"caller_name":"Urs \"Ursli\""`)]
+    expect newest_line(dora, 1)
+      == `Call 1 corrected: caller_name from none to "Urs "Ursli"". Reason: Misheard`
+    _ = cora.patch("/calls/1", `{"caller_name":null,"reason":"That was the climber"}`)
+
+    first = dora.get("/calls/1/corrections?limit=1")
+    expect each_of(first, "items", "author_id") == ["2"] and first.is_time_near("items.0.at", 0s)
+    rest = cora.get("/calls/1/corrections?after={first.text_at("next")}")
+    expect each_of(rest, "items", "reason") == ["That was the climber"]
+    expect rest.int_at("items.0.id") == 2 and rest.int_at("items.0.author_id") == 3
+    expect rest.json_at("items.0.changes")
+      == `[{"field":"caller_name","from":"Urs \"Ursli\"","to":null}]`
+  })
+}
+
 // ## Several people at once, and failures
 
 // The test is run again for several orders of the requests' steps.
@@ -912,6 +1062,8 @@ test "each route is only for its roles" {
       "GET /incidents/1",
       "GET /incidents/1/log",
       "POST /calls",
+      "PATCH /calls/1",
+      "GET /calls/1/corrections",
       "POST /calls/1/people",
       "PUT /descriptions/1/status",
       "POST /incidents/1/log",
@@ -1016,6 +1168,14 @@ test "the database refuses to move or rewrite a description, a deployment or a t
     expect outcome(["update task set answer = 'Yes'"]) == "saved"
     expect outcome(["update task set answer = 'No'"]) == "task_is_only_answered"
     expect outcome(["update task set answer = null"]) == "task_is_only_answered"
+  })
+}
+
+test "the database refuses to edit or delete a correction" {
+  with_staff((dora, _) => {
+    _ = [call(dora), correct_call(dora, 1, `"place":"Val Roseg"`)]
+    expect outcome(["update correction set reason = 'None'"]) == "correction_is_final"
+    expect outcome(["delete from correction"]) == "correction_is_kept"
   })
 }
 

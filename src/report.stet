@@ -1,6 +1,7 @@
-// A call as the dispatcher recorded it. It never changes afterward.
+// A call as the dispatcher recorded it. It only changes by a correction.
 import json { Json }
 import sql { Row }
+import ./corrections { Change, compare }
 import ./incident { Urgency }
 
 pub type Relation = witness | hut_warden | relative | involved | other
@@ -22,4 +23,17 @@ pub data Report is Json, Row {
   reported_urgency: Urgency,
   summary: Text,
   recorded_by: Int,
+}
+
+// Each change has the name that a request gives its field.
+pub fn Report.changes_to(self, now: Report) -> List<Change> {
+  compare("place", @place, now.place)
+    + compare("east", @east, now.east)
+    + compare("north", @north, now.north)
+    + compare("radius", @radius, now.radius)
+    + compare("happened_at", @happened_at, now.happened_at)
+    + compare("received_at", @received_at, now.received_at)
+    + compare("summary", @summary, now.summary)
+    + compare("relation", @relation, now.relation)
+    + compare("caller_name", @caller_name, now.caller_name)
 }

@@ -1,5 +1,6 @@
-// The tables that hold incidents. Only this module writes them, and it only saves what an Incident
-// holds. Transactions are serializable, so an incident is still as it was loaded when it's saved.
+// The tables that hold incidents. Only this module writes them, and it saves the changes that an
+// Incident has allowed. Transactions are serializable, so an incident is still as it was loaded
+// when it's saved.
 import error
 import sql { Row }
 import server/db { Tx }
@@ -68,6 +69,10 @@ pub fn load(edit tx: Tx, call_id: Int) -> Incident {
   loaded
 }
 
+pub fn find_report(edit tx: Tx, call_id: Int) -> Report {
+  error.found(tx.find<Report>(Calls.rows(), call_id))
+}
+
 pub fn call_of_description(edit tx: Tx, id: Int) -> Int {
   error.found(tx.one<Int>("select call_id from {Descriptions.rows()} where id = {id}"))
 }
@@ -95,6 +100,19 @@ pub fn open(edit tx: Tx, report: Report) {
     urgency: report.reported_urgency,
     place_key: spelling.place_key(report.place),
   })
+}
+
+// Writes the parts of a corrected report that an Incident doesn't hold.
+pub fn save_report(edit tx: Tx, report: Report) {
+  tx.must_change("""
+    update {Calls.rows()}
+    set caller_name = {report.caller_name}, relation = {report.relation},
+      place = {report.place}, place_key = {spelling.place_key(report.place)},
+      east = {report.east}, north = {report.north}, radius = {report.radius},
+      happened_at = {report.happened_at}, received_at = {report.received_at},
+      summary = {report.summary}
+    where id = {report.id}
+    """)
 }
 
 // Call this first, with a call of each incident that will be saved. It isn't what keeps the rules.
