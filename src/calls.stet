@@ -137,6 +137,7 @@ data CallCorrection {
   radius: Radius?,
   happened_at: Moment?,
   received_at: Moment?,
+  urgency: Urgency?,
   summary: Prose?,
 }
 
@@ -153,6 +154,7 @@ fn CallCorrection.applied_to(self, was: Report) -> Report {
     radius: @radius else was.radius,
     happened_at: @happened_at else was.happened_at,
     received_at: @received_at else was.received_at,
+    reported_urgency: @urgency else was.reported_urgency,
     summary: @summary else was.summary,
   }
 }
@@ -162,7 +164,8 @@ fn correct_call(member: Member, edit tx: Tx, id: Int, wanted: CallCorrection) {
   report = wanted.applied_to(was)
   check_position(report.east, report.north)
   check_times(report.happened_at, report.received_at, Clock.now())
-  changed = store.change(edit tx, id, incident => incident.check_open())
+  changed =
+    store.change(edit tx, id, incident => incident.correct_urgency(id, report.reported_urgency))
   corrections.record(edit tx, changed, NewCorrection {
     call_id: id,
     author_id: member.id,

@@ -20,8 +20,8 @@ pub Urgency is Row
 // The claims below compare urgencies by their rank, so they rely on this.
 claim Urgency.low.rank < Urgency.medium.rank < Urgency.high.rank < Urgency.critical.rank
 
-// What the rules need to know of a call. Its `urgency` is the reported one until a coordinator
-// changes it.
+// What the rules need to know of a call. Its `urgency` starts as the reported one. A coordinator
+// may change it, and a correction may raise it.
 pub data Call is Row { id: Int, caller_id: Int, reported_urgency: Urgency, urgency: Urgency }
 
 pub data Deployment is Row { id: Int, call_id: Int, team_id: Int, is_back: Bool = false }
@@ -61,9 +61,13 @@ pub type Incident {
   claim every method except [deploy, record_return] { @deployments == old @deployments }
   claim every method except [add_task, answer_task] { @tasks == old @tasks }
 
-  // The urgency, which is kept on the calls, and the leader only change when they're set.
-  claim every method except [set_urgency] { @calls == old @calls }
+  // The urgency, which is kept on the calls, and the leader only change when they're set or
+  // corrected.
+  claim every method except [set_urgency, correct_urgency] { @calls == old @calls }
   claim every method except [set_leader] { @leader_id == old @leader_id }
+
+  // No correction makes an incident less urgent. Only setting its urgency does.
+  claim every method except [set_urgency] { @urgency().rank >= (old self).urgency().rank }
 
   // A closed incident refuses every change but a reopening, and a refusal changes nothing.
   claim every method except [close, reopen] { @is_closed == old @is_closed }
@@ -143,6 +147,36 @@ pub fn Incident.set_urgency(edit self, urgency: Urgency) {
 
   @check_open()
   for edit call in @calls { call.urgency = urgency }
+}
+
+// A report that's raised makes its call at least that urgent. Any other leaves it as it is, so it
+// doesn't undo a coordinator's lowering.
+pub fn Incident.correct_urgency(edit self, call_id: Int, reported: Urgency) {
+  claim succeeds == not @is_closed
+  claim @calls.size == (old @calls).size
+  claim if succeeds {
+    every at, was in old @calls {
+      now = @calls[at]
+      if was.id != call_id {
+        now == was
+      } else if reported.rank > was.reported_urgency.rank {
+        now == Call { ..was, reported_urgency: reported, urgency: now.urgency }
+          and now.urgency.rank == max(was.urgency.rank, reported.rank)
+      } else {
+        now == Call { ..was, reported_urgency: reported }
+      }
+    }
+  }
+
+  @check_open()
+  for edit call in @calls {
+    if call.id != call_id { continue }
+    if reported.rank > max(call.reported_urgency.rank, call.urgency.rank) {
+      call.urgency = reported
+    }
+
+    call.reported_urgency = reported
+  }
 }
 
 // ## Merging and separating
@@ -373,7 +407,7 @@ pub fn Incident.answer_task(edit self, task_id: Int, answer: Str) {
 
 // ## Closing
 
-pub fn Incident.check_open(self) {
+fn Incident.check_open(self) {
   if @is_closed {
     fail error.conflict("the incident is closed", code: "closed")
   }

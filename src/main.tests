@@ -881,7 +881,9 @@ test "a correction that makes no sense or changes nothing is refused, and leaves
       expect correct_call(dora, 1, fields).status() == 400
     }
 
-    for field in ["place", "radius", "happened_at", "received_at", "summary", "relation"] {
+    for field in [
+      "place", "radius", "happened_at", "received_at", "summary", "relation", "urgency",
+    ] {
       expect correct_call(dora, 1, "\"{field}\":null").status() == 400
     }
 
@@ -953,6 +955,43 @@ test "a call's corrections are listed oldest first, with who made each, when and
     expect rest.int_at("items.0.id") == 2 and rest.int_at("items.0.author_id") == 3
     expect rest.json_at("items.0.changes")
       == `[{"field":"caller_name","from":"Urs \"Ursli\"","to":null}]`
+  })
+}
+
+fn correct_urgency(client: TestClient, call_id: Int, urgency: Str) {
+  expect correct_call(client, call_id, "\"urgency\":\"{urgency}\"").status() == 204
+}
+
+fn urgency_of(client: TestClient, id: Int) -> Text {
+  client.get("/incidents/{id}").text_at("urgency")
+}
+
+test "a corrected urgency raises its incident, never lowers it, and counts in a separation" {
+  with_staff((dora, cora) => {
+    _ = [call(dora, urgency: "medium"), call(dora, urgency: "low"), merge(cora, 1, 2)]
+    correct_urgency(dora, 2, "critical")
+    expect urgency_of(dora, 1) == "critical"
+    correct_urgency(dora, 2, "high")
+    expect urgency_of(dora, 1) == "critical"
+    expect changes_in(dora, 2, 1) == [`urgency "critical" "high"`]
+
+    set_urgency(cora, 1, "low")
+    correct_urgency(dora, 1, "low")
+    expect urgency_of(dora, 1) == "low"
+    correct_urgency(dora, 1, "medium")
+    expect urgency_of(dora, 1) == "medium"
+
+    expect separate(cora, 1, [2]).status() == 200
+    expect urgency_of(dora, 1) == "medium" and urgency_of(dora, 2) == "high"
+  })
+}
+
+test "a correction that doesn't raise the report leaves a coordinator's lowering alone" {
+  with_staff((dora, cora) => {
+    _ = call(dora, urgency: "critical")
+    set_urgency(cora, 1, "low")
+    fields = each(`"radius":9`, `"radius":9,"urgency":"critical"`, `"urgency":"high"`)
+    expect correct_call(dora, 1, fields).status() == 204 and urgency_of(dora, 1) == "low"
   })
 }
 

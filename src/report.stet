@@ -36,4 +36,5 @@ pub fn Report.changes_to(self, now: Report) -> List<Change> {
     + compare("summary", @summary, now.summary)
     + compare("relation", @relation, now.relation)
     + compare("caller_name", @caller_name, now.caller_name)
+    + compare("urgency", @reported_urgency, now.reported_urgency)
 }
