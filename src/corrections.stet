@@ -18,7 +18,7 @@ pub fn add_routes(edit router: http.Router<Text>) {
   router.query("GET /calls/:id/corrections", list_corrections)
 }
 
-type Corrections {}
+pub type Corrections {}
 Corrections is tables.Shared { name = "correction" }
 
 pub data Change is Json { field: Text, from: RawJson, to: RawJson }
@@ -54,6 +54,8 @@ fn in_words(value: RawJson) -> Text {
   if value.text() == "null" { return "none" }
   if json.try_decode<Text>(value.text()) is some(text) { "\"{text}\"" } else { value.text() }
 }
+
+pub fn stored() -> sql.Rows<Corrections> { Corrections.rows().read_only() }
 
 data Correction is Json, Row {
   id: Int,

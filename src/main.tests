@@ -853,6 +853,8 @@ test "once two swapped digits are corrected, the right incident is suggested" {
     expect correct_call(dora, 2, `"east":null,"north":null`).status() == 204
     expect suggested(dora, 1).is_empty() and suggested(dora, 2).is_empty()
     expect changes_in(dora, 2, 1) == ["east 2793000 null", "north 1140000 null"]
+    expect [1, 2].map(id => dora.get("/incidents/{id}").int_at("calls.0.correction_count"))
+      == [0, 2]
   })
 }
 
@@ -937,7 +939,8 @@ test "a correction keeps a field's old value just as the view showed it" {
     expect changes_in(dora, 1) == ["{field} {was} {value}"]
 
     expect correct_call(cora, 1, "\"{field}\":{was}").status() == 204
-    expect dora.get("/incidents/1").json_at("calls") == first.json_at("incident.calls")
+    expect dora.get("/incidents/1").json_at("calls")
+      == first.json_at("incident.calls").replace(`"correction_count":0`, `"correction_count":2`)
   })
 }
 
@@ -1353,9 +1356,10 @@ test "a name or a place is still found by a key that an earlier build made" {
   })
 }
 
-// Starts the server on a database from before `set_statuses_together`. Incident 1 has a call and a
-// description for each stored status and person's id. A match links each to its person's first.
-fn with_old_people(stored: [(Text, Int)], scene: fn(TestClient, TestClient)) {
+// Starts the server on a database that has had that many migrations, by default those before
+// `set_statuses_together`. Incident 1 has a call and a description for each stored status and
+// person's id. A match links each to its person's first.
+fn with_old_people(stored: [(Text, Int)], steps: Size = 27, scene: fn(TestClient, TestClient)) {
   var inserts: List<Sql> = ["insert into incident (id, leader_id) values (1, 1)"]
   inserts.push("""
     with stored as (
@@ -1364,7 +1368,7 @@ fn with_old_people(stored: [(Text, Int)], scene: fn(TestClient, TestClient)) {
     ), calls as (
       insert into call (id, incident_id, caller_id, relation, place, radius, happened_at,
         received_at, reported_urgency, urgency, summary, recorded_by)
-      select id, 1, id, 'witness', '', 0, now(), now(), 'low', 'low', '', 1 from stored
+      select id, 1, id, 'witness', '', 0, now(), now(), 'low', 'low', 'A fall', 1 from stored
     ), descriptions as (
       insert into description (id, call_id, caller_id, person_id, details, status)
       select id, id, id, person_id, '', status from stored
@@ -1372,7 +1376,7 @@ fn with_old_people(stored: [(Text, Int)], scene: fn(TestClient, TestClient)) {
     insert into confirmed_match (first_id, second_id, confirmed_by)
     select person_id, id, 1 from stored where id <> person_id order by id
     """)
-  test_db.run(main, database.Migrations.steps[..27], inserts: inserts, () => {
+  test_db.run(main, database.Migrations.steps[..steps], inserts: inserts, () => {
     (dora, cora) = (add_member("Dora", "dispatcher"), add_member("Cora", "coordinator"))
     expect cora.put("/incidents/1/leader", `{"leader_id":3}`).status() == 204
     scene(dora, cora)
@@ -1412,6 +1416,29 @@ test "a matched person who was stored as not involved stays so until that's chan
       expect set_status(dora, 2, "safe").status() == 204
       expect statuses_in(dora, 1) == ["safe", "missing"]
     }
+  })
+}
+
+// The number of migrations that came before `create_correction`.
+const before_corrections = 29
+
+test "a call that an earlier build stored is corrected, and its corrections outlast a separation" {
+  with_old_people([("missing", 1), ("missing", 2)], steps: before_corrections, (dora, cora) => {
+    for summary in ["A slide", "An avalanche"] {
+      expect correct_call(dora, 2, "\"summary\":\"{summary}\"").status() == 204
+    }
+
+    expect separate(cora, 1, [2]).status() == 200
+    expect [0, 1].map(at => changes_in(dora, 2, at))
+      == [[`summary "A fall" "A slide"`], [`summary "A slide" "An avalanche"`]]
+    expect [1, 2].map(id => corrections_of(dora, id).int_at("items.size")) == [0, 2]
+    for id in [1, 2] {
+      expect each_of(dora.get("/incidents/{id}"), "log.items", "kind")
+        == ["separation", "correction", "correction", "leader"]
+    }
+
+    expect merge(cora, 1, 2).status() == 200
+    expect each_of(dora.get("/incidents/1"), "calls", "correction_count") == ["0", "2"]
   })
 }
 

@@ -1,4 +1,5 @@
 // What dispatchers and coordinators see of an incident.
+import format
 import json { Json }
 import sql { Row }
 import server/db { Page, Tx }
@@ -7,6 +8,7 @@ import server/row
 import server/verbs { Verbs }
 import ./access { Member }
 import ./accounts { Account }
+import ./corrections
 import ./fields { Paging }
 import ./incident { Task, Urgency }
 import ./log
@@ -31,7 +33,7 @@ pub data IncidentView is Json {
   matches: List<Match>,
   deployments: List<DeployedTeam>,
   tasks: List<Task>,
-  calls: List<Report>,
+  calls: List<ShownCall>,
   suggestions: List<Suggestion>,
   log: Page<log.Line>,
 }
@@ -57,12 +59,21 @@ pub fn of(edit tx: Tx, call_id: Int) -> IncidentView {
     matches: shown.people.matches,
     deployments: teams.deployed_for(edit tx, shown.call_ids()),
     tasks: shown.tasks,
-    calls: tx.all<Report>(
-      "select * from {store.calls()} where incident_id = {shown.id()} order by id"
-    ),
+    calls: calls_in(edit tx, shown.id()),
     suggestions: suggestions.find(edit tx, shown),
     log: log.page(edit tx, shown, db.PageRequest { limit: 100 }),
   }
+}
+
+pub data ShownCall is Json, Row { report: format.Flat<Report>, correction_count: Int }
+
+fn calls_in(edit tx: Tx, incident_id: Int) -> List<ShownCall> {
+  tx.all<ShownCall>("""
+    select call.*,
+      (select count(*) from {corrections.stored()} where correction.call_id = call.id)
+        as correction_count
+    from {store.calls()} where incident_id = {incident_id} order by id
+    """)
 }
 
 fn show_incident(_: Member, edit tx: Tx, id: Int) -> IncidentView { of(edit tx, id) }
