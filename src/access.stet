@@ -37,13 +37,15 @@ pub fn sign_in(request: http.SignInRequest, admin_token: keys.Key) -> auth.SignI
 
 // A dispatcher or a coordinator. They all work on every incident. An admin only looks after the
 // accounts, and isn't one.
-pub check Member { pub id: Int }
+pub check Member { pub id: Int, pub is_coordinator: Bool }
 
 pub Member is verbs.Caller<Text> {
   checks = ["not admin"]
   fn admit(take by: SignedIn<Text>, _given: (), edit _tx: verbs.NoDatabase) -> Member {
+    claim if succeeds { result.is_coordinator == (by.role == Int(Role.coordinator)) }
+
     if by.role == Int(Role.admin) { fail error.forbidden() }
-    Member { id: account_id(by) }
+    Member { id: account_id(by), is_coordinator: by.role == Int(Role.coordinator) }
   }
 }
 

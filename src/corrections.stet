@@ -29,7 +29,13 @@ pub fn compare<T: Json + Equal>(field: Str, from: T, to: T) -> List<Change> {
   [Change { field, from: json.encode_raw(from), to: json.encode_raw(to) }]
 }
 
-pub data NewCorrection { call_id: Int, author_id: Int, reason: Text, changes: List<Change> }
+pub data NewCorrection {
+  call_id: Int,
+  description_id: Int? = none,
+  author_id: Int,
+  reason: Text,
+  changes: List<Change>,
+}
 
 // Keeps the correction and writes its line in the log, or refuses one that changes nothing.
 pub fn record(edit tx: Tx, about: Incident, new: NewCorrection) {
@@ -38,15 +44,17 @@ pub fn record(edit tx: Tx, about: Incident, new: NewCorrection) {
   }
 
   tx.execute("""
-    insert into {Corrections.rows()} (call_id, author_id, reason, changes)
-    values ({new.call_id}, {new.author_id}, {new.reason}, {json.AsText(new.changes)})
+    insert into {Corrections.rows()} (call_id, description_id, author_id, reason, changes)
+    values ({new.call_id}, {new.description_id}, {new.author_id}, {new.reason},
+      {json.AsText(new.changes)})
     """)
   log.add(edit tx, about, new.author_id, :correction, new.log_text())
 }
 
 fn NewCorrection.log_text(self) -> Text {
   changes = @changes.map(one => "{one.field} from {in_words(one.from)} to {in_words(one.to)}")
-  "Call {@call_id} corrected: {changes.join("; ")}. Reason: {@reason}"
+  subject = if @description_id is some(id) { "Description {id}" } else { "Call {@call_id}" }
+  "{subject} corrected: {changes.join("; ")}. Reason: {@reason}"
 }
 
 // A text is written as it was typed, without JSON's escapes.
@@ -62,10 +70,11 @@ data Correction is Json, Row {
   at: Moment,
   author_id: Int,
   reason: Text,
+  description_id: Int?,
   changes: json.AsText<List<Change>>,
 }
 
-// The oldest comes first.
+// Lists those of the call and of its descriptions, oldest first.
 fn list_corrections(_: Member, edit tx: Tx, id: Int, paging: Paging) -> Page<Correction> {
   call = store.find_report(edit tx, id)
   tx.page<Correction>(Corrections.rows().where("call_id = {call.id}"), "id", paging.page())

@@ -288,5 +288,38 @@ pub Migrations is db.Schema {
     ).block_rollback(),
     db_rules.on_update("correction_is_final", "correction", "false"),
     db_rules.on_delete("correction_is_kept", "correction", "false"),
+    // A description's words may now change, but only as its latest correction says that they did.
+    // A rule with a subquery would copy the words at every update, which slows a change of status
+    // in a large incident by half. This trigger only runs when they differ.
+    db.step(
+      "check_corrected_words",
+      """
+        create function check_corrected_words() returns trigger language plpgsql as $$
+        begin
+          if (
+            select
+              (new.name is not distinct from old.name or changes @> jsonb_build_array(
+                jsonb_build_object('field', 'name', 'from', old.name, 'to', new.name)))
+              and (new.details = old.details or changes @> jsonb_build_array(
+                jsonb_build_object('field', 'details', 'from', old.details, 'to', new.details)))
+            from correction where call_id = new.call_id and description_id = new.id
+            order by id desc limit 1) is not true
+          then
+            raise check_violation using message = 'no correction records these words';
+          end if;
+          return null;
+        end $$;
+        create constraint trigger words_change_by_correction after update on description
+        deferrable initially deferred for each row
+        when ((new.name, new.details) is distinct from (old.name, old.details))
+        execute function check_corrected_words()
+        """,
+    ),
+    db_rules.on_update(
+      "description_stays_in_its_call",
+      "description",
+      "(new.id, new.call_id) = (old.id, old.call_id)",
+    ),
+    db_rules.drop("description_stays_as_given"),
   ]
 }

@@ -4,6 +4,7 @@ import server/db { Tx }
 import server/http { Created }
 import server/verbs { Verbs }
 import ./access { Coordinator, Member }
+import ./corrections { NewCorrection, compare }
 import ./fields { Added, Name, Prose }
 import ./log
 import ./people { Match, Status }
@@ -11,6 +12,7 @@ import ./store
 
 pub fn add_routes(edit router: http.Router<Text>) {
   router.change("POST /calls/:id/people", add_person)
+  router.change("PATCH /descriptions/:id", correct_description)
   router.change("PUT /descriptions/:id/status", set_status)
   router.change("POST /matches", confirm)
   router.change("DELETE /matches/:id", withdraw)
@@ -34,6 +36,27 @@ fn add_person(member: Member, edit tx: Tx, id: Int, new: NewPerson) -> Created<A
     "Description {description_id} added to call {id}: {new.details}",
   )
   Created(Added { id: description_id })
+}
+
+// A field that's left out stays as it is, and a null clears the name.
+data DescriptionCorrection { reason: Prose, name: Name??, details: Prose? }
+DescriptionCorrection is Json { null_is_none = false }
+
+fn correct_description(member: Member, edit tx: Tx, id: Int, wanted: DescriptionCorrection) {
+  was = store.find_description(edit tx, id)
+  name: Text? = if wanted.name is some(sent) { sent } else { was.name }
+  details: Text = wanted.details else was.details
+  changed = store.change(edit tx, was.call_id, incident => {
+    incident.correct_description(id, name, details, member.is_coordinator)
+  })
+
+  corrections.record(edit tx, changed, NewCorrection {
+    call_id: was.call_id,
+    description_id: id,
+    author_id: member.id,
+    reason: wanted.reason,
+    changes: compare("name", was.name, name) + compare("details", was.details, details),
+  })
 }
 
 data NewStatus is Json { status: Status }

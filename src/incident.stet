@@ -53,13 +53,18 @@ pub type Incident {
   }
 
   // Only the changes that are about people, matches, teams or tasks touch those.
-  claim every method except [describe, set_status, withdraw] {
+  claim every method except [describe, set_status, withdraw, correct_description] {
     @people.descriptions == (old @people).descriptions
   }
 
   claim every method except [confirm, withdraw] { @people.matches == (old @people).matches }
   claim every method except [deploy, record_return] { @deployments == old @deployments }
   claim every method except [add_task, answer_task] { @tasks == old @tasks }
+
+  // No correction changes a status, or who counts as one.
+  claim every method except [describe, set_status, confirm, withdraw] {
+    @people.has_statuses_of(old @people) and @people.persons == (old @people).persons
+  }
 
   // The urgency, which is kept on the calls, and the leader only change when they're set or
   // corrected.
@@ -311,6 +316,27 @@ pub fn Incident.describe(edit self, id: Int, call_id: Int, name: Text?, details:
   @check_open()
   caller_id = error.found(@calls.first_where(call => call.id == call_id)?.caller_id)
   @people.add(Description { id, call_id, caller_id, name, details })
+}
+
+// A match rests on a description's words, so only a coordinator corrects one that's matched.
+pub fn Incident.correct_description(
+  edit self,
+  id: Int,
+  name: Text?,
+  details: Str,
+  is_by_coordinator: Bool,
+) {
+  claim succeeds == (not @is_closed and (is_by_coordinator or not (old @people).is_matched(id)))
+  claim if succeeds {
+    @people.descriptions == (old @people).with_words(id, name, details)
+  }
+
+  if not is_by_coordinator and @people.is_matched(id) {
+    fail error.forbidden("it counts as one with another description, so ask a coordinator")
+  }
+
+  @check_open()
+  @people.reword(id, name, details)
 }
 
 pub fn Incident.set_status(edit self, description_id: Int, status: Status) {

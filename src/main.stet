@@ -8,7 +8,7 @@ import system
 import server/config
 import server/db { Db, Tx }
 import server/http
-import ./access { Coordinator, Role }
+import ./access { Coordinator, Member, Role }
 import ./accounts
 import ./calls
 import ./coordination
@@ -32,6 +32,10 @@ claim before Incident.reopen(_) inside db.change { Coordinator.admit returned _ 
 
 claim before Incident.confirm(_, pair) inside db.change {
   any Coordinator.admit returned coordinator { pair.confirmed_by == coordinator.id }
+}
+
+claim before Incident.correct_description(_, _, _, _, is_by_coordinator) inside db.change {
+  any Member.admit returned member { is_by_coordinator == member.is_coordinator }
 }
 
 // Loading a closed incident calls `close` too, so this one is about what's saved.

@@ -998,6 +998,76 @@ test "a correction that doesn't raise the report leaves a coordinator's lowering
   })
 }
 
+// ## Correcting a description
+
+fn correct_description(client: TestClient, id: Int, fields: Str) -> Reply {
+  client.patch("/descriptions/{id}", with_reason(fields))
+}
+
+test "a name that comes later is suggested, and once it's matched only a coordinator corrects it" {
+  with_staff((dora, cora) => {
+    _ = call(dora, `"people":[{"name":"Urs Müller","details":"my son"}]`, place: "Engadin")
+    _ = call_about(dora, ["a climber"])
+    expect correct_description(dora, 2, `"name":"Mueller, Urs"`).status() == 204
+    expect suggested(dora, 1) == ["2 [same_name,close_in_time]"]
+    expect suggested(dora, 2) == ["1 [same_name,close_in_time]"]
+    expect corrections_of(dora, 2).int_at("items.0.description_id") == 2
+    expect changes_in(dora, 2) == [`name null "Mueller, Urs"`]
+    expect newest_line(dora, 2)
+      == `Description 2 corrected: name from none to "Mueller, Urs". Reason: Misheard`
+
+    _ = [merge(cora, 1, 2), confirm(cora, 1, 2), set_status(dora, 1, "safe")]
+    id = each(1, 2)
+    expect correct_description(dora, id, `"details":"in red"`).status() == 403
+    expect correct_description(cora, id, `"details":"in red"`).status() == 204
+    expect statuses_in(dora, 1) == ["safe"]
+
+    shown = dora.get("/incidents/1")
+    expect each_of(shown, "people.0.descriptions", "details")[id - 1] == "in red"
+    expect each_of(shown, "people.0.descriptions", "name") == ["Urs Müller", "Mueller, Urs"]
+
+    // The status is still one that was set for both.
+    withdraw(cora, 1)
+    expect statuses_in(dora, 1) == ["missing", "missing"]
+    expect correct_description(dora, id, `"details":"in blue"`).status() == 204
+  })
+}
+
+test "a name that's cleared or replaced is no longer suggested" {
+  with_staff((dora, _) => {
+    for place in ["A", "B"] {
+      _ = call(dora, `"people":[{"name":"Urs","details":"red"}]`, place: place)
+    }
+
+    name = each("null", `"Zoé"`)
+    expect correct_description(dora, 2, "\"name\":{name},\"details\":\"blue\"").status() == 204
+    expect suggested(dora, 1).is_empty()
+    expect changes_in(dora, 2) == ["name \"Urs\" {name}", `details "red" "blue"`]
+  })
+}
+
+test "a description's correction is refused as a call's is, and leaves no trace" {
+  with_staff((dora, cora) => {
+    merge_callers(dora, cora, 3)
+    _ = [confirm(cora, 2, 3), set_status(dora, 1, "safe"), set_status(dora, 2, "safe")]
+    before = dora.get("/incidents/1").body
+    for fields in [`"details":null`, `"name":""`, `"name":"a\u0000b"`, `"status":"safe"`] {
+      expect correct_description(dora, 1, fields).status() == 400
+    }
+
+    expect dora.patch("/descriptions/1", `{"name":"Urs"}`).status() == 400
+    expect correct_description(dora, 4, `"name":"Urs"`).status() == 404
+    expect is_refused(correct_description(dora, 1, `"name":null,"details":"someone"`), "unchanged")
+    expect dora.get("/incidents/1").body == before
+
+    _ = close(cora, 1)
+    for fields in ["", `"name":"Urs"`] {
+      expect is_refused(correct_description(dora, 1, fields), "closed")
+      expect correct_description(dora, 2, fields).status() == 403
+    }
+  })
+}
+
 // ## Several people at once, and failures
 
 // The test is run again for several orders of the requests' steps.
@@ -1107,6 +1177,7 @@ test "each route is only for its roles" {
       "PATCH /calls/1",
       "GET /calls/1/corrections",
       "POST /calls/1/people",
+      "PATCH /descriptions/1",
       "PUT /descriptions/1/status",
       "POST /incidents/1/log",
       "POST /incidents/1/deployments",
@@ -1192,9 +1263,9 @@ test "the database refuses to move or rewrite a description, a deployment or a t
     _ = [call_about(dora, ["red"]), call_about(dora, [], `,"same_caller_as":1`)]
     _ = [add_team(cora, "Samedan"), add_team(cora, "Pontresina")]
     _ = [deploy(dora, 1, 1), add_task(dora, 1, "Ring back")]
-    expect outcome(["update description set call_id = 2"]) == "description_stays_as_given"
-    expect outcome(["update description set name = 'Urs'"]) == "description_stays_as_given"
-    expect outcome(["update description set details = 'blue'"]) == "description_stays_as_given"
+    expect outcome(["update description set call_id = 2"]) == "description_stays_in_its_call"
+    expect outcome(["update description set name = 'Urs'"]) == "a value is invalid"
+    expect outcome(["update description set details = 'blue'"]) == "a value is invalid"
     expect outcome(["update description set status = 'Missing'"]) == "a value is invalid"
     for status in people.Status.all {
       expect outcome(["update description set status = {status}"]) == "saved"
@@ -1218,6 +1289,29 @@ test "the database refuses to edit or delete a correction" {
     _ = [call(dora), correct_call(dora, 1, `"place":"Val Roseg"`)]
     expect outcome(["update correction set reason = 'None'"]) == "correction_is_final"
     expect outcome(["delete from correction"]) == "correction_is_kept"
+  })
+}
+
+test "the database lets a description's words change only as its latest correction says" {
+  with_staff((dora, _) => {
+    _ = call_about(dora, ["red", "red"])
+    _ = [
+      correct_description(dora, 1, `"details":"blue"`),
+      correct_description(dora, 1, `"details":"red"`),
+    ]
+    refused: Str = "a value is invalid"
+    reword: Sql = "update description set details = 'blue' where id = 1"
+    expect outcome([reword]) == refused
+
+    changes: Str = `[{"field":"details","from":"red","to":"blue"}]`
+    record: Sql = """
+      insert into correction (call_id, description_id, author_id, reason, changes)
+      values (1, 1, 2, 'By hand', {changes}::text::jsonb)
+      """
+    expect outcome([record, "update description set details = 'green' where id = 1"]) == refused
+    expect outcome([record, "update description set details = 'blue' where id = 2"]) == refused
+    expect outcome([record, reword, "update description set name = 'Urs' where id = 1"]) == refused
+    expect outcome([record, reword]) == "saved"
   })
 }
 

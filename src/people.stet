@@ -179,6 +179,33 @@ fn not_in_one_incident() -> error.Error {
   error.conflict("both have to be in the same incident", code: "different_incidents")
 }
 
+// ## Correcting
+
+pub fn People.is_matched(self, id: Int) -> Bool {
+  claim result == any other in @descriptions {
+    other.id != id and @persons.get(other.id) == @persons.get(id)
+  }
+
+  person = @persons.get(id)
+  @descriptions.any(other => other.id != id and @persons.get(other.id) == person)
+}
+
+pub fn People.reword(edit self, id: Int, name: Text?, details: Str) {
+  claim @descriptions == (old self).with_words(id, name, details)
+  claim @matches == old @matches and identical(@persons, old @persons)
+
+  for edit one in @descriptions {
+    if one.id == id {
+      one.name = name
+      one.details = details
+    }
+  }
+}
+
+pub spec fn People.with_words(self, id: Int, name: Text?, details: Str) -> [Description] {
+  @descriptions.map(one => if one.id == id { Description { ..one, name, details } } else { one })
+}
+
 // ## Regrouping
 // Who counts as one is always worked out afresh from the matches. So when a match goes, so does
 // everything that followed from it.
@@ -334,6 +361,14 @@ pub spec fn People.is_accounted_for(self, one: Description) -> Bool {
   }
 }
 
+// Each description has the status that it had, set with the same others.
+pub spec fn People.has_statuses_of(self, earlier: People) -> Bool {
+  @descriptions.size == earlier.descriptions.size and every at, was in earlier.descriptions {
+    now = @descriptions[at]
+    now.id == was.id and now.status == was.status and now.set_with == was.set_with
+  }
+}
+
 // No description is written off by another's `not_involved`, unless it already was.
 pub spec fn People.spreads_no_false_alarm(self, earlier: People) -> Bool {
   every one in @descriptions {
@@ -341,7 +376,7 @@ pub spec fn People.spreads_no_false_alarm(self, earlier: People) -> Bool {
       if one.status == :not_involved
           and one.id != other.id
           and @persons.get(one.id) == @persons.get(other.id) {
-        earlier.descriptions.has(one)
+        (any was in earlier.descriptions { was.id == one.id and was.status == :not_involved })
           and earlier.persons.get(one.id) == earlier.persons.get(other.id)
       }
     }

@@ -73,6 +73,10 @@ pub fn find_report(edit tx: Tx, call_id: Int) -> Report {
   error.found(tx.find<Report>(Calls.rows(), call_id))
 }
 
+pub fn find_description(edit tx: Tx, id: Int) -> Description {
+  error.found(tx.find<Description>(Descriptions.rows(), id))
+}
+
 pub fn call_of_description(edit tx: Tx, id: Int) -> Int {
   error.found(tx.one<Int>("select call_id from {Descriptions.rows()} where id = {id}"))
 }
@@ -192,15 +196,20 @@ fn rows_of(incidents: [Incident]) -> Rows {
   rows
 }
 
-// A name's key is only worked out when its row is added, since that's slow for a thousand names.
+// A name's key is only worked out when the name is new, since that's slow for a thousand names.
 fn save_descriptions(edit tx: Tx, was: Map<Int, DescriptionRow>, now: Map<Int, DescriptionRow>) {
   for id, before in was { tx.save(Descriptions.rows(), before, now[id]) }
   for id, saved in now {
-    if was.has(id) { continue }
-    name_key = if saved.description.name is some(name) { spelling.name_key(name) } else { none }
-    tx.insert(Descriptions.rows(), NewDescriptionRow { saved, name_key })
+    name = saved.description.name
+    if not was.has(id) {
+      tx.insert(Descriptions.rows(), NewDescriptionRow { saved, name_key: key_of(name) })
+    } else if name != was[id].description.name {
+      tx.must_change("update {Descriptions.rows()} set name_key = {key_of(name)} where id = {id}")
+    }
   }
 }
+
+fn key_of(name: Text?) -> Text? { spelling.name_key(try name) }
 
 inline fn save_table<T: sql.Named, R: Row>(
   edit tx: Tx,
