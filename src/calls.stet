@@ -4,8 +4,8 @@ import json { Json }
 import server/db { Tx }
 import server/http { Created }
 import server/verbs { Verbs }
-import ./access { Member }
-import ./corrections { NewCorrection }
+import ./access { Coordinator, Member }
+import ./corrections { NewCorrection, compare }
 import ./descriptions { NewPerson }
 import ./fields { Name, Prose }
 import ./incident { Urgency }
@@ -18,6 +18,7 @@ import ./view { IncidentView }
 pub fn add_routes(edit router: http.Router<Text>) {
   router.change_then("POST /calls", record_call, show_recorded)
   router.change("PATCH /calls/:id", correct_call)
+  router.change("PUT /calls/:id/caller", correct_caller)
 }
 
 // Meters on the Swiss grid, LV95, as far as it reaches across the borders.
@@ -49,12 +50,9 @@ fn record_call(member: Member, edit tx: Tx, new: NewCall) -> http.Noted<db.NoNot
   happened_at = new.happened_at else received_at
   check_position(new.east, new.north)
   check_times(happened_at, received_at, now)
-  var number: Text? = none
-  if new.phone is some(typed) {
-    number = error.check_field("phone", phone.normalize(typed), "isn't a phone number")
-  }
-
-  known_id = known_caller(edit tx, number, new.same_caller_as)
+  number = number_of(new.phone)
+  named_id = named_caller(edit tx, new.same_caller_as)
+  known_id = known_caller(edit tx, number, named_id)
   id = store.next_id(edit tx, "call_id_seq")
   report = Report {
     id,
@@ -102,15 +100,24 @@ fn check_times(happened_at: Moment, received_at: Moment, now: Moment) {
   }
 }
 
-// Returns the caller's id if they have rung before. Calls from before the migration
-// `respell_phones` may have two callers for one number, and then it's the latest.
-fn known_caller(edit tx: Tx, number: Text?, same_caller_as: Int?) -> Int? {
-  by_phone = tx.one<Int>(
-    "select caller_id from {store.calls()} where phone = {number} order by id desc limit 1"
-  )
-  call_id = same_caller_as else return by_phone
+fn number_of(typed: Name?) -> Text? {
+  error.check_field("phone", phone.normalize(try typed), "isn't a phone number")
+}
+
+fn named_caller(edit tx: Tx, same_caller_as: Int?) -> Int? {
+  call_id = try same_caller_as
   named = tx.one<Int>("select caller_id from {store.calls()} where id = {call_id}")
-  caller_id = error.check_field("same_caller_as", named, "isn't a call")
+  error.check_field("same_caller_as", named, "isn't a call")
+}
+
+// Returns the caller's id if another call is theirs. Calls from before the migration
+// `respell_phones` may have two callers for one number, and then it's the latest.
+fn known_caller(edit tx: Tx, number: Text?, named_id: Int?, own_call_id: Int? = none) -> Int? {
+  by_phone = tx.one<Int>("""
+    select caller_id from {store.calls()}
+    where phone = {number} and id is distinct from {own_call_id} order by id desc limit 1
+    """)
+  caller_id = named_id else return by_phone
   if by_phone is some(other) and other != caller_id {
     fail error.conflict("that phone number is another caller's", code: "another_caller")
   }
@@ -174,4 +181,34 @@ fn correct_call(member: Member, edit tx: Tx, id: Int, wanted: CallCorrection) {
   })
 
   store.save_report(edit tx, report)
+}
+
+data CallerCorrection is Json { reason: Prose, phone: Name?, same_caller_as: Int? }
+
+fn correct_caller(coordinator: Coordinator, edit tx: Tx, id: Int, wanted: CallerCorrection) {
+  was = store.find_report(edit tx, id)
+  report = Report { ..was, phone: number_of(wanted.phone) }
+  if wanted.same_caller_as == id { fail error.bad_request("same_caller_as is the call itself") }
+  named_id = named_caller(edit tx, wanted.same_caller_as)
+  about = store.load(edit tx, id)
+  about.check_open()  // before any other conflict
+
+  left = other_calls(edit tx, was.caller_id, id)
+  known_id = known_caller(edit tx, report.phone, named_id, id)
+  joined = other_calls(edit tx, known_id, id)
+  if joined != left { store.change_caller(edit tx, id, left, joined) }
+  corrections.record(edit tx, about, NewCorrection {
+    call_id: id,
+    author_id: coordinator.id,
+    reason: wanted.reason,
+    changes: was.changes_to(report) + compare("same_caller_as", left.min(), joined.min()),
+  })
+
+  store.save_report(edit tx, report)
+}
+
+fn other_calls(edit tx: Tx, caller_id: Int?, own_call_id: Int) -> List<Int> {
+  tx.all<Int>(
+    "select id from {store.calls()} where caller_id = {caller_id} and id <> {own_call_id} order by id"
+  )
 }

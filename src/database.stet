@@ -321,5 +321,14 @@ pub Migrations is db.Schema {
       "(new.id, new.call_id) = (old.id, old.call_id)",
     ),
     db_rules.drop("description_stays_as_given"),
+    // A call and its descriptions change hands in separate statements.
+    db.step(
+      "let_callers_change",
+      """
+        alter table description
+          alter constraint description_call_id_caller_id_fkey deferrable initially deferred;
+        create index call_by_caller on call (caller_id, id)
+        """,
+    ),
   ]
 }

@@ -53,7 +53,7 @@ pub type Incident {
   }
 
   // Only the changes that are about people, matches, teams or tasks touch those.
-  claim every method except [describe, set_status, withdraw, correct_description] {
+  claim every method except [describe, set_status, withdraw, correct_description, correct_caller] {
     @people.descriptions == (old @people).descriptions
   }
 
@@ -68,7 +68,7 @@ pub type Incident {
 
   // The urgency, which is kept on the calls, and the leader only change when they're set or
   // corrected.
-  claim every method except [set_urgency, correct_urgency] { @calls == old @calls }
+  claim every method except [set_urgency, correct_urgency, correct_caller] { @calls == old @calls }
   claim every method except [set_leader] { @leader_id == old @leader_id }
 
   // No correction makes an incident less urgent. Only setting its urgency does.
@@ -339,6 +339,28 @@ pub fn Incident.correct_description(
   @people.reword(id, name, details)
 }
 
+// Only this call changes hands, with its descriptions.
+pub fn Incident.correct_caller(edit self, call_id: Int, caller_id: Int) {
+  claim succeeds == (not @is_closed and (old @people).may_have_caller(call_id, caller_id))
+  claim if succeeds {
+    @people.descriptions == (old @people).with_caller(call_id, caller_id)
+  }
+
+  claim if succeeds {
+    @calls == (old @calls).map(call => if call.id == call_id {
+      Call { ..call, caller_id }
+    } else {
+      call
+    })
+  }
+
+  @check_open()
+  @people.set_caller(call_id, caller_id)
+  for edit call in @calls {
+    if call.id == call_id { call.caller_id = caller_id }
+  }
+}
+
 pub fn Incident.set_status(edit self, description_id: Int, status: Status) {
   claim succeeds == (not @is_closed and (old @people).may_have_status(description_id, status))
   claim if succeeds {
@@ -433,7 +455,7 @@ pub fn Incident.answer_task(edit self, task_id: Int, answer: Str) {
 
 // ## Closing
 
-fn Incident.check_open(self) {
+pub fn Incident.check_open(self) {
   if @is_closed {
     fail error.conflict("the incident is closed", code: "closed")
   }

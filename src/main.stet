@@ -28,6 +28,7 @@ claim before Incident.separated(_, _, _) inside db.change { Coordinator.admit re
 claim before Incident.withdraw(_, _) inside db.change { Coordinator.admit returned _ }
 claim before Incident.set_leader(_, _) inside db.change { Coordinator.admit returned _ }
 claim before Incident.set_urgency(_, _) inside db.change { Coordinator.admit returned _ }
+claim before Incident.correct_caller(_, _, _) inside db.change { Coordinator.admit returned _ }
 claim before Incident.reopen(_) inside db.change { Coordinator.admit returned _ }
 
 claim before Incident.confirm(_, pair) inside db.change {

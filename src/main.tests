@@ -1068,6 +1068,122 @@ test "a description's correction is refused as a call's is, and leaves no trace"
   })
 }
 
+// ## Correcting a caller
+
+fn correct_caller(client: TestClient, id: Int, fields: Str = "") -> Reply {
+  client.put("/calls/{id}/caller", with_reason(fields))
+}
+
+// Returns the caller of each of the first calls, having checked that its descriptions agree.
+fn callers_of(client: TestClient, count: Size) -> List<Int> {
+  List.filled_by(count, at => {
+    shown = json.parse(client.get("/incidents/{at + 1}").body)
+    found = shown.at("calls").items().first_where(one => one.at("id").as_int() == at + 1)
+    caller_id = (found else panic("its incident shows it")).at("caller_id").int()
+    for person in shown.at("people").items() {
+      for one in person.at("descriptions").items() {
+        if one.at("call_id").int() == at + 1 { expect one.at("caller_id").int() == caller_id }
+      }
+    }
+
+    caller_id
+  }) catch e {
+    panic("the view has another shape: {e}")
+  }
+}
+
+const hut_phone: Str = `"phone":"081 842 00 00"`
+
+test "two witnesses who borrowed the hut's phone can be told apart, and then matched" {
+  with_staff((dora, cora) => {
+    for _ in 0..3 { _ = call_about(dora, ["someone"], ",{hut_phone}") }
+    _ = [merge(cora, 1, 2), set_status(dora, 3, "safe")]
+    expect close(cora, 3).status() == 204
+    expect headcount(dora, 1) == [2, 2, 2] and is_refused(confirm(cora, 1, 2), "same_caller")
+
+    expect correct_caller(dora, 1).status() == 403 and correct_caller(cora, 1).status() == 204
+    expect callers_of(dora, 3) == [1, 2, 2]
+    expect not dora.get("/incidents/1").json_at("calls.0").contains("phone")
+    expect [2, 3].map(id => corrections_of(dora, id).int_at("items.size")) == [0, 0]
+    expect newest_line(dora, 3) == "Closed"
+    expect headcount(dora, 1) == [1, 2, 2] and confirm(cora, 1, 2).status() == 201
+    expect changes_in(dora, 1) == [`phone "+41818420000" null`, "same_caller_as 2 null"]
+  })
+}
+
+test "a caller isn't corrected to one who described the same person, even by way of a third" {
+  with_staff((dora, cora) => {
+    merge_callers(dora, cora, 3)
+    _ = [confirm(cora, 1, 2), confirm(cora, 2, 3)]
+    before = dora.get("/incidents/1").body
+    (id, other_id) = each((3, 1), (1, 3))
+    refused = correct_caller(cora, id, "\"same_caller_as\":{other_id}")
+    expect is_refused(refused, "same_caller") and refused.contains("withdraw the match first")
+    expect dora.get("/incidents/1").body == before
+
+    withdraw(cora, 2)
+    expect correct_caller(cora, id, "\"same_caller_as\":{other_id}").status() == 204
+    expect callers_of(dora, 3) == [1, 2, 1] and headcount(dora, 1) == [2, 2, 2]
+    expect is_refused(confirm(cora, 2, 3), "same_caller")
+  })
+}
+
+test "a corrected caller is decided against all other calls, and known so when they ring again" {
+  with_staff((dora, cora) => {
+    (p, q) = (`"phone":"079 123 45 67"`, `"phone":"078 000 00 00"`)
+    _ = [call(dora, p), call(dora, q), call(dora)]
+    expect is_refused(correct_caller(cora, 3, p + `,"same_caller_as":2`), "another_caller")
+    expect correct_caller(cora, 3, p).status() == 204 and callers_of(dora, 3) == [1, 2, 1]
+    expect is_refused(correct_caller(cora, 3, p), "unchanged")
+
+    expect correct_caller(cora, 1, `"same_caller_as":2`).status() == 204
+    expect changes_in(dora, 1) == [`phone "+41791234567" null`, "same_caller_as 3 2"]
+    _ = [call(dora, p), call(dora, q)]
+    expect callers_of(dora, 5) == [1, 1, 3, 3, 1]
+  })
+}
+
+test "a call's own number doesn't make it another caller's, and may change by itself" {
+  with_staff((dora, cora) => {
+    _ = [call(dora, hut_phone), call(dora)]
+    expect correct_caller(cora, 1, hut_phone + `,"same_caller_as":2`).status() == 204
+    expect changes_in(dora, 1) == ["same_caller_as null 2"]
+    expect correct_caller(cora, 1, `"phone":"1414","same_caller_as":2`).status() == 204
+    expect changes_in(dora, 1, 1) == [`phone "+41818420000" "1414"`]
+    _ = call(dora, hut_phone)
+    expect callers_of(dora, 3) == [1, 1, 3]
+  })
+}
+
+test "a call may join the caller of one whom its former caller's other call is matched with" {
+  with_staff((dora, cora) => {
+    for more in ["", `,"same_caller_as":1`, ""] { _ = call_about(dora, ["someone"], more) }
+    _ = [merge(cora, 1, 2), merge(cora, 1, 3), confirm(cora, 2, 3), set_status(dora, 2, "safe")]
+    expect correct_caller(cora, 1, `"same_caller_as":3`).status() == 204
+    expect callers_of(dora, 3) == [1, 2, 1] and statuses_in(dora, 1) == ["missing", "safe"]
+  })
+}
+
+test "a caller's correction that makes no sense is refused, and closed comes before any conflict" {
+  with_staff((dora, cora) => {
+    _ = [call(dora, hut_phone), call(dora), call(dora)]
+    before = dora.get("/incidents/3").body
+    for fields in [`"same_caller_as":3`, `"same_caller_as":4`, `"phone":"unknown"`, `"place":"A"`] {
+      expect correct_caller(cora, 3, fields).status() == 400
+    }
+
+    expect cora.put("/calls/3/caller", "\{{hut_phone}}").status() == 400
+    expect correct_caller(cora, 4).status() == 404
+    expect is_refused(correct_caller(cora, 3), "unchanged")
+    expect dora.get("/incidents/3").body == before
+
+    _ = close(cora, 3)
+    for fields in ["", hut_phone, hut_phone + `,"same_caller_as":2`] {
+      expect is_refused(correct_caller(cora, 3, fields), "closed")
+    }
+  })
+}
+
 // ## Several people at once, and failures
 
 // The test is run again for several orders of the requests' steps.
@@ -1192,6 +1308,7 @@ test "each route is only for its roles" {
       "PUT /incidents/1/urgency",
       "POST /incidents/1/close",
       "POST /incidents/1/reopen",
+      "PUT /calls/1/caller",
       "POST /matches",
       "DELETE /matches/1",
       "POST /teams",
@@ -1533,6 +1650,9 @@ test "a call that an earlier build stored is corrected, and its corrections outl
 
     expect merge(cora, 1, 2).status() == 200
     expect each_of(dora.get("/incidents/1"), "calls", "correction_count") == ["0", "2"]
+    expect correct_description(dora, 2, `"name":"Urs"`).status() == 204
+    expect correct_caller(cora, 1, `"same_caller_as":2`).status() == 204
+    expect callers_of(dora, 2) == [1, 1]
   })
 }
 

@@ -206,6 +206,53 @@ pub spec fn People.with_words(self, id: Int, name: Text?, details: Str) -> [Desc
   @descriptions.map(one => if one.id == id { Description { ..one, name, details } } else { one })
 }
 
+// Gives this call's descriptions to that caller.
+pub fn People.set_caller(edit self, call_id: Int, caller_id: Int) {
+  claim succeeds == (old self).may_have_caller(call_id, caller_id)
+  claim if succeeds { @descriptions == (old self).with_caller(call_id, caller_id) }
+  claim if fails { identical(self, old self) }
+  claim @matches == old @matches and identical(@persons, old @persons)
+
+  is_listed_twice = @descriptions.any(one => {
+    one.call_id == call_id and @descriptions.any(other => {
+      (other.call_id == call_id or other.caller_id == caller_id)
+        and other.id != one.id
+        and @persons.get(other.id) == @persons.get(one.id)
+    })
+  })
+
+  if is_listed_twice {
+    fail error.conflict(
+      "one person would have two descriptions from that caller, so withdraw the match first",
+      code: "same_caller",
+    )
+  }
+
+  for edit one in @descriptions {
+    if one.call_id == call_id { one.caller_id = caller_id }
+  }
+}
+
+pub spec fn People.with_caller(self, call_id: Int, caller_id: Int) -> [Description] {
+  @descriptions.map(one => if one.call_id == call_id {
+    Description { ..one, caller_id }
+  } else {
+    one
+  })
+}
+
+// No person would then have two descriptions from one caller.
+pub spec fn People.may_have_caller(self, call_id: Int, caller_id: Int) -> Bool {
+  after = @with_caller(call_id, caller_id)
+  every one in after {
+    every other in after {
+      if one.id != other.id and one.caller_id == other.caller_id {
+        @persons.get(one.id) != @persons.get(other.id)
+      }
+    }
+  }
+}
+
 // ## Regrouping
 // Who counts as one is always worked out afresh from the matches. So when a match goes, so does
 // everything that followed from it.

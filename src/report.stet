@@ -10,7 +10,7 @@ pub Relation is Row
 
 pub data Report is Json, Row {
   id: Int,
-  caller_id: Int,  // the number of this caller's first call
+  caller_id: Int,  // the lowest number among this caller's calls
   caller_name: Text?,
   phone: Text?,
   relation: Relation,
@@ -36,5 +36,6 @@ pub fn Report.changes_to(self, now: Report) -> List<Change> {
     + compare("summary", @summary, now.summary)
     + compare("relation", @relation, now.relation)
     + compare("caller_name", @caller_name, now.caller_name)
+    + compare("phone", @phone, now.phone)
     + compare("urgency", @reported_urgency, now.reported_urgency)
 }

@@ -110,7 +110,7 @@ pub fn open(edit tx: Tx, report: Report) {
 pub fn save_report(edit tx: Tx, report: Report) {
   tx.must_change("""
     update {Calls.rows()}
-    set caller_name = {report.caller_name}, relation = {report.relation},
+    set caller_name = {report.caller_name}, phone = {report.phone}, relation = {report.relation},
       place = {report.place}, place_key = {spelling.place_key(report.place)},
       east = {report.east}, north = {report.north}, radius = {report.radius},
       happened_at = {report.happened_at}, received_at = {report.received_at},
@@ -140,6 +140,32 @@ pub fn change(edit tx: Tx, call_id: Int, f: pure fn(edit Incident) fails error.E
   f(edit after)
   save(edit tx, [before], [after])
   after
+}
+
+// Takes a call from the caller of the calls `left`, and gives it to the caller of the calls
+// `joined`. Neither list has the call itself, and either may be empty. Both callers then go by
+// their lowest call again, in whatever incident.
+pub fn change_caller(edit tx: Tx, call_id: Int, left: [Int], joined: [Int]) {
+  lock(edit tx, [call_id] + left + joined)
+
+  // This comes first, since those that it leaves may go by its number.
+  renumber(edit tx, left)
+  caller_id = joined.min() else call_id
+  _ = change(edit tx, call_id, incident => incident.correct_caller(call_id, caller_id))
+  renumber(edit tx, [call_id] + joined)
+}
+
+// These calls already have one caller, so no Incident has to allow it.
+fn renumber(edit tx: Tx, call_ids: [Int]) {
+  lowest = call_ids.min() else return
+  tx.execute("""
+    update {Calls.rows()} set caller_id = {lowest}
+    where id = any({call_ids}) and caller_id <> {lowest}
+    """)
+  tx.execute("""
+    update {Descriptions.rows()} set caller_id = {lowest}
+    where call_id = any({call_ids}) and caller_id <> {lowest}
+    """)
 }
 
 // Writes the rows in which `after` differs from `before`.
