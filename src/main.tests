@@ -1685,6 +1685,7 @@ fn run_night(seed: Int, length: Size) -> (Set<Step>, Set<Text>) {
     }
 
     expected.compare_whole_logs(dora)
+    expected.compare_corrections(dora)
   })
 
   (allowed, expected.refusals_seen)
@@ -1694,14 +1695,14 @@ test "the server agrees with the model through three long nights" {
   set_time_limit(5m)
   var refusals = Set<Text>()
   for seed in 1..=3 {
-    (allowed, refused) = run_night(seed, 300)
+    (allowed, refused) = run_night(seed, 360)
     expect Step.all.filter(step => not allowed.has(step)) == []
     refusals.add_all(refused)
   }
 
   for code in [
     "same_caller", "is_matched", "not_involved", "closed", "person_missing", "team_is_out",
-    "task_unanswered",
+    "task_unanswered", "another_caller", "unchanged", "400", "403",
   ] {
     expect refusals.has(code)
   }
@@ -1710,5 +1711,5 @@ test "the server agrees with the model through three long nights" {
 // Each night has other calls, and so other suggestions.
 test "the server agrees with the model through a short night" (seed: u32) {
   set_time_limit(2m)
-  _ = run_night(seed, 20)
+  _ = run_night(seed, 24)
 }

@@ -1,5 +1,6 @@
 // A plain model of the service, which main.tests runs beside the server. It's written from SPEC.md,
-// NOTES.md and README.md, and calls nothing of the server's. Each list is in the order of its ids.
+// NOTES.md, README.md and the tickets, and calls nothing of the server's. Each list is in the order
+// of its ids.
 import json { Json }
 import random { Rng }
 import server/scenarios { Reply, TestClient }
@@ -9,6 +10,7 @@ const max_calls = 6
 const max_descriptions = 9
 pub const team_ids = [1, 2, 3]
 const leader_ids = [2, 3, 4]
+const dispatcher_id = 2
 
 fn name_of(leader_id: Int) -> Text { ["Dora", "Cora", "Curdin"][leader_id - 2] }
 
@@ -46,6 +48,14 @@ data Deployment is Json { id: Int, call_id: Int, team_id: Int, is_back: Bool }
 data Task is Json { id: Int, call_id: Int, text: Text, answer: Text? }
 data Incident { call_ids: List<Int>, leader_id: Int, is_closed: Bool = false }
 data Line is Json { incident_id: Int, author_id: Int, kind: Text, text: Text }
+data Change is Json { field: Text, from: json.Tree, to: json.Tree }
+
+data Correction is Json {
+  author_id: Int,
+  reason: Text,
+  description_id: Int?,
+  changes: List<Change>,
+}
 
 pub type Model {
   calls: List<Call> = [],
@@ -55,7 +65,8 @@ pub type Model {
   deployments: List<Deployment> = [],
   tasks: List<Task> = [],
   incidents: List<Incident> = [],
-  log: List<(List<Int>, Line)> = [],  // with the calls that each line is about
+  log: List<(List<Int>, Line)> = [],          // with the calls that each line is about
+  corrections: List<(Int, Correction)> = [],  // with the call that each belongs to
   pub readonly refusals_seen: Set<Text> = Set(),
 }
 
@@ -128,24 +139,27 @@ fn Model.described_in(self, incident: Incident) -> List<Description> {
 // ## Steps
 
 // Some steps are drawn more often, or incidents would seldom get far enough to close.
-pub table Step | weight: Size | is_for_coordinators: Bool {
-  record_call  | 8            | false
-  describe     | 1            | false
-  merge        | 2            | true
-  separate     | 2            | true
-  confirm      | 5            | true
-  withdraw     | 1            | true
-  find         | 4            | false
-  lose         | 1            | false
-  deploy       | 1            | false
-  come_back    | 2            | false
-  add_task     | 1            | false
-  answer       | 2            | false
-  close        | 3            | true
-  reopen       | 2            | true
-  set_leader   | 1            | true
-  set_urgency  | 1            | true
-  note         | 1            | false
+pub table Step  | weight: Size | is_for_coordinators: Bool {
+  record_call   | 8            | false
+  describe      | 1            | false
+  merge         | 2            | true
+  separate      | 2            | true
+  confirm       | 5            | true
+  withdraw      | 1            | true
+  find          | 4            | false
+  lose          | 1            | false
+  deploy        | 1            | false
+  come_back     | 2            | false
+  add_task      | 1            | false
+  answer        | 2            | false
+  close         | 3            | true
+  reopen        | 2            | true
+  set_leader    | 1            | true
+  set_urgency   | 1            | true
+  note          | 1            | false
+  correct_call  | 3            | false
+  reword        | 2            | false
+  change_caller | 3            | true
 }
 
 // A step is skipped if there's nothing yet to take it on, or the night has enough of what it adds.
@@ -196,6 +210,9 @@ pub fn Model.take_step(edit self, by: Member, step: Step, edit rng: Rng) -> Outc
     :set_leader => @set_leader(by, edit rng)
     :set_urgency => @set_urgency(by, edit rng)
     :note => @note(by, edit rng)
+    :correct_call => @correct_call(by, edit rng)
+    :reword => @reword(by, edit rng)
+    :change_caller => @change_caller(by, edit rng)
   } catch outcome {
     return outcome
   }
@@ -209,18 +226,19 @@ fn is_usual(status: Str) -> Bool { status == "safe" }
 data NewPerson is Json { name: Text?, details: Text }
 
 data NewCall is Json {
-  relation: Text = "witness",
-  summary: Text = "A fall",
+  relation: Text,
+  summary: Text,
+  caller_name: Text?,
   place: Text,
   east: Int?,
   north: Int?,
   radius: Int,
   happened_at: Moment,
   received_at: Moment,
-  phone: Text?,
-  same_caller_as: Int?,
+  phone: Text? = none,
+  same_caller_as: Int? = none,
   urgency: Text,
-  people: List<NewPerson>,
+  people: List<NewPerson> = [],
 }
 
 fn any_person(edit rng: Rng) -> NewPerson {
@@ -228,25 +246,41 @@ fn any_person(edit rng: Rng) -> NewPerson {
   NewPerson { name, details: "jacket {rng.below(1_000)}" }
 }
 
-fn Model.record_call(edit self, by: Member, edit rng: Rng) {
-  if @calls.size == max_calls { fail Outcome.skipped }
-  phone: Int? = if rng.below(3) > 0 { rng.below(5) } else { none }
-  named: Call? = if rng.below(5) == 0 { pick(edit rng, @calls) } else { none }
+fn any_report(edit rng: Rng) -> NewCall {
   has_position = rng.below(4) > 0
 
   // Positions and times often fall on a limit, or just past it.
   midnight = Moment.from_seconds(1_803_859_200)  // as the tests' first day begins
   received_at = midnight - pick(edit rng, [0s, 24h, 24h + 1s, 60h])
-  new = NewCall {
+  NewCall {
+    relation: pick(edit rng, ["witness", "relative"]),
+    summary: pick(edit rng, ["A fall", "An avalanche"]),
+    caller_name: any_person(edit rng).name,
     place: pick(edit rng, places).0,
     east: if has_position { 2_600_000 + pick(edit rng, [0, 1_600, 2_001, 4_500]) } else { none },
     north: if has_position { 1_200_000 + pick(edit rng, [0, 0, 1_200]) } else { none },
     radius: pick(edit rng, [0, 0, 500, 2_000]),
     happened_at: received_at - pick(edit rng, [0s, 0s, 36h]),
     received_at,
-    phone: phone.map(last => "{["079", "+41 79", "004179"][@calls.size % 3]} 123 45 6{last}"),
-    same_caller_as: named?.id,
     urgency: pick(edit rng, urgencies),
+  }
+}
+
+// The model knows a phone by its last digit.
+fn Model.typed(self, phone: Int?) -> Text? {
+  phone.map(last => "{["079", "+41 79", "004179"][@calls.size % 3]} 123 45 6{last}")
+}
+
+fn as_shown(phone: Int?) -> Text? { phone.map(last => "+4179123456{last}") }
+
+fn Model.record_call(edit self, by: Member, edit rng: Rng) {
+  if @calls.size == max_calls { fail Outcome.skipped }
+  phone: Int? = if rng.below(3) > 0 { rng.below(5) } else { none }
+  named: Call? = if rng.below(5) == 0 { pick(edit rng, @calls) } else { none }
+  new = NewCall {
+    ..any_report(edit rng),
+    phone: @typed(phone),
+    same_caller_as: named?.id,
     people: List.filled_by(rng.below(3), _ => any_person(edit rng)),
   }
 
@@ -496,6 +530,158 @@ fn Model.note(edit self, by: Member, edit rng: Rng) {
   @write(by, id, "note", text)
 }
 
+// ## Corrections
+
+fn Model.check_status(edit self, reply: Reply, status: Int) {
+  expect reply.status() == status
+  @refusals_seen.add("{status}")
+  fail Outcome.refused
+}
+
+fn tree_of<T: Json>(value: T) -> json.Tree {
+  json.Tree.read_json(json.encode(value)) else panic("it's JSON")
+}
+
+// Returns what differs between two records in these fields, of which an absent one is null.
+fn changes_between<T: Json>(fields: [Text], was: T, now: T) -> List<Change> {
+  (before, after) = (tree_of(was), tree_of(now))
+  fields
+    .map(field => Change { field, from: value_in(before, field), to: value_in(after, field) })
+    .filter(change => change.from != change.to)
+}
+
+fn value_in(record: json.Tree, field: Str) -> json.Tree { copy record.get(field) else :null }
+
+// Takes some of these fields from `drawn`. Returns a body that sends them, and what it makes of
+// `was`.
+fn patched<T: Json + Owned>(was: T, drawn: T, fields: [Text], edit rng: Rng) -> (Text, T) {
+  var body = tree_of(Reason { reason: "Misheard" }), now = tree_of(was)
+  for field in fields {
+    if rng.below(3) > 0 { continue }
+    value = value_in(tree_of(drawn), field)
+    _ = [body.put(field, value), now.put(field, value)]
+  }
+
+  (body.json(), json.try_decode<T>(now.json()) else panic("each field has its own type"))
+}
+
+data Reason is Json { reason: Text }
+
+fn in_words(value: json.Tree) -> Text {
+  match value {
+    :null => "none"
+    :text(text) => "\"{text}\""
+    else => value.json()
+  }
+}
+
+fn Model.keep(edit self, by: Member, call_id: Int, description_id: Int?, changes: [Change]) {
+  @corrections.push(
+    (
+      call_id,
+      Correction { author_id: by.id, reason: "Misheard", description_id, changes: copy changes },
+    )
+  )
+  subject = description_id.map(id => "Description {id}") else "Call {call_id}"
+  words = changes.map(one => "{one.field} from {in_words(one.from)} to {in_words(one.to)}")
+  @write(by, call_id, "correction", "{subject} corrected: {words.join("; ")}. Reason: Misheard")
+}
+
+const reported_fields: List<Text> = [
+  "place", "east", "north", "radius", "happened_at", "received_at", "summary", "relation",
+  "caller_name", "urgency",
+]
+
+fn Model.correct_call(edit self, by: Member, edit rng: Rng) {
+  was = pick_suited(edit rng, @calls, call => not @incident(call.id).is_closed)
+  drawn = any_report(edit rng)
+  (body, now) = patched(was.report, drawn, reported_fields, edit rng)
+  reply = by.client.patch("/calls/{was.id}", body)
+  if (now.east is none) != (now.north is none) or now.happened_at > now.received_at + 5m {
+    @check_status(reply, 400)
+  }
+
+  changes = changes_between(reported_fields, was.report, now)
+  @check(reply, [@closed(was.id)], then: [("unchanged", changes.is_empty())])
+  is_raised = highest([was.report.urgency, now.urgency]) != was.report.urgency
+  for edit call in @calls {
+    if call.id != was.id { continue }
+    call.report = now
+    if is_raised { call.urgency = highest([call.urgency, now.urgency]) }
+  }
+
+  @keep(by, was.id, none, changes)
+}
+
+fn Model.reword(edit self, by: Member, edit rng: Rng) {
+  was = pick_suited(edit rng, @descriptions, one => not @incident(one.call_id).is_closed)
+  (words, drawn) = (NewPerson { name: was.name, details: was.details }, any_person(edit rng))
+  (body, now) = patched(words, drawn, ["name", "details"], edit rng)
+  reply = by.client.patch("/descriptions/{was.id}", body)
+  if by.id == dispatcher_id and @same_person(was.id).size > 1 { @check_status(reply, 403) }
+
+  changes = changes_between(["name", "details"], words, now)
+  @check(reply, [@closed(was.call_id)], then: [("unchanged", changes.is_empty())])
+  for edit one in @descriptions {
+    if one.id == was.id {
+      one = Description { ..one, name: now.name, details: now.details }
+    }
+  }
+
+  @keep(by, was.call_id, was.id, changes)
+}
+
+data Caller is Json { reason: Text, phone: Text?, same_caller_as: Int? }
+
+// The call's number, and the lowest other call of its caller.
+fn Model.caller_of(self, id: Int) -> Caller {
+  call = @call(id)
+  other = @calls.first_where(other => other.id != id and other.caller_id == call.caller_id)
+  Caller { reason: "", phone: as_shown(call.phone), same_caller_as: other?.id }
+}
+
+fn Model.change_caller(edit self, by: Member, edit rng: Rng) {
+  id = pick_suited(edit rng, @calls, call => not @incident(call.id).is_closed).id
+  phone: Int? = if rng.below(2) == 0 { rng.below(5) } else { none }
+  named: Call? = if rng.below(3) == 0 { pick(edit rng, @calls) } else { none }
+  body = Caller { reason: "Misheard", phone: @typed(phone), same_caller_as: named?.id }
+  reply = by.client.put("/calls/{id}/caller", json.encode(body))
+  if named?.id == id { @check_status(reply, 400) }
+
+  // A caller of its own is 0, until every caller is numbered afresh.
+  known = @calls.first_where(call => call.id != id and phone is not none and call.phone == phone)
+  caller_id = named?.caller_id else known?.caller_id else 0
+  moved = @calls.map(call => if call.id == id { Call { ..call, phone, caller_id } } else { call })
+  var after = copy self
+  after.calls = moved.map(call => {
+    lowest = moved.filter(other => other.caller_id == call.caller_id)[0].id
+    Call { ..call, caller_id: lowest }
+  })
+
+  after.descriptions =
+    @descriptions.map(one => Description { ..one, caller_id: after.call(one.call_id).caller_id })
+
+  is_listed_twice = after.descriptions.any(one => {
+    after.same_person(one.id).count(other => other.caller_id == one.caller_id) > 1
+  })
+
+  changes = changes_between(["phone", "same_caller_as"], @caller_of(id), after.caller_of(id))
+  is_anothers = known is some(call) and call.caller_id != caller_id
+  @check(reply, [@closed(id)], then: [
+    ("another_caller", is_anothers),
+    ("same_caller", not is_anothers and is_listed_twice),
+    ("unchanged", not is_anothers and changes.is_empty()),
+  ])
+
+  @calls = after.calls
+  @descriptions = after.descriptions
+  @keep(by, id, none, changes)
+}
+
+fn Model.corrections_of(self, call_id: Int) -> List<Correction> {
+  @corrections.filter(kept => kept.0 == call_id).map(kept => kept.1)
+}
+
 // ## What the server has to show
 
 data Page<T> { items: List<T>, next: Text? }
@@ -503,7 +689,24 @@ data Page<T> { items: List<T>, next: Text? }
 Page<T: Json> is Json
 data Newest is Json { items: List<Line> }
 data Leader is Json { id: Int, name: Text }
-data ShownCall is Json { id: Int, caller_id: Int, reported_urgency: Text }
+
+data ShownCall is Json {
+  id: Int,
+  caller_id: Int,
+  caller_name: Text?,
+  phone: Text?,
+  relation: Text,
+  place: Text,
+  east: Int?,
+  north: Int?,
+  radius: Int,
+  happened_at: Moment,
+  received_at: Moment,
+  reported_urgency: Text,
+  summary: Text,
+  correction_count: Int,
+}
+
 data Person is Json { id: Int, status: Text, descriptions: List<Description> }
 data Headcount is Json { at_least: Int, at_most: Int, missing_at_most: Int }
 
@@ -562,7 +765,18 @@ fn Model.view(self, incident: Incident) -> View {
     calls: calls.map(call => ShownCall {
       id: call.id,
       caller_id: call.caller_id,
+      caller_name: call.report.caller_name,
+      phone: as_shown(call.phone),
+      relation: call.report.relation,
+      place: call.report.place,
+      east: call.report.east,
+      north: call.report.north,
+      radius: call.report.radius,
+      happened_at: call.report.happened_at,
+      received_at: call.report.received_at,
       reported_urgency: call.report.urgency,
+      summary: call.report.summary,
+      correction_count: @corrections_of(call.id).size,
     }),
     suggestions: @suggestions(incident),
     log: Newest { items: @lines(incident).first_items(100) },
@@ -585,7 +799,15 @@ fn read_all<T: Json + Owned>(client: TestClient, path: Str) -> List<T> {
   }
 }
 
-data Summary is Json { id: Int, urgency: Text, leader_id: Int, call_ids: List<Int> }
+data Summary is Json {
+  id: Int,
+  urgency: Text,
+  leader_id: Int,
+  place: Text,
+  received_at: Moment,
+  call_ids: List<Int>,
+}
+
 data Team is Json { id: Int, incident_id: Int? }
 
 // The most urgent come first, and among those the newest.
@@ -596,6 +818,8 @@ fn Model.summaries(self, is_closed: Bool) -> List<Summary> {
       id: one.call_ids[0],
       urgency: highest(one.call_ids.map(id => @call(id).urgency)),
       leader_id: one.leader_id,
+      place: @call(one.call_ids[0]).report.place,
+      received_at: @call(one.call_ids[0]).report.received_at,
       call_ids: one.call_ids,
     })
     .sorted_by(one => (urgencies.find(one.urgency) else panic("it's an urgency"), one.id))
@@ -626,6 +850,13 @@ pub fn Model.compare_whole_logs(self, client: TestClient) {
   for incident in @incidents {
     path = "/incidents/{incident.call_ids[0]}/log?limit=30"
     expect read_all<Line>(client, path) == @lines(incident)
+  }
+}
+
+pub fn Model.compare_corrections(self, client: TestClient) {
+  for call in @calls {
+    expect read_all<Correction>(client, "/calls/{call.id}/corrections?limit=3")
+      == @corrections_of(call.id)
   }
 }
 
