@@ -1261,6 +1261,59 @@ test "two calls at once from one number have one caller" {
   })
 }
 
+test "of a match and a correction that gives both one caller, only one is taken" {
+  with_staff((dora, cora) => {
+    merge_callers(dora, cora, 2)
+    statuses = at_once(2, i => if i == 0 {
+      correct_caller(cora, 1, `"same_caller_as":2`)
+    } else {
+      confirm(cora, 1, 2)
+    }).map(reply => reply.status())
+
+    expect (statuses, headcount(dora, 1)) is ([204, 409], [2, 2, 2]) | ([409, 201], [1, 1, 1])
+  })
+}
+
+test "a call that comes as its caller is renumbered has the new number" {
+  with_staff((dora, cora) => {
+    _ = [call(dora, hut_phone), call(dora, hut_phone)]
+    statuses = at_once(2, i => if i == 0 { correct_caller(cora, 1) } else { call(dora, hut_phone) })
+      .map(reply => reply.status())
+    expect statuses == [204, 201]
+    expect dora.get("/incidents").int_at("items.size") == 3
+    newest = dora.get("/incidents").int_at("items.0.id")
+    expect [1, 2, newest].map(id => dora.get("/incidents/{id}").int_at("calls.0.caller_id"))
+      == [1, 2, 2]
+  })
+}
+
+test "of two corrections at once, the second starts from what the first wrote" {
+  with_staff((dora, _) => {
+    _ = call(dora)
+    statuses =
+      at_once(2, i => correct_call(dora, 1, "\"radius\":{i + 1}")).map(reply => reply.status())
+    expect statuses == [204, 204]
+
+    last = dora.get("/incidents/1").int_at("calls.0.radius")
+    expect changes_in(dora, 1) + changes_in(dora, 1, 1)
+      == ["radius 0 {3 - last}", "radius {3 - last} {last}"]
+  })
+}
+
+test "a dispatcher's correction never gets in after the match that rests on it" {
+  with_staff((dora, cora) => {
+    merge_callers(dora, cora, 2)
+    statuses = at_once(2, i => if i == 0 {
+      correct_description(dora, 1, `"name":"Urs"`)
+    } else {
+      confirm(cora, 1, 2)
+    }).map(reply => reply.status())
+
+    expect statuses == [204, 201] or statuses == [403, 201]
+    expect newest_line(dora, 1) == "Descriptions 1 and 2 are one person"
+  })
+}
+
 test "whatever fails, a call and a merge that are retried happen once" {
   set_time_limit(5m)
   with_staff((dora, cora) => {
