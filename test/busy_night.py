@@ -15,7 +15,7 @@ PORT = int(os.environ["PORT"])
 def work(cora, seed, calls, descriptions):
     """Returns the ids of the tasks that were added, and how often each status came back."""
     rng, tasks, statuses = random.Random(seed), [], collections.Counter()
-    for _ in range(300):
+    for _ in range(450):
         call, other = rng.sample(calls, 2)
         first, second = rng.sample(descriptions, 2)
         method, path, body = rng.choice([
@@ -25,12 +25,23 @@ def work(cora, seed, calls, descriptions):
             ("PUT", f"/descriptions/{first}/status", {"status": "safe"}),
             ("POST", f"/incidents/{call}/tasks", {"text": "Ring back"}),
             ("POST", f"/incidents/{call}/close", None),
+            ("PATCH", f"/calls/{call}", {"radius": rng.randrange(1000), "reason": "Misheard"}),
+            ("PATCH", f"/descriptions/{first}", {"name": rng.choice(["Urs", None]), "reason": "Misheard"}),
+            ("PUT", f"/calls/{call}/caller", {"same_caller_as": rng.choice([other, None]), "reason": "Misheard"}),
         ])
         status, reply = cora.send(method, path, body)
         statuses[status] += 1
         if status == 201 and path.endswith("/tasks"):
             tasks.append(reply["id"])
     return tasks, statuses
+
+
+def corrections_of(cora, call_id):
+    items, after = [], ""
+    while after is not None:
+        page = cora.ok("GET", f"/calls/{call_id}/corrections?after={after}")
+        items, after = items + page["items"], page.get("next")
+    return items
 
 
 with server.running(PORT), server.running(PORT + 1):
@@ -58,3 +69,14 @@ with server.running(PORT), server.running(PORT + 1):
         task for tasks, _ in results for task in tasks)
     for shown in incidents:
         assert not shown["is_closed"] or (shown["headcount"]["missing_at_most"], shown["tasks"]) == (0, [])
+
+    # Each caller goes by their lowest call, and each call's corrections lead to what it has now.
+    reports = {call["id"]: call for shown in incidents for call in shown["calls"]}
+    for report in reports.values():
+        assert report["caller_id"] == min(
+            other["id"] for other in reports.values() if other["caller_id"] == report["caller_id"])
+        listed = corrections_of(staff[0], report["id"])
+        radii = [change for one in listed for change in one["changes"] if change["field"] == "radius"]
+        assert [0] + [one["to"] for one in radii] == [one["from"] for one in radii] + [report["radius"]]
+        assert len(listed) == report["correction_count"]
+    assert all(one["caller_id"] == reports[one["call_id"]]["caller_id"] for person in people for one in person)

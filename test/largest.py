@@ -81,6 +81,11 @@ with server.running(PORT):
     timed("PUT", f"{path}/urgency", {"urgency": "critical"})
     timed("PUT", f"{path}/leader", {"leader_id": cora.id})
 
+    timed("PATCH", f"/calls/{number}", {"place": "Piz Palü", "urgency": "critical", "reason": PROSE})
+    timed("PATCH", f"/descriptions/{people[0]}", {"name": None, "details": "red", "reason": PROSE})
+    timed("PUT", f"/calls/{number}/caller", {"same_caller_as": extra["id"], "reason": PROSE})
+    assert len(timed("GET", f"/calls/{number}/corrections")["items"]) == 3
+
     last = shown["matches"][-1]
     timed("PUT", f"/descriptions/{last['first_id']}/status", {"status": "safe"})
     timed("DELETE", f"/matches/{last['id']}")
