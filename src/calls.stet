@@ -51,12 +51,13 @@ fn record_call(member: Member, edit tx: Tx, new: NewCall) -> http.Noted<db.NoNot
   check_position(new.east, new.north)
   check_times(happened_at, received_at, now)
   number = number_of(new.phone)
-  named_id = named_caller(edit tx, new.same_caller_as)
-  known_id = known_caller(edit tx, number, named_id)
+  named = named_caller(edit tx, new.same_caller_as)
+  by_phone = caller_by_phone(edit tx, number)
+  check_one_caller(named, by_phone)
   id = store.next_id(edit tx, "call_id_seq")
   report = Report {
     id,
-    caller_id: known_id else id,
+    caller_id: named else by_phone else id,
     caller_name: new.caller_name,
     phone: number,
     relation: new.relation,
@@ -110,19 +111,19 @@ fn named_caller(edit tx: Tx, same_caller_as: Int?) -> Int? {
   error.check_field("same_caller_as", named, "isn't a call")
 }
 
-// Returns the caller's id if another call is theirs. Calls from before the migration
+// Returns the caller of another call from this number. Calls from before the migration
 // `respell_phones` may have two callers for one number, and then it's the latest.
-fn known_caller(edit tx: Tx, number: Text?, named_id: Int?, own_call_id: Int? = none) -> Int? {
-  by_phone = tx.one<Int>("""
+fn caller_by_phone(edit tx: Tx, number: Text?, own_call_id: Int? = none) -> Int? {
+  tx.one<Int>("""
     select caller_id from {store.calls()}
     where phone = {number} and id is distinct from {own_call_id} order by id desc limit 1
     """)
-  caller_id = named_id else return by_phone
-  if by_phone is some(other) and other != caller_id {
+}
+
+fn check_one_caller(named: Int?, by_phone: Int?) {
+  if named is some(one) and by_phone is some(other) and one != other {
     fail error.conflict("that phone number is another caller's", code: "another_caller")
   }
-
-  caller_id
 }
 
 data Recorded is Json { call_id: Int, incident: IncidentView }
@@ -174,7 +175,7 @@ fn correct_call(member: Member, edit tx: Tx, id: Int, wanted: CallCorrection) {
   changed =
     store.change(edit tx, id, incident => incident.correct_urgency(id, report.reported_urgency))
   corrections.record(edit tx, changed, NewCorrection {
-    call_id: id,
+    call_id: was.id,
     author_id: member.id,
     reason: wanted.reason,
     changes: was.changes_to(report),
@@ -189,16 +190,18 @@ fn correct_caller(coordinator: Coordinator, edit tx: Tx, id: Int, wanted: Caller
   was = store.find_report(edit tx, id)
   report = Report { ..was, phone: number_of(wanted.phone) }
   if wanted.same_caller_as == id { fail error.bad_request("same_caller_as is the call itself") }
-  named_id = named_caller(edit tx, wanted.same_caller_as)
+  named = named_caller(edit tx, wanted.same_caller_as)
+  by_phone = caller_by_phone(edit tx, report.phone, id)
+  left = other_calls(edit tx, was.caller_id, id)
+  joined = other_calls(edit tx, named else by_phone, id)
+
+  store.lock(edit tx, [id] + left + joined)
   about = store.load(edit tx, id)
   about.check_open()  // before any other conflict
-
-  left = other_calls(edit tx, was.caller_id, id)
-  known_id = known_caller(edit tx, report.phone, named_id, id)
-  joined = other_calls(edit tx, known_id, id)
+  check_one_caller(named, by_phone)
   if joined != left { store.change_caller(edit tx, id, left, joined) }
   corrections.record(edit tx, about, NewCorrection {
-    call_id: id,
+    call_id: was.id,
     author_id: coordinator.id,
     reason: wanted.reason,
     changes: was.changes_to(report) + compare("same_caller_as", left.min(), joined.min()),

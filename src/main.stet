@@ -39,6 +39,18 @@ claim before Incident.correct_description(_, _, _, _, is_by_coordinator) inside 
   any Member.admit returned member { is_by_coordinator == member.is_coordinator }
 }
 
+// A report is only overwritten once a correction has been recorded with all that changes in it, and
+// its phone number only by a coordinator.
+claim before store.save_report(_, report) inside db.change {
+  any store.find_report(_, _) returned was {
+    was.id == report.id
+      and (was.phone == report.phone or Coordinator.admit returned _)
+      and any corrections.record(_, _, new) returned _ {
+        new.call_id == was.id and every change in was.changes_to(report) { new.changes.has(change) }
+      }
+  }
+}
+
 // Loading a closed incident calls `close` too, so this one is about what's saved.
 claim before store.save(_, loaded, saved) inside db.change {
   if saved.any(one => one.is_closed) and not loaded.all(one => one.is_closed) {

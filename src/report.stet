@@ -27,6 +27,11 @@ pub data Report is Json, Row {
 
 // Each change has the name that a request gives its field.
 pub fn Report.changes_to(self, now: Report) -> List<Change> {
+  // No field is left out, including any that's added later.
+  claim result.is_empty()
+    == (now
+      == Report { ..self, id: now.id, caller_id: now.caller_id, recorded_by: now.recorded_by })
+
   compare("place", @place, now.place)
     + compare("east", @east, now.east)
     + compare("north", @north, now.north)

@@ -1,6 +1,6 @@
-// The tables that hold incidents. Only this module writes them, and it saves the changes that an
-// Incident has allowed. Transactions are serializable, so an incident is still as it was loaded
-// when it's saved.
+// The tables that hold incidents. Only this module writes them. Apart from a call's report and the
+// renumbering of a caller, it only saves what an Incident holds. Transactions are serializable, so
+// an incident is still as it was loaded when it's saved.
 import error
 import sql { Row }
 import server/db { Tx }
@@ -144,10 +144,8 @@ pub fn change(edit tx: Tx, call_id: Int, f: pure fn(edit Incident) fails error.E
 
 // Takes a call from the caller of the calls `left`, and gives it to the caller of the calls
 // `joined`. Neither list has the call itself, and either may be empty. Both callers then go by
-// their lowest call again, in whatever incident.
+// their lowest call again, in whatever incident, so `lock` all of these calls first.
 pub fn change_caller(edit tx: Tx, call_id: Int, left: [Int], joined: [Int]) {
-  lock(edit tx, [call_id] + left + joined)
-
   // This comes first, since those that it leaves may go by its number.
   renumber(edit tx, left)
   caller_id = joined.min() else call_id
