@@ -38,6 +38,9 @@ Send a bearer token, and JSON. A write that's repeated with the same `Idempotenc
 | `GET /incidents/:id` | Urgency, leader, headcount, people, matches, calls, deployments, tasks, suggestions and the newest 100 lines of the log |
 | `GET`, `POST /incidents/:id/log` | The whole log, or a note's `text` |
 | `POST /calls/:id/people` | `details` and an optional `name`, for someone whom the caller mentions later |
+| `PATCH /calls/:id` | A `reason`, and any of `place`, `east`, `north`, `radius`, `happened_at`, `received_at`, `summary`, `relation`, `caller_name` and `urgency` |
+| `PATCH /descriptions/:id` | A `reason`, and `name` or `details`. Only a coordinator corrects one that's matched |
+| `GET /calls/:id/corrections` | Those of the call and its descriptions, oldest first |
 | `PUT /descriptions/:id/status` | `status`: `missing`, `safe`, `evacuated`, `deceased` or `not_involved` |
 | `POST /incidents/:id/deployments` | `team_id` |
 | `POST /deployments/:id/return` | |
@@ -49,6 +52,7 @@ Send a bearer token, and JSON. A write that's repeated with the same `Idempotenc
 | `POST /incidents/:id/merge` | The other's `incident_id`, and `leader_id` |
 | `POST /incidents/:id/separate` | The `call_ids` that leave, and their `leader_id` |
 | `POST /matches`, `DELETE /matches/:id` | Two descriptions, as `first_id` and `second_id` |
+| `PUT /calls/:id/caller` | A `reason`, and perhaps `phone` and `same_caller_as`, which may be any other call |
 | `PUT /incidents/:id/leader` | `leader_id` |
 | `PUT /incidents/:id/urgency` | `urgency` |
 | `POST /incidents/:id/close`, `POST /incidents/:id/reopen` | |
@@ -69,6 +73,10 @@ In the headcount, `at_most` takes all who haven't been matched to be different p
 
 A status is set for all the descriptions that count as one person. If a withdrawal or a separation parts them, it lapses, and the log names those who are missing again. Someone who is matched can't be marked `not_involved` (`is_matched`), and someone who is marked so can't be matched (`not_involved`). A matched person whom an earlier build stored as `not_involved` stays so until that's changed or lapses.
 
+A correction replies 204, writes a line in the log, and adds to the call's `correction_count` in the view. In a `PATCH`, `null` clears `caller_name`, `name`, `east` or `north`. Raising a call's `urgency` makes its incident at least that urgent, and lowering it leaves the incident as it is. A caller is decided afresh from what's sent, so with only a `reason` the call has no number and a caller of its own. That's refused (`same_caller`) if one person would have two descriptions from one caller.
+
+Each listed correction has `id`, `at`, `author_id`, `reason`, a `description_id` if it's of one, and `changes`. Those each have a `field`, `from` and `to`, where an absent value is `null`. A change of caller has the field `same_caller_as`, whose values are the caller's lowest other call before and after.
+
 ## What makes sure of the rules
 **Proved,** of an incident as the server holds it in memory:
 - A merge keeps every call, description, match, deployment and task, and makes no new match. The result is open, with the higher urgency and the one leader who was named.
@@ -76,20 +84,22 @@ A status is set for all the descriptions that count as one person. If a withdraw
 - A status is set for all the descriptions that count as one. A withdrawal or a separation makes it lapse for all of them if it parts any two, and changes nothing else of a description, a deployment or a task. The descriptions that are then found to be missing again are just those that were accounted for and no longer are. Writing them in the log is only tested.
 - No change makes one description's `not_involved` account for another, unless it already did. That status is refused just when the description is matched or the incident is closed, and a match is refused if either person has it.
 - A new person starts out missing, a new team out and a new task unanswered. A status changes only that person, a return only that deployment and an answer only that task. A return or an answer is final.
-- Apart from a merge or a separation, the urgency and the leader only change when they're set, and the matches only when one is confirmed or withdrawn.
+- Apart from a merge or a separation, the leader only changes when it's set, the urgency when it's set or a correction raises it, and the matches when one is confirmed or withdrawn.
+- A correction never makes or removes a match, changes a status or lowers the urgency. It changes just one call's urgency and reported urgency, one description's words, or the caller of one call and its descriptions. That last is refused just when the incident is closed or a person would have two descriptions from one caller.
 - Two descriptions count as one person if a chain of confirmed matches links them, and otherwise never. Two with the same caller never count as one, and nobody is accounted for in two different ways.
 - The view lists each person once, with all of their descriptions. Leaving out those who are `not_involved`, `at_most` is how many there are, `missing_at_most` is how many of them aren't accounted for, and `at_least` is the most that one caller listed, which is never more than `at_most`.
 - A closed incident has nobody missing, no team out and no task unanswered, and an open one like that can always be closed. It then can't be changed, except by a reopening or a merge.
 
-**Proved of every route,** including any that's added later: it only merges, separates, confirms or withdraws a match, sets the leader or the urgency, closes or reopens if its caller has the coordinator's role. A match names the coordinator who confirmed it.
+**Proved of every route,** including any that's added later: it only merges, separates, confirms or withdraws a match, sets the leader or the urgency, closes or reopens, or corrects a caller, a phone number or a matched description, if its caller has the coordinator's role. A match names the coordinator who confirmed it. A corrected report is only saved once a correction of that call has been recorded, and no field is left out when the two reports are compared. That each change has the right name and values is only tested.
 
-**Where the proofs stop:** they don't see any SQL or JSON. They don't show that a route asks for the right change with the right values, that a token leads to the right role, or that a caller who rings again is recognized. Nor do they rule out a panic, which fails that request and saves nothing, unless it comes while `POST /calls` makes its reply, after the call is saved.
+**Where the proofs stop:** they don't see any SQL or JSON. They don't show that a route asks for the right change with the right values, that a token leads to the right role, that a caller who rings again is recognized, or that a correction finds the right caller and renumbers the other calls. Nor do they rule out a panic, which fails that request and saves nothing, unless it comes while `POST /calls` makes its reply, after the call is saved.
 
 **Checked by the database** at each commit, whoever writes to it:
 - An incident has one leader, and a team is out once at a time.
 - Descriptions are stored as one person just when a chain of matches links them, and a match lies within one incident. A person has no two descriptions from one caller.
 - Descriptions can't be parted while one of them is stored with a status that was set with the other.
 - A closed incident has nothing left, whether it's being closed or something is being added to it.
-- No description, deployment, task or line of the log can be deleted, moved to another call or rewritten, and no return or answer taken back.
+- No correction, deployment, task or line of the log can be deleted, moved to another call or rewritten, and no return or answer taken back.
+- No description can be deleted or moved to another call. It has its call's caller, and its words only change as its latest correction says. The database doesn't check that of a call's report.
 
-**Only tested:** all that's past the proofs, which includes loading and saving incidents, who may call the other routes, the rest of the view, the lists, the combined log, the suggestions, the migrations of stored spellings and statuses, and the limits. The tests take random steps on the server and on a plain model (src/model.tests), and after each they compare the incidents, their logs and suggestions, and the lists of incidents and teams. They also draw histories of matches and statuses, and ways of writing a phone number or a name. They race requests against each other, retry them through crashes, and send the database writes that it has to refuse. The scripts in test/ run the largest allowed incident, and two copies of the server on one database.
+**Only tested:** all that's past the proofs, which includes loading and saving incidents, who may call the other routes, the rest of the view, the lists, the combined log, the corrections and their lines in it, the suggestions, the migrations of stored spellings and statuses, and the limits. The tests take random steps on the server and on a plain model (src/model.tests), and after each they compare the incidents, their logs and suggestions, and the lists of incidents and teams. At the end they compare each call's corrections. They also draw histories of matches and statuses, and ways of writing a phone number or a name. They race requests against each other, retry them through crashes, and send the database writes that it has to refuse. The scripts in test/ run the largest allowed incident, the longest corrections, and two copies of the server on one database.
