@@ -14,6 +14,8 @@ None.
 8. Marking a description `not_involved` never accounts for any other description, then or by a later match.
 9. Whatever was once recorded of a call or a description can still be read, with who changed it, when and why. No correction is ever edited or lost, through any merge or separation.
 10. A correction never makes or removes a match, changes a status, or lowers an incident's urgency.
+11. A move never loses or doubles a team or a task, and never returns or answers one.
+12. The log of an incident that a team or a task has left says where it went, and who sent it.
 
 ## Other rules
 - Calls with the same phone number have the same caller. For a phone that several people use, such as a hut's, leave the number out.
@@ -36,7 +38,9 @@ None.
 - A status that was stored before the migration `set_statuses_together` counts as set for all the descriptions that its person had then.
 - `not_involved` is refused for a description that counts as one with another (`is_matched`), and a match is refused if either person is `not_involved` (`not_involved`). Any other refusal comes before these.
 - A separation drops the matches between its two sides, and merging again doesn't bring them back.
-- A deployment or a task belongs to the call whose number was in its path, and goes with that call in a separation.
+- A deployment or a task belongs to the call whose number was in its path until it's moved, and then to the call that it was moved to. It goes with its call in a separation.
+- A move's refusals come in this order: 400 for the body, 404, 400 for a `call_id` that isn't a call, `already_back` or `already_answered` (even in a closed incident), `unchanged`, and then `closed` or `too_large` for the incident that it would join.
+- A move's line in the log reads like `Rega moved from call 1 to call 2` or `Task 4 moved from call 1 to call 2: Ring back`. Two incidents each have their own line, so both are shown if they're merged later.
 - After a separation, both sides have the log from the time that they were one, and neither is less urgent than its calls' reports, as corrected. The calls that stay keep their leader.
 - An urgency that a coordinator sets goes to every call that's in the incident then, so both sides keep it in a separation. One that came by a merge leaves with the call that brought it.
 - A closed incident takes only notes, a reopening or a merge. A merged incident is always open.
