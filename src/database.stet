@@ -330,5 +330,16 @@ pub Migrations is db.Schema {
         create index call_by_caller on call (caller_id, id)
         """,
     ),
+    // A team may now go to another call, as long as it was out and still is.
+    db_rules.on_update(
+      "deployment_only_moves_or_returns",
+      "deployment",
+      """
+        (new.id, new.team_id) = (old.id, old.team_id)
+          and (new.is_back or not old.is_back)
+          and (new.call_id = old.call_id or not new.is_back)
+        """,
+    ),
+    db_rules.drop("deployment_only_returns"),
   ]
 }

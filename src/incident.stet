@@ -41,7 +41,8 @@ pub type Incident {
   // A closed incident has nobody missing, no team out and no task unanswered.
   claim if @is_closed { nothing_is_left(@people, @deployments, @tasks) }
 
-  // No change drops a description, a team or a task, or moves one to another call.
+  // No edit drops a description, a team or a task, or gives one to another call. A move isn't an
+  // edit, since it may take two incidents, and has its own claims.
   claim every method { @has_all_of(old self) }
 
   // One caller's false alarm never cancels another's accident.
@@ -416,11 +417,14 @@ pub fn Incident.record_return(edit self, deployment_id: Int) {
   @check_open()
   edit deployment =
     @deployments.first_where(one => one.id == deployment_id) else fail error.not_found()
-  if deployment.is_back {
+  deployment.check_out()
+  deployment.is_back = true
+}
+
+fn Deployment.check_out(self) {
+  if @is_back {
     fail error.conflict("that team is already back", code: "already_back")
   }
-
-  deployment.is_back = true
 }
 
 // ## Tasks
@@ -451,6 +455,39 @@ pub fn Incident.answer_task(edit self, task_id: Int, answer: Str) {
   }
 
   task.answer = answer
+}
+
+// ## Moving to another call
+
+// Returns this incident, which has the deployment, and `target`, which has the call, as they are
+// after the move. The two may be the same incident, and then so are the results.
+pub fn Incident.with_deployment_moved(
+  self,
+  id: Int,
+  target: Incident,
+  call_id: Int,
+) -> (Incident, Incident) {
+  require target.call_ids().has(call_id)
+
+  was = error.found(@deployments.first_where(one => one.id == id))
+  was.check_out()
+  check_another_call(was.call_id, call_id)
+  target.check_open()
+  moved = Deployment { ..was, call_id }
+  (@placing_deployment(moved), target.placing_deployment(moved))
+}
+
+// The result has this deployment only if it has its call.
+fn Incident.placing_deployment(self, moved: Deployment) -> Incident {
+  var deployments = @deployments.filter(one => one.id != moved.id)
+  if @call_ids().has(moved.call_id) { deployments.push(moved) }
+  Incident { ..self, deployments }
+}
+
+fn check_another_call(from_id: Int, to_id: Int) {
+  if from_id == to_id {
+    fail error.conflict("that call already has it", code: "unchanged")
+  }
 }
 
 // ## Closing

@@ -51,6 +51,19 @@ pub fn add(edit tx: Tx, about: Incident, author_id: Int, kind: Kind, text: Str) 
   _ = insert(edit tx, about, author_id, kind, text)
 }
 
+// Each incident gets a line of its own, so there's just one if they're the same.
+pub fn add_to_both(
+  edit tx: Tx,
+  one: Incident,
+  other: Incident,
+  author_id: Int,
+  kind: Kind,
+  text: Str,
+) {
+  add(edit tx, one, author_id, kind, text)
+  if other.id() != one.id() { add(edit tx, other, author_id, kind, text) }
+}
+
 // Ends the line of a withdrawal or a separation with the descriptions that it left missing again.
 pub fn with_missing_again(text: Str, ids: [Int]) -> Text {
   if ids.is_empty() { return text }

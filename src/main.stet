@@ -18,6 +18,7 @@ import ./descriptions
 import ./incident { Incident }
 import ./incident_tasks
 import ./log
+import ./moves
 import ./store
 import ./teams
 import ./view
@@ -73,6 +74,7 @@ fn add_routes(edit router: http.Router<Text>) {
   descriptions.add_routes(edit router)
   incident_tasks.add_routes(edit router)
   log.add_routes(edit router)
+  moves.add_routes(edit router)
   teams.add_routes(edit router)
   view.add_routes(edit router)
   router.health("/healthz", () => true)

@@ -1184,6 +1184,42 @@ test "a caller's correction that makes no sense is refused, and closed comes bef
   })
 }
 
+// ## Moving a team or a task
+
+// `what` is a path such as "/deployments/1".
+fn move(client: TestClient, what: Str, call_id: Int) -> Reply {
+  client.post("{what}/move", json.object().put("call_id", call_id).finish())
+}
+
+// Returns the lines of an incident's log, oldest first.
+fn lines_in(client: TestClient, id: Int) -> List<Text> {
+  each_of(client.get("/incidents/{id}"), "log.items", "text").reversed()
+}
+
+test "a team that's sent on to another incident is out there alone, and comes back there" {
+  with_staff((dora, cora) => {
+    _ = [call(dora), call(dora), add_team(cora, "Rega"), deploy(dora, 1, 1)]
+    expect move(cora, "/deployments/1", 2).status() == 204
+    expect dora.get("/teams").json_at("items") == `[{"id":1,"name":"Rega","incident_id":2}]`
+    expect dora.get("/incidents/1").json_at("deployments") == "[]"
+    expect dora.get("/incidents/2").json_at("deployments")
+      == `[{"id":1,"call_id":2,"team_id":1,"name":"Rega","is_back":false}]`
+    for id in [1, 2] {
+      shown = dora.get("/incidents/{id}")
+      expect shown.text_at("log.items.0.kind") == "team"
+      expect shown.int_at("log.items.0.author_id") == 3
+      expect shown.int_at("log.items.0.incident_id") == id
+    }
+
+    expect is_refused(deploy(dora, 1, 1), "team_is_out")
+    expect dora.post("/deployments/1/return", "").status() == 204
+
+    moved = "Rega moved from call 1 to call 2"
+    expect lines_in(dora, 1) == ["Call 1, Piz Palü: A fall", "Rega deployed", moved]
+    expect lines_in(dora, 2) == ["Call 2, Piz Palü: A fall", moved, "Rega is back"]
+  })
+}
+
 // ## Several people at once, and failures
 
 // The test is run again for several orders of the requests' steps.
@@ -1351,6 +1387,7 @@ test "each route is only for its roles" {
       "POST /incidents/1/log",
       "POST /incidents/1/deployments",
       "POST /deployments/1/return",
+      "POST /deployments/1/move",
       "POST /incidents/1/tasks",
       "POST /tasks/1/answer",
     ]
@@ -1428,7 +1465,7 @@ test "the database refuses a write that would break a rule, whoever sends it" {
   })
 }
 
-test "the database refuses to move or rewrite a description, a deployment or a task" {
+test "the database lets a description, a deployment or a task change only as the routes may" {
   with_staff((dora, cora) => {
     _ = [call_about(dora, ["red"]), call_about(dora, [], `,"same_caller_as":1`)]
     _ = [add_team(cora, "Samedan"), add_team(cora, "Pontresina")]
@@ -1441,10 +1478,14 @@ test "the database refuses to move or rewrite a description, a deployment or a t
       expect outcome(["update description set status = {status}"]) == "saved"
     }
 
-    expect outcome(["update deployment set call_id = 2"]) == "deployment_only_returns"
-    expect outcome(["update deployment set team_id = 2"]) == "deployment_only_returns"
+    team_rule: Str = "deployment_only_moves_or_returns"
+    expect outcome(["update deployment set call_id = 2, is_back = true"]) == team_rule
+    expect outcome(["update deployment set call_id = 2"]) == "saved"
+    expect outcome(["update deployment set id = 2"]) == team_rule
+    expect outcome(["update deployment set team_id = 2"]) == team_rule
     expect outcome(["update deployment set is_back = true"]) == "saved"
-    expect outcome(["update deployment set is_back = false"]) == "deployment_only_returns"
+    expect outcome(["update deployment set is_back = false"]) == team_rule
+    expect outcome(["update deployment set call_id = 1"]) == team_rule
 
     expect outcome(["update task set call_id = 2"]) == "task_is_only_answered"
     expect outcome(["update task set text = 'Nothing'"]) == "task_is_only_answered"
@@ -1542,6 +1583,7 @@ test "the database lets nothing unaccounted for into a closed incident" {
     expect outcome(["insert into deployment (call_id, team_id, is_back) values (2, 2, false)"])
       == left
     expect outcome(["insert into task (call_id, text) values (2, 'More')"]) == left
+    expect outcome(["update deployment set call_id = 2"]) == left
     expect outcome(["update description set status = 'missing'"]) == left
     expect outcome(["delete from confirmed_match", "update description set person_id = id"]) == left
     for id in 3..=5 {

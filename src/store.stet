@@ -166,7 +166,7 @@ fn renumber(edit tx: Tx, call_ids: [Int]) {
     """)
 }
 
-// Writes the rows in which `after` differs from `before`.
+// Writes the rows in which `after` differs from `before`. Either may list an incident twice.
 pub fn save(edit tx: Tx, before: [Incident], after: [Incident]) {
   if after.any(is_too_large) {
     fail error.conflict("the incident would be larger than one may be", code: "too_large")

@@ -80,8 +80,12 @@ pub fn deployed_for(edit tx: Tx, call_ids: [Int]) -> List<DeployedTeam> {
   )
 }
 
+pub fn find_deployment(edit tx: Tx, id: Int) -> DeployedTeam {
+  error.found(tx.find<DeployedTeam>(deployed_teams(), id))
+}
+
 fn record_return(member: Member, edit tx: Tx, id: Int) {
-  team = error.found(tx.find<DeployedTeam>(deployed_teams(), id))
+  team = find_deployment(edit tx, id)
   changed = store.change(edit tx, team.call_id, incident => incident.record_return(id))
   log.add(edit tx, changed, member.id, :team, "{team.name} is back")
 }

@@ -1,0 +1,34 @@
+// Dispatchers hand a team over to another call, which may be in another incident.
+import error
+import json { Json }
+import server/db { Tx }
+import server/http
+import server/verbs { Verbs }
+import ./access { Member }
+import ./incident { Incident }
+import ./log
+import ./store
+import ./teams
+
+pub fn add_routes(edit router: http.Router<Text>) {
+  router.change("POST /deployments/:id/move", move_deployment)
+}
+
+data Move is Json { call_id: Int }
+
+fn move_deployment(member: Member, edit tx: Tx, id: Int, wanted: Move) {
+  team = teams.find_deployment(edit tx, id)
+  (source, target) = load_both(edit tx, team.call_id, wanted.call_id)
+  (left, joined) = source.with_deployment_moved(id, target, wanted.call_id)
+  store.save(edit tx, [source, target], [left, joined])
+  text = "{team.name} moved from call {team.call_id} to call {wanted.call_id}"
+  log.add_to_both(edit tx, left, joined, member.id, :team, text)
+}
+
+// Locks and returns the incidents of the two calls, which may be the same one.
+fn load_both(edit tx: Tx, from_id: Int, to_id: Int) -> (Incident, Incident) {
+  found = tx.one<Int>("select id from {store.calls()} where id = {to_id}")
+  _ = error.check_field("call_id", found, "isn't a call")
+  store.lock(edit tx, [from_id, to_id])
+  (store.load(edit tx, from_id), store.load(edit tx, to_id))
+}
