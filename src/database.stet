@@ -341,5 +341,16 @@ pub Migrations is db.Schema {
         """,
     ),
     db_rules.drop("deployment_only_returns"),
+    // So may a task, as long as it had no answer and still has none.
+    db_rules.on_update(
+      "task_only_moves_or_is_answered",
+      "task",
+      """
+        (new.id, new.text) = (old.id, old.text)
+          and (old.answer is null or new.answer = old.answer)
+          and (new.call_id = old.call_id or new.answer is null)
+        """,
+    ),
+    db_rules.drop("task_is_only_answered"),
   ]
 }

@@ -450,11 +450,14 @@ pub fn Incident.answer_task(edit self, task_id: Int, answer: Str) {
 
   @check_open()
   edit task = @tasks.first_where(one => one.id == task_id) else fail error.not_found()
-  if task.answer is not none {
+  task.check_unanswered()
+  task.answer = answer
+}
+
+fn Task.check_unanswered(self) {
+  if @answer is not none {
     fail error.conflict("that task has an answer", code: "already_answered")
   }
-
-  task.answer = answer
 }
 
 // ## Moving to another call
@@ -482,6 +485,29 @@ fn Incident.placing_deployment(self, moved: Deployment) -> Incident {
   var deployments = @deployments.filter(one => one.id != moved.id)
   if @call_ids().has(moved.call_id) { deployments.push(moved) }
   Incident { ..self, deployments }
+}
+
+// The same for a task.
+pub fn Incident.with_task_moved(
+  self,
+  id: Int,
+  target: Incident,
+  call_id: Int,
+) -> (Incident, Incident) {
+  require target.call_ids().has(call_id)
+
+  was = error.found(@tasks.first_where(one => one.id == id))
+  was.check_unanswered()
+  check_another_call(was.call_id, call_id)
+  target.check_open()
+  moved = Task { ..was, call_id }
+  (@placing_task(moved), target.placing_task(moved))
+}
+
+fn Incident.placing_task(self, moved: Task) -> Incident {
+  var tasks = @tasks.filter(one => one.id != moved.id)
+  if @call_ids().has(moved.call_id) { tasks.push(moved) }
+  Incident { ..self, tasks }
 }
 
 fn check_another_call(from_id: Int, to_id: Int) {

@@ -23,7 +23,7 @@ fn add_task(member: Member, edit tx: Tx, id: Int, new: Written) -> Created<Added
 }
 
 fn answer_task(member: Member, edit tx: Tx, id: Int, answer: Written) {
-  call_id = store.call_of_task(edit tx, id)
+  call_id = store.find_task(edit tx, id).call_id
   changed = store.change(edit tx, call_id, incident => incident.answer_task(id, answer.text))
   log.add(edit tx, changed, member.id, :task, "Task {id} answered: {answer.text}")
 }

@@ -1196,6 +1196,12 @@ fn lines_in(client: TestClient, id: Int) -> List<Text> {
   each_of(client.get("/incidents/{id}"), "log.items", "text").reversed()
 }
 
+// Returns an incident's deployments and its tasks, as JSON.
+fn teams_and_tasks(client: TestClient, id: Int) -> List<Text> {
+  shown = client.get("/incidents/{id}")
+  [shown.json_at("deployments"), shown.json_at("tasks")]
+}
+
 test "a team that's sent on to another incident is out there alone, and comes back there" {
   with_staff((dora, cora) => {
     _ = [call(dora), call(dora), add_team(cora, "Rega"), deploy(dora, 1, 1)]
@@ -1217,6 +1223,107 @@ test "a team that's sent on to another incident is out there alone, and comes ba
     moved = "Rega moved from call 1 to call 2"
     expect lines_in(dora, 1) == ["Call 1, Piz Palü: A fall", "Rega deployed", moved]
     expect lines_in(dora, 2) == ["Call 2, Piz Palü: A fall", moved, "Rega is back"]
+  })
+}
+
+test "a team and a task that are moved within an incident go with their new call" {
+  with_staff((dora, cora) => {
+    _ = [call(dora), call(dora), merge(cora, 1, 2), add_team(cora, "Samedan")]
+    _ = [deploy(dora, 1, 1), add_task(dora, 1, "Ring back")]
+    earlier = lines_in(dora, 1)
+    for what in ["/deployments/1", "/tasks/1"] { expect move(dora, what, 2).status() == 204 }
+
+    team = `[{"id":1,"call_id":2,"team_id":1,"name":"Samedan","is_back":false}]`
+    task = `[{"id":1,"call_id":2,"text":"Ring back"}]`
+    expect teams_and_tasks(dora, 1) == [team, task]
+    expect lines_in(dora, 1)
+      == earlier
+        + ["Samedan moved from call 1 to call 2", "Task 1 moved from call 1 to call 2: Ring back"]
+    expect each_of(dora.get("/incidents/1"), "log.items", "kind")[..2] == ["task", "team"]
+
+    expect separate(cora, 1, [2]).status() == 200
+    expect teams_and_tasks(dora, 1) == ["[]", "[]"] and teams_and_tasks(dora, 2) == [team, task]
+  })
+}
+
+test "a task that's moved there and back is in one incident, and in both logs" {
+  with_staff((dora, _) => {
+    text = "Ask the warden who signed out"
+    _ = [call(dora), call(dora), add_task(dora, 1, text)]
+    before = teams_and_tasks(dora, 1)
+    for call_id in [2, 1] { expect move(dora, "/tasks/1", call_id).status() == 204 }
+    expect teams_and_tasks(dora, 1) == before and teams_and_tasks(dora, 2) == ["[]", "[]"]
+
+    moved: List<Text> = [
+      "Task 1 moved from call 1 to call 2: {text}",
+      "Task 1 moved from call 2 to call 1: {text}",
+    ]
+    expect lines_in(dora, 1)[2..] == moved and lines_in(dora, 2)[1..] == moved
+  })
+}
+
+test "a moved task brings no urgency, leader or people with it" {
+  with_staff((dora, cora) => {
+    _ = [call(dora, urgency: "low"), call(dora, urgency: "low"), merge(cora, 1, 2)]
+    _ = [call(dora, listing(1), urgency: "critical"), add_task(dora, 3, "Ring back")]
+    expect move(dora, "/tasks/1", 2).status() == 204
+
+    task = `[{"id":1,"call_id":2,"text":"Ring back"}]`
+    expect teams_and_tasks(dora, 1) == ["[]", task] and teams_and_tasks(dora, 3) == ["[]", "[]"]
+    expect urgency_of(dora, 1) == "low" and statuses_in(dora, 1).is_empty()
+    expect urgency_of(dora, 3) == "critical" and statuses_in(dora, 3) == ["missing"]
+    expect [1, 3].map(id => dora.get("/incidents/{id}").text_at("leader.name")) == ["Cora", "Dora"]
+
+    expect separate(cora, 1, [2]).status() == 200
+    expect teams_and_tasks(dora, 1) == ["[]", "[]"] and teams_and_tasks(dora, 2) == ["[]", task]
+  })
+}
+
+test "a move that can't be made is refused, and leaves no trace" {
+  with_staff((dora, cora) => {
+    // The first team is back and the first task is answered. The second of each isn't.
+    _ = [call(dora), call(dora), add_team(cora, "Rega")]
+    _ = [deploy(dora, 1, 1), dora.post("/deployments/1/return", ""), deploy(dora, 1, 1)]
+    _ = [add_task(dora, 1, "Ask"), answer(dora, 1, "Done"), add_task(dora, 1, "Ring")]
+    before = [1, 2].map(id => dora.get("/incidents/{id}").body)
+    for (list, code) in [("/deployments", "already_back"), ("/tasks", "already_answered")] {
+      for call_id in [1, 2] { expect is_refused(move(dora, "{list}/1", call_id), code) }
+      expect is_refused(move(dora, "{list}/2", 1), "unchanged")
+      expect move(admin(), "{list}/2", 2).status() == 403
+      expect move(dora, "{list}/99", 2).status() == 404
+      for id in [1, 2] {
+        for body in [`{"call_id":99}`, `{"call_id":null}`, `{"call_id":"2"}`, `{}`] {
+          expect dora.post("{list}/{id}/move", body).status() == 400
+        }
+      }
+    }
+
+    expect [1, 2].map(id => dora.get("/incidents/{id}").body) == before
+  })
+}
+
+test "nothing is moved into a closed incident, and what's moved holds its new one open" {
+  (what, code) = each(("/deployments/1", "team_is_out"), ("/tasks/1", "task_unanswered"))
+  with_staff((dora, cora) => {
+    _ = [call(dora), call(dora), close(cora, 2), add_team(cora, "Rega")]
+    _ = if what == "/tasks/1" { add_task(dora, 1, "Ask") } else { deploy(dora, 1, 1) }
+    before = [1, 2].map(id => dora.get("/incidents/{id}").body)
+    expect is_refused(move(dora, what, 2), "closed")
+    expect [1, 2].map(id => dora.get("/incidents/{id}").body) == before
+
+    _ = cora.post("/incidents/2/reopen", "")
+    expect move(dora, what, 2).status() == 204
+    expect close(cora, 1).status() == 204 and is_refused(close(cora, 2), code)
+  })
+}
+
+test "a team that's back or an answered task is refused as that, even in a closed incident" {
+  with_staff((dora, cora) => {
+    _ = [call(dora), call(dora), add_team(cora, "Rega"), deploy(dora, 1, 1)]
+    _ = [dora.post("/deployments/1/return", ""), add_task(dora, 1, "Ask"), answer(dora, 1, "Done")]
+    expect close(cora, each(1, 2)).status() == 204
+    expect is_refused(move(dora, "/deployments/1", 2), "already_back")
+    expect is_refused(move(dora, "/tasks/1", 2), "already_answered")
   })
 }
 
@@ -1390,6 +1497,7 @@ test "each route is only for its roles" {
       "POST /deployments/1/move",
       "POST /incidents/1/tasks",
       "POST /tasks/1/answer",
+      "POST /tasks/1/move",
     ]
     for_coordinators = [
       "POST /incidents/1/merge",
@@ -1487,11 +1595,15 @@ test "the database lets a description, a deployment or a task change only as the
     expect outcome(["update deployment set is_back = false"]) == team_rule
     expect outcome(["update deployment set call_id = 1"]) == team_rule
 
-    expect outcome(["update task set call_id = 2"]) == "task_is_only_answered"
-    expect outcome(["update task set text = 'Nothing'"]) == "task_is_only_answered"
+    task_rule: Str = "task_only_moves_or_is_answered"
+    expect outcome(["update task set call_id = 2, answer = 'Moved'"]) == task_rule
+    expect outcome(["update task set call_id = 2"]) == "saved"
+    expect outcome(["update task set id = 2"]) == task_rule
+    expect outcome(["update task set text = 'Nothing'"]) == task_rule
     expect outcome(["update task set answer = 'Yes'"]) == "saved"
-    expect outcome(["update task set answer = 'No'"]) == "task_is_only_answered"
-    expect outcome(["update task set answer = null"]) == "task_is_only_answered"
+    expect outcome(["update task set answer = 'No'"]) == task_rule
+    expect outcome(["update task set answer = null"]) == task_rule
+    expect outcome(["update task set call_id = 1"]) == task_rule
   })
 }
 
@@ -1584,6 +1696,7 @@ test "the database lets nothing unaccounted for into a closed incident" {
       == left
     expect outcome(["insert into task (call_id, text) values (2, 'More')"]) == left
     expect outcome(["update deployment set call_id = 2"]) == left
+    expect outcome(["update task set call_id = 2"]) == left
     expect outcome(["update description set status = 'missing'"]) == left
     expect outcome(["delete from confirmed_match", "update description set person_id = id"]) == left
     for id in 3..=5 {
@@ -1748,6 +1861,34 @@ test "a call that an earlier build stored is corrected, and its corrections outl
     expect correct_description(dora, 2, `"name":"Urs"`).status() == 204
     expect correct_caller(cora, 1, `"same_caller_as":2`).status() == 204
     expect callers_of(dora, 2) == [1, 1]
+  })
+}
+
+// The number of migrations that came before `deployment_only_moves_or_returns`.
+const before_moves = 36
+
+test "a team and a task that an earlier build stored are moved" {
+  inserts: List<Sql> = [
+    "insert into account (name, role) values ('Curdin', 'coordinator')",
+    "insert into incident (id, leader_id) values (1, 2), (2, 2)",
+    """
+      insert into call (id, incident_id, caller_id, relation, place, radius, happened_at,
+        received_at, reported_urgency, urgency, summary, recorded_by)
+      select id, id, id, 'witness', '', 0, now(), now(), 'low', 'low', 'A fall', 2 from incident
+      """,
+    "insert into team (name) values ('Rega')",
+    "insert into deployment (call_id, team_id, is_back) values (1, 1, false)",
+    "insert into task (call_id, text) values (1, 'Ring back')",
+  ]
+  test_db.run(main, database.Migrations.steps[..before_moves], inserts: inserts, () => {
+    dora = add_member("Dora", "dispatcher")
+    for what in ["/deployments/1", "/tasks/1"] { expect move(dora, what, 2).status() == 204 }
+    expect answer(dora, 1, "Done").status() == 204
+    expect teams_and_tasks(dora, 1) == ["[]", "[]"]
+    expect teams_and_tasks(dora, 2) == [
+      `[{"id":1,"call_id":2,"team_id":1,"name":"Rega","is_back":false}]`,
+      `[{"id":1,"call_id":2,"text":"Ring back","answer":"Done"}]`,
+    ]
   })
 }
 

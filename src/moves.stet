@@ -1,4 +1,4 @@
-// Dispatchers hand a team over to another call, which may be in another incident.
+// Dispatchers hand a team or a task over to another call, which may be in another incident.
 import error
 import json { Json }
 import server/db { Tx }
@@ -12,6 +12,7 @@ import ./teams
 
 pub fn add_routes(edit router: http.Router<Text>) {
   router.change("POST /deployments/:id/move", move_deployment)
+  router.change("POST /tasks/:id/move", move_task)
 }
 
 data Move is Json { call_id: Int }
@@ -23,6 +24,15 @@ fn move_deployment(member: Member, edit tx: Tx, id: Int, wanted: Move) {
   store.save(edit tx, [source, target], [left, joined])
   text = "{team.name} moved from call {team.call_id} to call {wanted.call_id}"
   log.add_to_both(edit tx, left, joined, member.id, :team, text)
+}
+
+fn move_task(member: Member, edit tx: Tx, id: Int, wanted: Move) {
+  task = store.find_task(edit tx, id)
+  (source, target) = load_both(edit tx, task.call_id, wanted.call_id)
+  (left, joined) = source.with_task_moved(id, target, wanted.call_id)
+  store.save(edit tx, [source, target], [left, joined])
+  text = "Task {id} moved from call {task.call_id} to call {wanted.call_id}: {task.text}"
+  log.add_to_both(edit tx, left, joined, member.id, :task, text)
 }
 
 // Locks and returns the incidents of the two calls, which may be the same one.

@@ -81,9 +81,7 @@ pub fn call_of_description(edit tx: Tx, id: Int) -> Int {
   error.found(tx.one<Int>("select call_id from {Descriptions.rows()} where id = {id}"))
 }
 
-pub fn call_of_task(edit tx: Tx, id: Int) -> Int {
-  error.found(tx.one<Int>("select call_id from {Tasks.rows()} where id = {id}"))
-}
+pub fn find_task(edit tx: Tx, id: Int) -> Task { error.found(tx.find<Task>(Tasks.rows(), id)) }
 
 pub fn find_match(edit tx: Tx, id: Int) -> Match { error.found(tx.find<Match>(Matches.rows(), id)) }
 
