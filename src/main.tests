@@ -1931,14 +1931,15 @@ test "the server agrees with the model through three long nights" {
   set_time_limit(5m)
   var refusals = Set<Text>()
   for seed in 1..=3 {
-    (allowed, refused) = run_night(seed, 360)
+    (allowed, refused) = run_night(seed, 390)
     expect Step.all.filter(step => not allowed.has(step)) == []
     refusals.add_all(refused)
   }
 
   for code in [
     "same_caller", "is_matched", "not_involved", "closed", "person_missing", "team_is_out",
-    "task_unanswered", "another_caller", "unchanged", "400", "403",
+    "task_unanswered", "another_caller", "unchanged", "already_back", "already_answered", "400",
+    "403",
   ] {
     expect refusals.has(code)
   }

@@ -160,6 +160,8 @@ pub table Step  | weight: Size | is_for_coordinators: Bool {
   correct_call  | 3            | false
   reword        | 2            | false
   change_caller | 3            | true
+  move_team     | 2            | false
+  move_task     | 2            | false
 }
 
 // A step is skipped if there's nothing yet to take it on, or the night has enough of what it adds.
@@ -213,6 +215,8 @@ pub fn Model.take_step(edit self, by: Member, step: Step, edit rng: Rng) -> Outc
     :correct_call => @correct_call(by, edit rng)
     :reword => @reword(by, edit rng)
     :change_caller => @change_caller(by, edit rng)
+    :move_team => @move_team(by, edit rng)
+    :move_task => @move_task(by, edit rng)
   } catch outcome {
     return outcome
   }
@@ -371,7 +375,15 @@ fn Model.separate(edit self, by: Member, edit rng: Rng) {
 }
 
 fn Model.confirm(edit self, by: Member, edit rng: Rng) {
-  first = pick_suited(edit rng, @descriptions, one => {
+  // False alarms are few, so a match would seldom meet one by chance.
+  false_alarms = @descriptions.filter(one => one.status == "not_involved")
+  among = if not false_alarms.is_empty() and rng.below(3) == 0 {
+    false_alarms
+  } else {
+    @descriptions
+  }
+
+  first = pick_suited(edit rng, among, one => {
     @incident(one.call_id).call_ids.size > 1 and not @incident(one.call_id).is_closed
   })
 
@@ -528,6 +540,53 @@ fn Model.note(edit self, by: Member, edit rng: Rng) {
   (id, text) = (pick(edit rng, @calls).id, "Wind at {rng.below(100)} km/h")
   @check(by.client.post("/incidents/{id}/log", json.object().put("text", text).finish()), [])
   @write(by, id, "note", text)
+}
+
+// ## Moves
+
+// Sends a move to any call, and returns that call. `final` is the refusal that comes first.
+fn Model.send_move(
+  edit self,
+  by: Member,
+  path: Str,
+  from_id: Int,
+  final: (Text, Bool),
+  edit rng: Rng,
+) -> Int {
+  to_id = pick(edit rng, @calls).id
+  reply = by.client.post(path, json.object().put("call_id", to_id).finish())
+  @check(reply, [final], then: [("unchanged", to_id == from_id), @closed(to_id)])
+  expect reply.status() == 204
+  to_id
+}
+
+fn Model.write_move(edit self, by: Member, from_id: Int, to_id: Int, kind: Str, text: Str) {
+  @write(by, from_id, kind, text)
+  if not @incident(from_id).call_ids.has(to_id) { @write(by, to_id, kind, text) }
+}
+
+fn Model.move_team(edit self, by: Member, edit rng: Rng) {
+  named = pick_suited(edit rng, @deployments, one => not one.is_back)
+  final: (Text, Bool) = ("already_back", named.is_back)
+  to_id = @send_move(by, "/deployments/{named.id}/move", named.call_id, final, edit rng)
+  for edit one in @deployments {
+    if one.id == named.id { one.call_id = to_id }
+  }
+
+  text = "Team {named.team_id} moved from call {named.call_id} to call {to_id}"
+  @write_move(by, named.call_id, to_id, "team", text)
+}
+
+fn Model.move_task(edit self, by: Member, edit rng: Rng) {
+  named = pick_suited(edit rng, @tasks, task => task.answer is none)
+  final: (Text, Bool) = ("already_answered", named.answer is not none)
+  to_id = @send_move(by, "/tasks/{named.id}/move", named.call_id, final, edit rng)
+  for edit task in @tasks {
+    if task.id == named.id { task.call_id = to_id }
+  }
+
+  text = "Task {named.id} moved from call {named.call_id} to call {to_id}: {named.text}"
+  @write_move(by, named.call_id, to_id, "task", text)
 }
 
 // ## Corrections
