@@ -1457,6 +1457,96 @@ test "a dispatcher's correction never gets in after the match that rests on it" 
   })
 }
 
+// Starts with three incidents, of which the first has the team Rega out and an unanswered task.
+fn with_team_and_task(scene: fn(TestClient, TestClient)) {
+  with_staff((dora, cora) => {
+    _ = [call(dora), call(dora), call(dora), add_team(cora, "Rega")]
+    _ = [deploy(dora, 1, 1), add_task(dora, 1, "Ring back")]
+    scene(dora, cora)
+  })
+}
+
+// Returns the call of each of an incident's "deployments" or "tasks".
+fn calls_with(client: TestClient, id: Int, list: Str) -> List<Text> {
+  each_of(client.get("/incidents/{id}"), list, "call_id")
+}
+
+test "of two moves at once, the second starts from where the first led" {
+  list = each("deployments", "tasks")
+  with_team_and_task((dora, _) => {
+    statuses = at_once(2, i => move(dora, "/{list}/1", i + 2)).map(reply => reply.status())
+    expect statuses == [204, 204]
+
+    (first, last) = if calls_with(dora, 2, list).is_empty() { (2, 3) } else { (3, 2) }
+    expect [1, first, last].map(id => calls_with(dora, id, list)) == [[], [], ["{last}"]]
+    expect newest_line(dora, 1).contains("from call 1 to call {first}")
+    for id in [2, 3] {
+      expect newest_line(dora, id).contains("from call {first} to call {last}")
+    }
+  })
+}
+
+test "an incident isn't closed over a team or a task that's moved there at the same time" {
+  list = each("deployments", "tasks")
+  with_team_and_task((dora, cora) => {
+    statuses = at_once(2, i => if i == 0 { close(cora, 2) } else { move(dora, "/{list}/1", 2) })
+      .map(reply => reply.status())
+    expect (statuses, [1, 2].map(id => calls_with(dora, id, list).size)) is ([204, 409], [1, 0])
+      | ([409, 204], [0, 1])
+  })
+}
+
+test "a return or an answer that comes with a move is logged where the team or the task ends up" {
+  (list, path, body, line) = each(
+    ("deployments", "/deployments/1/return", "", "Rega is back"),
+    ("tasks", "/tasks/1/answer", `{"text":"Done"}`, "Task 1 answered: Done"),
+  )
+  with_team_and_task((dora, _) => {
+    statuses = at_once(2, i => if i == 0 {
+      dora.post(path, body)
+    } else {
+      move(dora, "/{list}/1", 2)
+    }).map(reply => reply.status())
+
+    expect statuses == [204, 204] or statuses == [204, 409]
+
+    (here, other) = if statuses[1] == 204 { (2, 1) } else { (1, 2) }
+    expect calls_with(dora, here, list) == ["{here}"] and calls_with(dora, other, list).is_empty()
+    expect newest_line(dora, here) == line and not lines_in(dora, other).has(line)
+  })
+}
+
+test "a team that's moved as its new call is separated ends up with that call" {
+  with_team_and_task((dora, cora) => {
+    _ = merge(cora, 1, 2)
+    statuses = at_once(2, i => if i == 0 {
+      separate(cora, 1, [2])
+    } else {
+      move(dora, "/deployments/1", 2)
+    }).map(reply => reply.status())
+
+    expect statuses == [200, 204]
+    expect [1, 2].map(id => calls_with(dora, id, "deployments")) == [[], ["2"]]
+    for id in [1, 2] {
+      expect lines_in(dora, id).count(line => line == "Rega moved from call 1 to call 2") == 1
+    }
+  })
+}
+
+test "whatever fails, a move that's retried happens once, and is in both logs" {
+  set_time_limit(5m)
+  with_team_and_task((dora, _) => {
+    mover = dora.with_header("idempotency-key", "a")
+    simulate(() => { _ = move(mover, "/deployments/1", 2) })
+
+    expect move(mover, "/deployments/1", 2).status() == 204
+    expect [1, 2].map(id => calls_with(dora, id, "deployments")) == [[], ["2"]]
+    for id in [1, 2] {
+      expect lines_in(dora, id).count(line => line.contains("moved")) == 1
+    }
+  })
+}
+
 test "whatever fails, a call and a merge that are retried happen once" {
   set_time_limit(5m)
   with_staff((dora, cora) => {
