@@ -20,24 +20,27 @@ def record(cora, people):
     })["incident"]
 
 
-def fill(cora, team_id):
-    """Returns a new incident's number and descriptions. Only its people are left to see to."""
+def fill(cora, team_id, is_last):
+    """Returns a new incident's number and descriptions. Only its people are left to see to, and in
+    the last one a team and a task."""
     shown = record(cora, EACH)
     path = f"/incidents/{shown['id']}"
-    for _ in range(EACH):
+    for count in range(EACH):
         task = cora.ok("POST", f"{path}/tasks", {"text": PROSE})
-        cora.ok("POST", f"/tasks/{task['id']}/answer", {"text": PROSE})
         deployment = cora.ok("POST", f"{path}/deployments", {"team_id": team_id})
+        if is_last and count == EACH - 1:
+            break
+        cora.ok("POST", f"/tasks/{task['id']}/answer", {"text": PROSE})
         cora.ok("POST", f"/deployments/{deployment['id']}/return")
     return shown["id"], [person["id"] for person in shown["people"]]
 
 
-def build(cora, team_id, calls):
+def build(cora, team_id, calls, is_last=True):
     """Merges that many calls, which all describe the same five people."""
     if calls == 1:
-        return fill(cora, team_id)
-    one, ones = build(cora, team_id, calls // 2)
-    other, others = build(cora, team_id, calls - calls // 2)
+        return fill(cora, team_id, is_last)
+    one, ones = build(cora, team_id, calls // 2, False)
+    other, others = build(cora, team_id, calls - calls // 2, is_last)
     cora.ok("POST", f"/incidents/{one}/merge", {"incident_id": other, "leader_id": cora.id})
     for first, second in zip(ones, others):
         cora.ok("POST", "/matches", {"first_id": first, "second_id": second})
@@ -56,6 +59,10 @@ with server.running(PORT):
         print(f"{time.monotonic() - began:.2f} s  {method} {target}")
         return reply
 
+    def check_too_large(target, body):
+        status, reply = cora.send("POST", target, body)
+        assert (status, reply.get("code")) == (409, "too_large"), (target, status, reply)
+
     def missing_again():
         """Returns how many descriptions the log's newest line names as missing again."""
         line = cora.ok("GET", f"{path}/log?limit=1")["items"][0]["text"]
@@ -63,14 +70,14 @@ with server.running(PORT):
 
     extra = record(cora, 0)
     assert [one["incident_id"] for one in extra["suggestions"]] == [number]
+    spare_id = cora.ok("POST", "/teams", {"name": "Spare"})["id"]
     for target, body in [
         (f"{path}/merge", {"incident_id": extra["id"], "leader_id": cora.id}),
         (f"/calls/{number}/people", {"details": "one more"}),
         (f"{path}/tasks", {"text": "one more"}),
-        (f"{path}/deployments", {"team_id": team_id}),
+        (f"{path}/deployments", {"team_id": spare_id}),
     ]:
-        status, reply = cora.send("POST", target, body)
-        assert (status, reply.get("code")) == (409, "too_large"), (target, status, reply)
+        check_too_large(target, body)
 
     shown = timed("GET", path)
     assert shown["headcount"] == {"at_least": EACH, "at_most": EACH, "missing_at_most": EACH}
@@ -85,6 +92,20 @@ with server.running(PORT):
     timed("PATCH", f"/descriptions/{people[0]}", {"name": None, "details": "red", "reason": PROSE})
     timed("PUT", f"/calls/{number}/caller", {"same_caller_as": extra["id"], "reason": PROSE})
     assert len(timed("GET", f"/calls/{number}/corrections")["items"]) == 3
+
+    # A full incident has room for a move within it, and for one from outside once one has left.
+    for name, body in [("deployments", {"team_id": spare_id}), ("tasks", {"text": PROSE})]:
+        inside = f"/{name}/{shown[name][-1]['id']}"
+        added = cora.ok("POST", f"/incidents/{extra['id']}/{name}", body)
+        outside = f"/{name}/{added['id']}"
+        check_too_large(f"{outside}/move", {"call_id": number})
+        timed("POST", f"{inside}/move", {"call_id": number})
+        timed("POST", f"{inside}/move", {"call_id": extra["id"]})
+        timed("POST", f"{outside}/move", {"call_id": number})
+        if name == "tasks":
+            timed("POST", f"{outside}/answer", {"text": PROSE})
+        else:
+            timed("POST", f"{outside}/return")
 
     last = shown["matches"][-1]
     timed("PUT", f"/descriptions/{last['first_id']}/status", {"status": "safe"})
