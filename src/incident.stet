@@ -472,6 +472,29 @@ pub fn Incident.with_deployment_moved(
 ) -> (Incident, Incident) {
   require target.call_ids().has(call_id)
 
+  spec named = @deployments.find_where(one => one.id == id)
+  claim succeeds
+    == (named is some(at)
+      and not @deployments[at].is_back
+      and @deployments[at].call_id != call_id
+      and not target.is_closed)
+
+  claim if succeeds and named is some(at) {
+    now = Deployment { ..@deployments[at], call_id }
+    result.0.differs_by_deployment(self, now) and result.1.differs_by_deployment(target, now)
+  }
+
+  // No team is lost, none ends up in two incidents, and none is taken to be back.
+  claim if succeeds {
+    (before, after) =
+      (@deployments + target.deployments, result.0.deployments + result.1.deployments)
+    (every was in before {
+      any now in after { now.id == was.id }
+    })
+      and (@call_ids().has(call_id) or after.count(now => now.id == id) == 1)
+      and every now in after { not now.is_back or before.has(now) }
+  }
+
   was = error.found(@deployments.first_where(one => one.id == id))
   was.check_out()
   check_another_call(was.call_id, call_id)
@@ -482,9 +505,21 @@ pub fn Incident.with_deployment_moved(
 
 // The result has this deployment only if it has its call.
 fn Incident.placing_deployment(self, moved: Deployment) -> Incident {
+  proved require not @is_closed
+  claim result.differs_by_deployment(self, moved)
+
   var deployments = @deployments.filter(one => one.id != moved.id)
   if @call_ids().has(moved.call_id) { deployments.push(moved) }
   Incident { ..self, deployments }
+}
+
+// This has the deployment once if it has its call, and otherwise not at all. All else is as it was.
+spec fn Incident.differs_by_deployment(self, earlier: Incident, moved: Deployment) -> Bool {
+  has_call = any call in @calls { call.id == moved.call_id }
+  @deployments.filter(one => one.id == moved.id) == (if has_call { [moved] } else { [] })
+    and @deployments.filter(one => one.id != moved.id)
+      == earlier.deployments.filter(one => one.id != moved.id)
+    and identical(self, Incident { ..earlier, deployments: @deployments })
 }
 
 // The same for a task.
@@ -496,6 +531,28 @@ pub fn Incident.with_task_moved(
 ) -> (Incident, Incident) {
   require target.call_ids().has(call_id)
 
+  spec named = @tasks.find_where(one => one.id == id)
+  claim succeeds
+    == (named is some(at)
+      and @tasks[at].answer is none
+      and @tasks[at].call_id != call_id
+      and not target.is_closed)
+
+  claim if succeeds and named is some(at) {
+    now = Task { ..@tasks[at], call_id }
+    result.0.differs_by_task(self, now) and result.1.differs_by_task(target, now)
+  }
+
+  // No task is lost, none ends up in two incidents, and none is taken to be answered.
+  claim if succeeds {
+    (before, after) = (@tasks + target.tasks, result.0.tasks + result.1.tasks)
+    (every was in before {
+      any now in after { now.id == was.id }
+    })
+      and (@call_ids().has(call_id) or after.count(now => now.id == id) == 1)
+      and every now in after { now.answer is none or before.has(now) }
+  }
+
   was = error.found(@tasks.first_where(one => one.id == id))
   was.check_unanswered()
   check_another_call(was.call_id, call_id)
@@ -505,9 +562,19 @@ pub fn Incident.with_task_moved(
 }
 
 fn Incident.placing_task(self, moved: Task) -> Incident {
+  proved require not @is_closed
+  claim result.differs_by_task(self, moved)
+
   var tasks = @tasks.filter(one => one.id != moved.id)
   if @call_ids().has(moved.call_id) { tasks.push(moved) }
   Incident { ..self, tasks }
+}
+
+spec fn Incident.differs_by_task(self, earlier: Incident, moved: Task) -> Bool {
+  has_call = any call in @calls { call.id == moved.call_id }
+  @tasks.filter(one => one.id == moved.id) == (if has_call { [moved] } else { [] })
+    and @tasks.filter(one => one.id != moved.id) == earlier.tasks.filter(one => one.id != moved.id)
+    and identical(self, Incident { ..earlier, tasks: @tasks })
 }
 
 fn check_another_call(from_id: Int, to_id: Int) {

@@ -52,6 +52,10 @@ claim before store.save_report(_, report) inside db.change {
   }
 }
 
+// Only these routes make a move, so their claims about the log cover every one.
+claim never uses Incident.with_deployment_moved except [moves.move_deployment]
+claim never uses Incident.with_task_moved except [moves.move_task]
+
 // Loading a closed incident calls `close` too, so this one is about what's saved.
 claim before store.save(_, loaded, saved) inside db.change {
   if saved.any(one => one.is_closed) and not loaded.all(one => one.is_closed) {
