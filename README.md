@@ -45,6 +45,7 @@ Send a bearer token, and JSON. A write that's repeated with the same `Idempotenc
 | `POST /incidents/:id/deployments` | `team_id` |
 | `POST /deployments/:id/return` | |
 | `POST /incidents/:id/tasks`, `POST /tasks/:id/answer` | `text` |
+| `POST /deployments/:id/move`, `POST /tasks/:id/move` | The `call_id` that takes it over, in any open incident |
 | `GET /teams`, `GET /members` | The teams and where each is out, or those who can lead |
 
 | Coordinators | Body |
@@ -73,6 +74,8 @@ In the headcount, `at_most` takes all who haven't been matched to be different p
 
 A status is set for all the descriptions that count as one person. If a withdrawal or a separation parts them, it lapses, and the log names those who are missing again. Someone who is matched can't be marked `not_involved` (`is_matched`), and someone who is marked so can't be matched (`not_involved`). A matched person whom an earlier build stored as `not_involved` stays so until that's changed or lapses.
 
+A team that's out or a task that has no answer can be moved to another call. It keeps its number, and goes with that call from then on. The reply is 204, and the incident that it left and the one that it joined each get a line in the log, or just one if they're the same. A move is refused as `already_back` or `already_answered`, as `unchanged` if that call already has it, or as `closed` or `too_large` if that call's incident can't take it.
+
 A correction replies 204, writes a line in the log, and adds to the call's `correction_count` in the view. In a `PATCH`, `null` clears `caller_name`, `name`, `east` or `north`. Raising a call's `urgency` makes its incident at least that urgent, and lowering it leaves the incident as it is. A caller is decided afresh from what's sent, so with only a `reason` the call has no number and a caller of its own. That's refused (`same_caller`) if one person would have two descriptions from one caller.
 
 Each listed correction has `id`, `at`, `author_id`, `reason`, a `description_id` if it's of one, and `changes`. Those each have a `field`, `from` and `to`, where an absent value is `null`. A change of caller has the field `same_caller_as`, whose values are the caller's lowest other call before and after.
@@ -80,7 +83,8 @@ Each listed correction has `id`, `at`, `author_id`, `reason`, a `description_id`
 ## What makes sure of the rules
 **Proved,** of an incident as the server holds it in memory:
 - A merge keeps every call, description, match, deployment and task, and makes no new match. The result is open, with the higher urgency and the one leader who was named.
-- A separation puts each call on exactly one side, with its descriptions, deployments and tasks. Each side has just the matches that lie within it, and is as urgent as its calls were, or were reported to be. No other change drops any description, deployment or task.
+- A separation puts each call on exactly one side, with its descriptions, deployments and tasks. Each side has just the matches that lie within it, and is as urgent as its calls were, or were reported to be. No other change drops any description, nor any deployment or task, except to hand it over in a move.
+- A move leaves the deployment or the task once in the incident of its new call, and takes it out of the one that it left. It changes only its call, and nothing else in either incident. It's refused just when it isn't there, the team is back or the task answered, that call already has it, or that call's incident is closed. Finding the two incidents is only tested.
 - A status is set for all the descriptions that count as one. A withdrawal or a separation makes it lapse for all of them if it parts any two, and changes nothing else of a description, a deployment or a task. The descriptions that are then found to be missing again are just those that were accounted for and no longer are. Writing them in the log is only tested.
 - No change makes one description's `not_involved` account for another, unless it already did. That status is refused just when the description is matched or the incident is closed, and a match is refused if either person has it.
 - A new person starts out missing, a new team out and a new task unanswered. A status changes only that person, a return only that deployment and an answer only that task. A return or an answer is final.
@@ -90,7 +94,7 @@ Each listed correction has `id`, `at`, `author_id`, `reason`, a `description_id`
 - The view lists each person once, with all of their descriptions. Leaving out those who are `not_involved`, `at_most` is how many there are, `missing_at_most` is how many of them aren't accounted for, and `at_least` is the most that one caller listed, which is never more than `at_most`.
 - A closed incident has nobody missing, no team out and no task unanswered, and an open one like that can always be closed. It then can't be changed, except by a reopening or a merge.
 
-**Proved of every route,** including any that's added later: it only merges, separates, confirms or withdraws a match, sets the leader or the urgency, closes or reopens, or corrects a caller, a phone number or a matched description, if its caller has the coordinator's role. A match names the coordinator who confirmed it. A corrected report is only saved once a correction of that call has been recorded, and no field is left out when the two reports are compared. That each change has the right name and values is only tested.
+**Proved of every route,** including any that's added later: it only merges, separates, confirms or withdraws a match, sets the leader or the urgency, closes or reopens, or corrects a caller, a phone number or a matched description, if its caller has the coordinator's role. A match names the coordinator who confirmed it. A corrected report is only saved once a correction of that call has been recorded, and no field is left out when the two reports are compared. That each change has the right name and values is only tested. A move only succeeds once each of its incidents has been given a line in the log, by whoever sent it, that names the call that it went to. The rest of that line, and that there's only one, is only tested.
 
 **Where the proofs stop:** they don't see any SQL or JSON. They don't show that a route asks for the right change with the right values, that a token leads to the right role, that a caller who rings again is recognized, or that a correction finds the right caller and renumbers the other calls. Nor do they rule out a panic, which fails that request and saves nothing, unless it comes while `POST /calls` makes its reply, after the call is saved.
 
@@ -98,8 +102,8 @@ Each listed correction has `id`, `at`, `author_id`, `reason`, a `description_id`
 - An incident has one leader, and a team is out once at a time.
 - Descriptions are stored as one person just when a chain of matches links them, and a match lies within one incident. A person has no two descriptions from one caller.
 - Descriptions can't be parted while one of them is stored with a status that was set with the other.
-- A closed incident has nothing left, whether it's being closed or something is being added to it.
-- No correction, deployment, task or line of the log can be deleted, moved to another call or rewritten, and no return or answer taken back.
+- A closed incident has nothing left, whether it's being closed or something is being added or moved to it.
+- No correction, deployment, task or line of the log can be deleted or rewritten, and no return or answer taken back. Of those, only a team that's still out or a task that still has no answer can be moved to another call. The database doesn't check that a move is logged.
 - No description can be deleted or moved to another call. It has its call's caller, and its words only change as its latest correction says. The database doesn't check that of a call's report.
 
 **Only tested:** all that's past the proofs, which includes loading and saving incidents, who may call the other routes, the rest of the view, the lists, the combined log, the corrections and their lines in it, the suggestions, the migrations of stored spellings and statuses, and the limits. The tests take random steps on the server and on a plain model (src/model.tests), and after each they compare the incidents, their logs and suggestions, and the lists of incidents and teams. At the end they compare each call's corrections. They also draw histories of matches and statuses, and ways of writing a phone number or a name. They race requests against each other, retry them through crashes, and send the database writes that it has to refuse. The scripts in test/ run the largest allowed incident, the longest corrections, and two copies of the server on one database.
