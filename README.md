@@ -82,21 +82,31 @@ Each listed correction has `id`, `at`, `author_id`, `reason`, a `description_id`
 
 ## What makes sure of the rules
 **Proved,** of an incident as the server holds it in memory:
+- Two descriptions count as one person if a chain of confirmed matches links them, and otherwise never. Two with the same `caller_id` never count as one, and nobody is accounted for in two different ways.
 - A merge keeps every call, description, match, deployment and task, and makes no new match. The result is open, with the higher urgency and the one leader who was named.
-- A separation puts each call on exactly one side, with its descriptions, deployments and tasks. Each side has just the matches that lie within it, and is as urgent as its calls were, or were reported to be. No other change drops any description, nor any deployment or task, except to hand it over in a move.
-- A move leaves the deployment or the task once in the incident of its new call, and takes it out of the one that it left. It changes only its call, and nothing else in either incident. It's refused just when it isn't there, the team is back or the task answered, that call already has it, or that call's incident is closed. Finding the two incidents is only tested.
-- A status is set for all the descriptions that count as one. A withdrawal or a separation makes it lapse for all of them if it parts any two, and changes nothing else of a description, a deployment or a task. The descriptions that are then found to be missing again are just those that were accounted for and no longer are. Writing them in the log is only tested.
-- No change makes one description's `not_involved` account for another, unless it already did. That status is refused just when the description is matched or the incident is closed, and a match is refused if either person has it.
+- A separation puts each call on exactly one side, with its descriptions, deployments and tasks. Each side has just the matches that lie within it. It's as urgent as its calls were, or as they were reported to be if that's higher.
+- A move gives a deployment or a task to another call, and changes nothing else. It's then in that call's incident once, and gone from any that it left. Only a team that's out or a task with no answer can be moved, and only into an open incident.
+- No other change takes a description, a deployment or a task out of an incident.
 - A new person starts out missing, a new team out and a new task unanswered. A status changes only that person, a return only that deployment and an answer only that task. A return or an answer is final.
+- A status is set for all the descriptions that count as one. If a withdrawal or a separation parts any two of them, it lapses for all of them. Nothing else of a description, a deployment or a task changes then. The server finds exactly who is missing again, but naming them in the log is only tested.
+- Marking one description `not_involved` never accounts for another. A matched description can't be marked so, and a person who is marked so can't be matched. This doesn't cover what an earlier build stored.
 - Apart from a merge or a separation, the leader only changes when it's set, the urgency when it's set or a correction raises it, and the matches when one is confirmed or withdrawn.
-- A correction never makes or removes a match, changes a status or lowers the urgency. It changes just one call's urgency and reported urgency, one description's words, or the caller of one call and its descriptions. That last is refused just when the incident is closed or a person would have two descriptions from one caller.
-- Two descriptions count as one person if a chain of confirmed matches links them, and otherwise never. Two with the same caller never count as one, and nobody is accounted for in two different ways.
+- A correction never makes or removes a match, changes a status or lowers the incident's urgency. It touches only the description that's corrected, or the call and its descriptions. In an open incident, a change of caller is refused just when a person would have two descriptions from one caller.
 - The view lists each person once, with all of their descriptions. Leaving out those who are `not_involved`, `at_most` is how many there are, `missing_at_most` is how many of them aren't accounted for, and `at_least` is the most that one caller listed, which is never more than `at_most`.
-- A closed incident has nobody missing, no team out and no task unanswered, and an open one like that can always be closed. It then can't be changed, except by a reopening or a merge.
+- A closed incident has nobody missing, no team out and no task unanswered, and an open one like that can always be closed. It then refuses every change above but a merge, until it's reopened.
 
-**Proved of every route,** including any that's added later: it only merges, separates, confirms or withdraws a match, sets the leader or the urgency, closes or reopens, or corrects a caller, a phone number or a matched description, if its caller has the coordinator's role. A match names the coordinator who confirmed it. A corrected report is only saved once a correction of that call has been recorded, and no field is left out when the two reports are compared. That each change has the right name and values is only tested. A move only succeeds once each of its incidents has been given a line in the log, by whoever sent it, that names the call that it went to. The rest of that line, and that there's only one, is only tested.
+**Proved of every route,** including any that's added later:
+- Only a coordinator merges, separates, confirms or withdraws a match, sets the leader or the urgency, closes or reopens. A match names the coordinator who confirmed it.
+- Only a coordinator corrects a caller, a phone number or a matched description. A dispatcher can still raise the urgency, by correcting a call.
+- What a call reported is only overwritten once a correction has been recorded with every field that changes. For the call's urgency and its `caller_id`, that's only tested. So are the names and values in a correction.
+- A move only succeeds once the incident that it left and the one that it joined have each been given a line in the log. That the line names the right call and the right sender, and isn't doubled, is only tested.
 
-**Where the proofs stop:** they don't see any SQL or JSON. They don't show that a route asks for the right change with the right values, that a token leads to the right role, that a caller who rings again is recognized, or that a correction finds the right caller and renumbers the other calls. Nor do they rule out a panic, which fails that request and saves nothing, unless it comes while `POST /calls` makes its reply, after the call is saved.
+**Where the proofs stop:**
+- They don't see any SQL or JSON. So they don't show that a route loads the right incidents, asks for the right change with the right values, or saves the result.
+- They don't show that a token leads to the right account and role.
+- They take each call's `caller_id` as given. Recognizing someone who rings again is only tested. So is finding a corrected call's caller and renumbering the other calls, which may be in closed incidents.
+- A route may refuse a change that these rules allow, as when the incident would be too large.
+- They don't rule out a panic. That fails the request and saves nothing, unless it comes while `POST /calls` makes its reply, after the call is saved.
 
 **Checked by the database** at each commit, whoever writes to it:
 - An incident has one leader, and a team is out once at a time.
