@@ -28,3 +28,39 @@ The built program was run on Postgres. Nothing else went wrong in:
 - 200 calls with 1,000 descriptions and 1,000 tasks, with text that all needs escaping. Two callers with 500 matches. A history of 12,000 calls, with a caller of 3,000 renumbered. None of the single requests that were timed took a second.
 
 Upgrades from older builds, and writes straight to the database, weren't tried.
+
+## 2027-01-07, a second review, at 6cd3f00
+This looked where the first didn't: at upgrades, writes straight to the database, and a database that fails.
+
+### Bugs
+Both need calls that an early build recorded. To see them, run the build of e9bc6fe on an empty database, record the earlier calls, stop it, and start today's. No new bug was found on a database that today's build began.
+
+**1. After an upgrade, someone who rings again is taken for another caller, though the number is typed exactly as before.**
+- Input: on the early build, record call 1 with `"phone": "079 123 45 67"`, and call 2 with `"79 123 45 67"`. After the upgrade, record another with `"079 123 45 67"`. Each lists one person. Merge the new call with call 1, and match their descriptions.
+- Right answer: those two have one caller, `at_least` is 2, and the match is a 409, `same_caller`. NOTES.md says that "calls with the same phone number have the same caller", and SPEC.md that one caller's two people never count as one. A comment in src/calls.stet allows for two callers with one number, but neither NOTES.md nor README.md does.
+- What it did: all three calls show `+41791234567`, but call 1 has `caller_id` 1 and the new call has 2. `at_least` was 1, and the match was a 201. Once call 1's person was marked `safe`, the incident closed. A new call with call 1's own number and `"same_caller_as": 1` is refused, as `another_caller`.
+- One earlier call is enough if its number is Italian, with a "(0)". Type `+39 (0)471 123 456` before the upgrade and again after it. The calls show `+39471123456` and `+390471123456`, nothing is suggested, the match is taken, and the incident closes in the same way.
+
+**2. After an upgrade, some Cyrillic names aren't suggested for the very same name.**
+- Input: on the early build, record a call that lists someone named "Андрей Ёлкин". After the upgrade, record another that lists that name, at a different place. Both are open.
+- Right answer: the first is suggested with `same_name`, since by NOTES.md the calls share "a described person's name". Two such calls that are both recorded after the upgrade do get that.
+- What it did: `suggestions` was empty. It's the same for "Їжак Ґанна", and where the text is both calls' place as well. Twenty other names, in Latin and other scripts, were found.
+
+### For the owner to decide
+Each of these was seen. They look deliberate, or are gaps that README.md names.
+1. **An older build that's left running can write off a missing person.** With b2f38a9 still serving beside today's, marking a matched description `not_involved` through it was a 204. Today's build then counted nobody, and closed the incident. README.md says to stop older copies first. That build is kept from starting again, but not from going on.
+2. **A hand edit can leave no trace.** The database let a call's summary be overwritten with no correction, and a task be moved with no line in the log, as README.md warns.
+3. **A hand edit can make an incident unusable.** The database took `deceased` for one description of a person who was `safe`. Viewing that incident, adding a note and setting the status again were then each a 500.
+4. **Two phones that have each rung twice can't be given one caller directly.** Correcting any of the four calls, with its own number and `same_caller_as` the other phone's call, is refused as `another_caller`. It works in three corrections, by clearing one call's number, joining the other and putting the number back, but nothing tells a coordinator so.
+5. **A foreign number that's typed as it's dialed at home becomes Swiss,** even if it's too long for that. The German `0171 1234567` is shown as `+411711234567` to ring back, and its people can be matched with those of `+49 171 1234567`. NOTES.md's rule asks for this.
+6. **`/healthz` answers 200 while the database is down,** and the list of incidents is a 503. So a monitor that watches only that would raise no alarm.
+
+### What was tried
+The built program was run on Postgres 15. Nothing else went wrong in:
+- Upgrades from five builds (4e8aaef, e9bc6fe, b2f38a9, ccbc24c and 422f1c6), each with three random histories of 250 steps. The views were the same afterwards, apart from what the tickets changed. Writes that were repeated by key across the upgrade were done once, and 150 more steps gave no 5xx.
+- Upgrading 8,000 calls, and an incident of 200 calls with five chains of 199 matches. Each upgrade took under a second, as did each request that was timed afterwards. Builds that are too old for the database refuse to start.
+- Some 40 writes straight to the database, including `truncate`. It refused all those that README.md says it does.
+- Four clients for 25 s, with the database's connections cut about three times a second, and 176 failed requests repeated by key. All 378 incidents closed, and the totals of calls, descriptions, matches, corrections and lines were exact.
+- A call that another session kept locked for 8 s, a dump and a restore, one key sent to two paths, a refusal repeated by key once its cause was gone, and times with an offset.
+
+Postgres 14, a pooler and a failover weren't tried.
