@@ -1184,6 +1184,57 @@ test "a caller's correction that makes no sense is refused, and closed comes bef
   })
 }
 
+// Returns the number that a call shows, or none.
+fn phone_of(client: TestClient, call_id: Int) -> Text? {
+  shown = client.get("/incidents/{call_id}")
+  at = each_of(shown, "calls", "id").find("{call_id}") else panic("its incident shows it")
+  if not shown.json_at("calls.{at}").contains(`"phone":`) { return none }
+  shown.text_at("calls.{at}.phone")
+}
+
+test "adding a phone number doesn't part a call from its caller" {
+  with_staff((dora, cora) => {
+    for more in ["", `,"same_caller_as":1`] { _ = call_about(dora, ["someone"], more) }
+    _ = merge(cora, 1, 2)
+    expect correct_caller(cora, 1, `"phone":"078 555 00 11"`).status() == 204
+    expect changes_in(dora, 1) == [`phone null "+41785550011"`]
+    expect callers_of(dora, 2) == [1, 1] and headcount(dora, 1) == [2, 2, 2]
+    expect is_refused(confirm(cora, 1, 2), "same_caller")
+  })
+}
+
+test "a call's number and its caller are each corrected without the other" {
+  with_staff((dora, cora) => {
+    for _ in 0..2 {
+      _ = call_about(dora, ["someone"], `,"phone":"079 123 45 67"`)
+    }
+
+    expect correct_caller(cora, 2, `"phone":"078 555 00 22"`).status() == 204
+    expect phone_of(dora, 2) == "+41785550022" and callers_of(dora, 2) == [1, 1]
+    expect correct_caller(cora, 2, `"same_caller_as":null`).status() == 204
+    expect phone_of(dora, 2) == "+41785550022" and callers_of(dora, 2) == [1, 2]
+    expect is_refused(correct_caller(cora, 2), "unchanged")
+    expect correct_caller(cora, 2, `"phone":null`).status() == 204
+    expect phone_of(dora, 2) is none and callers_of(dora, 2) == [1, 2]
+  })
+}
+
+test "another caller's number takes a call from its caller only if it's asked to, or is alone" {
+  with_staff((dora, cora) => {
+    phone: Str = `"phone":"079 123 45 67"`
+    for more in [",{phone}", `,"phone":"078 555 00 22"`, "", `,"same_caller_as":3`] {
+      _ = call_about(dora, ["someone"], more)
+    }
+
+    expect correct_caller(cora, 2, `"same_caller_as":1`).status() == 204
+    expect phone_of(dora, 2) == "+41785550022" and callers_of(dora, 4) == [1, 1, 3, 3]
+    expect is_refused(correct_caller(cora, 4, phone), "another_caller")
+    expect correct_caller(cora, 4, phone + `,"same_caller_as":null`).status() == 204
+    expect callers_of(dora, 4) == [1, 1, 3, 1]
+    expect correct_caller(cora, 3, phone).status() == 204 and callers_of(dora, 4) == [1, 1, 1, 1]
+  })
+}
+
 // ## Moving a team or a task
 
 // `what` is a path such as "/deployments/1".
