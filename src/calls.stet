@@ -168,6 +168,8 @@ fn CallCorrection.applied_to(self, was: Report) -> Report {
 }
 
 fn correct_call(member: Member, edit tx: Tx, id: Int, wanted: CallCorrection) {
+  claim before store.save_report(_, report) { keeps_stored_phone(report) }
+
   was = store.find_report(edit tx, id)
   report = wanted.applied_to(was)
   check_position(report.east, report.north)
@@ -187,6 +189,15 @@ fn correct_call(member: Member, edit tx: Tx, id: Int, wanted: CallCorrection) {
 data CallerCorrection is Json { reason: Prose, phone: Name?, same_caller_as: Int? }
 
 fn correct_caller(coordinator: Coordinator, edit tx: Tx, id: Int, wanted: CallerCorrection) {
+  claim before store.save_report(_, report) {
+    wanted.phone is not none or keeps_stored_phone(report)
+  }
+
+  // Only this call changes hands, and it isn't parted from others unless that was asked for.
+  claim before store.change_caller(_, call_id, _, _) {
+    call_id == id and (wanted.same_caller_as is not none or is_callers_only_call(id))
+  }
+
   was = store.find_report(edit tx, id)
   report = Report { ..was, phone: number_of(wanted.phone) }
   if wanted.same_caller_as == id { fail error.bad_request("same_caller_as is the call itself") }
@@ -208,6 +219,18 @@ fn correct_caller(coordinator: Coordinator, edit tx: Tx, id: Int, wanted: Caller
   })
 
   store.save_report(edit tx, report)
+}
+
+spec fn keeps_stored_phone(report: Report) -> Bool {
+  any store.find_report(_, _) returned was { was.id == report.id and was.phone == report.phone }
+}
+
+spec fn is_callers_only_call(id: Int) -> Bool {
+  any store.find_report(_, asked) returned was {
+    asked == id and any other_calls(_, caller_id, own_call_id) returned others {
+      caller_id == was.caller_id and own_call_id == id and others.is_empty()
+    }
+  }
 }
 
 fn other_calls(edit tx: Tx, caller_id: Int?, own_call_id: Int) -> List<Int> {

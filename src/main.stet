@@ -52,6 +52,10 @@ claim before store.save_report(_, report) inside db.change {
   }
 }
 
+// Only these routes change a call's number or its caller, so their claims cover every such change.
+claim never uses store.save_report except [calls.correct_call, calls.correct_caller]
+claim never uses Incident.correct_caller except [calls.correct_caller]
+
 // Only these routes make a move, so their claims about the log cover every one.
 claim never uses Incident.with_deployment_moved except [moves.move_deployment]
 claim never uses Incident.with_task_moved except [moves.move_task]

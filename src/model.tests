@@ -690,20 +690,32 @@ fn Model.reword(edit self, by: Member, edit rng: Rng) {
   @keep(by, was.call_id, was.id, changes)
 }
 
-data Caller is Json { reason: Text, phone: Text?, same_caller_as: Int? }
+data Caller is Json { phone: Text?, same_caller_as: Int? }
+
+// Each of the last two is left out, null or a value.
+data CallerCorrection is Json { reason: Text, phone: Text??, same_caller_as: Int?? }
 
 // The call's number, and the lowest other call of its caller.
 fn Model.caller_of(self, id: Int) -> Caller {
   call = @call(id)
   other = @calls.first_where(other => other.id != id and other.caller_id == call.caller_id)
-  Caller { reason: "", phone: as_shown(call.phone), same_caller_as: other?.id }
+  Caller { phone: as_shown(call.phone), same_caller_as: other?.id }
 }
 
 fn Model.change_caller(edit self, by: Member, edit rng: Rng) {
   id = pick_suited(edit rng, @calls, call => not @incident(call.id).is_closed).id
-  phone: Int? = if rng.below(2) == 0 { rng.below(5) } else { none }
-  named: Call? = if rng.below(3) == 0 { pick(edit rng, @calls) } else { none }
-  body = Caller { reason: "Misheard", phone: @typed(phone), same_caller_as: named?.id }
+  var phone = @call(id).phone, named = @caller_of(id).same_caller_as.map(other => @call(other))
+  var body = CallerCorrection { reason: "Misheard", phone: none, same_caller_as: none }
+  if rng.below(3) > 0 {
+    phone = if rng.below(3) > 0 { rng.below(5) } else { none }
+    body.phone = some(@typed(phone))
+  }
+
+  if rng.below(3) > 0 {
+    named = if rng.below(2) == 0 { pick(edit rng, @calls) } else { none }
+    body.same_caller_as = some(named?.id)
+  }
+
   reply = by.client.put("/calls/{id}/caller", json.encode(body))
   if named?.id == id { @check_status(reply, 400) }
 
