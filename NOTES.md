@@ -16,12 +16,13 @@ None.
 10. A correction never makes or removes a match, changes a status, or lowers an incident's urgency.
 11. A move never loses or doubles a team or a task, and never returns or answers one.
 12. The log of an incident that a team or a task has left says where it went, and who sent it.
+13. A correction never parts a call from its caller's other calls unless `same_caller_as` is sent, and never changes its number unless `phone` is sent.
 
 ## Other rules
 - Calls with the same phone number have the same caller. For a phone that several people use, such as a hut's, leave the number out.
 - A number's spaces, dashes and brackets don't count, and its country's code may follow +, 00 or nothing. One that has no code is Swiss, if it has a leading 0 or nine digits. A 0 after the code is dropped for Switzerland, France, Austria and Germany, and a "(0)" for any country but Italy.
 - `same_caller_as` is refused if the call's phone number is already another caller's.
-- A correction of a caller decides the call's number and caller afresh, against all the other calls. So a `phone` that's left out is cleared, even if `same_caller_as` is sent. Only that call and its descriptions change hands.
+- A correction of a caller decides who called from the call's number and the call that's named, against all the other calls. So a call can't leave its caller and keep a number that the caller's other calls have. Only that call and its descriptions change hands.
 - A `caller_id` is the lowest number among that caller's calls. So correcting one call's caller may renumber others, even in closed incidents. They get no correction and no line in the log.
 - "The same caller listed both" reaches across calls. So when someone rings again, list only the people whom they haven't described yet.
 - A corrected call has to pass the checks on a new one, and a field that isn't sent stays as it is. So `happened_at` doesn't follow a corrected `received_at`, and `radius` stays when the position is cleared.

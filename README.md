@@ -76,7 +76,9 @@ A status is set for all the descriptions that count as one person. If a withdraw
 
 A team that's out or a task that has no answer can be moved to another call. It keeps its number, and goes with that call from then on. The reply is 204, and the incident that it left and the one that it joined each get a line in the log, or just one if they're the same. A move is refused as `already_back` or `already_answered`, as `unchanged` if that call already has it, or as `closed` or `too_large` if that call's incident can't take it.
 
-A correction replies 204, writes a line in the log, and adds to the call's `correction_count` in the view. In a `PATCH`, `null` clears `caller_name`, `name`, `east` or `north`. Raising a call's `urgency` makes its incident at least that urgent, and lowering it leaves the incident as it is. A caller is decided afresh from what's sent, so with only a `reason` the call has no number and a caller of its own. That's refused (`same_caller`) if one person would have two descriptions from one caller.
+A correction replies 204, writes a line in the log, and adds to the call's `correction_count` in the view. In a `PATCH`, `null` clears `caller_name`, `name`, `east` or `north`. Raising a call's `urgency` makes its incident at least that urgent, and lowering it leaves the incident as it is.
+
+In `PUT /calls/:id/caller`, a `phone` that's left out stays as it's stored, and `null` clears it. A `same_caller_as` that's left out counts as naming another of that caller's calls, if there is one. With `null` no call is named, so the call goes to whoever else has its number, or is a caller of its own. To part two people who used one phone, send `null` for both. The correction is refused if the number and the named call are two callers' (`another_caller`), or if one person would have two descriptions from one caller (`same_caller`).
 
 Each listed correction has `id`, `at`, `author_id`, `reason`, a `description_id` if it's of one, and `changes`. Those each have a `field`, `from` and `to`, where an absent value is `null`. A change of caller has the field `same_caller_as`, whose values are the caller's lowest other call before and after.
 
@@ -98,6 +100,7 @@ Each listed correction has `id`, `at`, `author_id`, `reason`, a `description_id`
 **Proved of every route,** including any that's added later:
 - Only a coordinator merges, separates, confirms or withdraws a match, sets the leader or the urgency, closes or reopens. A match names the coordinator who confirmed it.
 - Only a coordinator corrects a caller, a phone number or a matched description. A dispatcher can still raise the urgency, by correcting a call.
+- A correction only changes a call's number if `phone` is sent. It only gives the call another caller if `same_caller_as` is sent, or no other call of its caller's was found. Finding those calls is only tested.
 - What a call reported is only overwritten once a correction has been recorded with every field that changes. For the call's urgency and its `caller_id`, that's only tested. So are the names and values in a correction.
 - A move only succeeds once the incident that it left and the one that it joined have each been given a line in the log. That the line names the right call and the right sender, and isn't doubled, is only tested.
 

@@ -186,7 +186,8 @@ fn correct_call(member: Member, edit tx: Tx, id: Int, wanted: CallCorrection) {
   store.save_report(edit tx, report)
 }
 
-data CallerCorrection is Json { reason: Prose, phone: Name?, same_caller_as: Int? }
+// A field that's left out stays as it is. A null is no number, or no call that's named.
+data CallerCorrection is Json { reason: Prose, phone: Name??, same_caller_as: Int?? }
 
 fn correct_caller(coordinator: Coordinator, edit tx: Tx, id: Int, wanted: CallerCorrection) {
   claim before store.save_report(_, report) {
@@ -199,12 +200,15 @@ fn correct_caller(coordinator: Coordinator, edit tx: Tx, id: Int, wanted: Caller
   }
 
   was = store.find_report(edit tx, id)
-  report = Report { ..was, phone: number_of(wanted.phone) }
-  if wanted.same_caller_as == id { fail error.bad_request("same_caller_as is the call itself") }
-  named = named_caller(edit tx, wanted.same_caller_as)
-  by_phone = caller_by_phone(edit tx, report.phone, id)
+  number = if wanted.phone is some(sent) { number_of(sent) } else { was.phone }
+  report = Report { ..was, phone: number }
+  named_id = wanted.same_caller_as else none
+  if named_id == id { fail error.bad_request("same_caller_as is the call itself") }
   left = other_calls(edit tx, was.caller_id, id)
-  joined = other_calls(edit tx, named else by_phone, id)
+  stays = wanted.same_caller_as is none and not left.is_empty()
+  named = if stays { some(was.caller_id) } else { named_caller(edit tx, named_id) }
+  by_phone = caller_by_phone(edit tx, number, id)
+  joined = if stays { copy left } else { other_calls(edit tx, named else by_phone, id) }
 
   store.lock(edit tx, [id] + left + joined)
   about = store.load(edit tx, id)

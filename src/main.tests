@@ -1094,6 +1094,9 @@ fn callers_of(client: TestClient, count: Size) -> List<Int> {
 
 const hut_phone: Str = `"phone":"081 842 00 00"`
 
+// Leaves a call with no number, and a caller of its own.
+const a_stranger: Str = `"phone":null,"same_caller_as":null`
+
 test "two witnesses who borrowed the hut's phone can be told apart, and then matched" {
   with_staff((dora, cora) => {
     for _ in 0..3 { _ = call_about(dora, ["someone"], ",{hut_phone}") }
@@ -1101,7 +1104,8 @@ test "two witnesses who borrowed the hut's phone can be told apart, and then mat
     expect close(cora, 3).status() == 204
     expect headcount(dora, 1) == [2, 2, 2] and is_refused(confirm(cora, 1, 2), "same_caller")
 
-    expect correct_caller(dora, 1).status() == 403 and correct_caller(cora, 1).status() == 204
+    expect correct_caller(dora, 1, a_stranger).status() == 403
+    expect correct_caller(cora, 1, a_stranger).status() == 204
     expect callers_of(dora, 3) == [1, 2, 2]
     expect not dora.get("/incidents/1").json_at("calls.0").contains("phone")
     expect [2, 3].map(id => corrections_of(dora, id).int_at("items.size")) == [0, 0]
@@ -1136,7 +1140,8 @@ test "a corrected caller is decided against all other calls, and known so when t
     expect correct_caller(cora, 3, p).status() == 204 and callers_of(dora, 3) == [1, 2, 1]
     expect is_refused(correct_caller(cora, 3, p), "unchanged")
 
-    expect correct_caller(cora, 1, `"same_caller_as":2`).status() == 204
+    expect is_refused(correct_caller(cora, 1, `"same_caller_as":2`), "another_caller")
+    expect correct_caller(cora, 1, `"phone":null,"same_caller_as":2`).status() == 204
     expect changes_in(dora, 1) == [`phone "+41791234567" null`, "same_caller_as 3 2"]
     _ = [call(dora, p), call(dora, q)]
     expect callers_of(dora, 5) == [1, 1, 3, 3, 1]
@@ -1471,8 +1476,12 @@ test "of a match and a correction that gives both one caller, only one is taken"
 test "a call that comes as its caller is renumbered has the new number" {
   with_staff((dora, cora) => {
     _ = [call(dora, hut_phone), call(dora, hut_phone)]
-    statuses = at_once(2, i => if i == 0 { correct_caller(cora, 1) } else { call(dora, hut_phone) })
-      .map(reply => reply.status())
+    statuses = at_once(2, i => if i == 0 {
+      correct_caller(cora, 1, a_stranger)
+    } else {
+      call(dora, hut_phone)
+    }).map(reply => reply.status())
+
     expect statuses == [204, 201]
     expect dora.get("/incidents").int_at("items.size") == 3
     newest = dora.get("/incidents").int_at("items.0.id")
@@ -2072,7 +2081,7 @@ test "the server agrees with the model through three long nights" {
   set_time_limit(5m)
   var refusals = Set<Text>()
   for seed in 1..=3 {
-    (allowed, refused) = run_night(seed, 390)
+    (allowed, refused) = run_night(seed, 460)
     expect Step.all.filter(step => not allowed.has(step)) == []
     refusals.add_all(refused)
   }

@@ -30,7 +30,7 @@ with server.running(PORT):
     assert {change["field"]: change["from"] for change in listed[0]["changes"]} == texts("𝐀")
     assert cora.ok("GET", f"/incidents/{first}")["calls"][0]["correction_count"] == PAGE
 
-    for body, caller_id in [({}, second), ({"same_caller_as": last}, first)]:
+    for body, caller_id in [({"phone": None, "same_caller_as": None}, second), ({"same_caller_as": last}, first)]:
         cora.ok("PUT", f"/calls/{first}/caller", {**body, "reason": reason})
         shown = cora.ok("GET", f"/incidents/{last}")
         assert shown["calls"][0]["caller_id"] == caller_id
