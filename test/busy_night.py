@@ -13,6 +13,11 @@ from lib import server
 
 PORT = int(os.environ["PORT"])
 
+# At this rate a change may conflict on every try, and has to be repeated, as NOTES.md says. That's
+# about one in 20,000, so a handful in one night is a fault.
+MAX_REPEATS = 4
+repeats = itertools.count()
+
 
 def work(cora, seed, calls, descriptions, movable):
     """Returns the ids of the tasks that were added, and how often each status came back."""
@@ -33,6 +38,9 @@ def work(cora, seed, calls, descriptions, movable):
             ("PUT", f"/calls/{call}/caller", {"same_caller_as": rng.choice([other, None]), "reason": "Misheard"}),
         ])
         status, reply = cora.send(method, path, body)
+        while status == 503:
+            assert next(repeats) < MAX_REPEATS, (method, path, reply)
+            status, reply = cora.send(method, path, body)
         statuses[status] += 1
         if status == 201 and path.endswith("/tasks"):
             tasks.append(reply["id"])
