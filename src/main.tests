@@ -1240,6 +1240,30 @@ test "another caller's number takes a call from its caller only if it's asked to
   })
 }
 
+test "a foreign number without its + is refused, in a new call and in a correction" {
+  with_staff((dora, cora) => {
+    _ = call(dora, hut_phone)
+    before = dora.get("/incidents/1").body
+    for typed in ["423 791 23 46", "347 123 4567", "0171 1234567"] {
+      phone = "\"phone\":\"{typed}\""
+      for refused in [call(dora, phone), correct_caller(cora, 1, phone)] {
+        expect refused.status() == 400 and refused.text_at("field") == "phone"
+        expect refused.text_at("error") == "phone: needs a + and the country's code"
+      }
+    }
+
+    expect dora.get("/incidents/1").body == before
+    for typed in [
+      "+423 791 23 46", "00423 791 23 46", "+49 171 1234567", "49 171 1234567", "079 123 45 67",
+      "79 123 45 67", "1414",
+    ] {
+      expect call(dora, "\"phone\":\"{typed}\"").status() == 201
+    }
+
+    expect callers_of(dora, 8) == [1, 2, 2, 4, 4, 6, 6, 8]
+  })
+}
+
 // ## Moving a team or a task
 
 // `what` is a path such as "/deployments/1".
