@@ -62,3 +62,24 @@ test "however a number is written, it's saved as it would be dialed from anywher
 test "a number that's read from a call and typed in again is the same number" (typed: Text) {
   if normalize(typed) is some(number) { expect normalize(number) == number }
 }
+
+// Codes of each length, for countries whose numbers are of many lengths.
+const foreign_codes: List<Text> = ["1", "33", "43", "45", "47", "49", "65", "352", "376", "423"]
+
+type Digit = Int where 0 <= it <= 9
+type LastDigits = List<Digit> where 5 <= it.size <= 12
+
+test "a foreign number that's typed without its + is never taken for another" (last: LastDigits) {
+  national = "7" + last.map(digit => "{digit}").join("")
+  for code in foreign_codes {
+    dialed = "+{code}{national}"
+    for start in ["+{code}", "00{code}"] { expect normalize("{start} {national}") == dialed }
+
+    // One that's no longer than a Swiss number can't be told from one.
+    for (start, swiss_digits) in [(copy code, 9), ("0", 10), ("(0)", 10)] {
+      typed = start + sim.one_of(gaps) + national
+      if typed.bytes.count(byte => byte.is_digit()) <= swiss_digits { continue }
+      if normalize(typed) is some(number) { expect number == dialed }
+    }
+  }
+}
