@@ -20,7 +20,7 @@ None.
 
 ## Other rules
 - Calls with the same phone number have the same caller. For a phone that several people use, such as a hut's, leave the number out.
-- A number's spaces, dashes and brackets don't count, and its country's code may follow +, 00 or nothing. One that has no code is Swiss, if it has a leading 0 or nine digits. A 0 after the code is dropped for Switzerland, France, Austria and Germany, and a "(0)" for any country but Italy.
+- A number's spaces, dashes and brackets don't count, and its country's code may follow + or 00, or nothing if it has eleven digits or more. One that has no code is Swiss, if it has nine digits, or a leading 0 and at most ten. A 0 after the code is dropped for Switzerland, France, Austria and Germany, and a "(0)" for any country but Italy.
 - `same_caller_as` is refused if the call's phone number is already another caller's.
 - A correction of a caller decides who called from the call's number and the call that's named, against all the other calls. So a call can't leave its caller and keep a number that the caller's other calls have. Only that call and its descriptions change hands.
 - A `caller_id` is the lowest number among that caller's calls. So correcting one call's caller may renumber others, even in closed incidents. They get no correction and no line in the log.

@@ -70,6 +70,8 @@ A call needs a `place`, a `summary`, an `urgency` (`low`, `medium`, `high` or `c
 - `east` and `north` on the Swiss grid (LV95), and a `radius` in meters that they may be off by
 - `received_at`, which is otherwise now, and `happened_at`, which is otherwise the same
 
+A `phone` that begins with neither + nor 00 is refused if it has exactly ten digits and no leading 0, or a leading 0 and more than ten digits. That's a 400, in a correction too, which asks for + and the country's code.
+
 In the headcount, `at_most` takes all who haven't been matched to be different people, and `missing_at_most` is how many of those are missing. `at_least` is the most that one caller listed. Someone who is `not_involved` is listed among the people and is accounted for, but counts in none of these.
 
 A status is set for all the descriptions that count as one person. If a withdrawal or a separation parts them, it lapses, and the log names those who are missing again. Someone who is matched can't be marked `not_involved` (`is_matched`), and someone who is marked so can't be matched (`not_involved`). A matched person whom an earlier build stored as `not_involved` stays so until that's changed or lapses.

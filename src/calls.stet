@@ -102,7 +102,11 @@ fn check_times(happened_at: Moment, received_at: Moment, now: Moment) {
 }
 
 fn number_of(typed: Name?) -> Text? {
-  error.check_field("phone", phone.normalize(try typed), "isn't a phone number")
+  number = phone.normalize(try typed) catch _ {
+    fail error.with_logged_field(error.bad_request("needs a + and the country's code"), "phone")
+  }
+
+  error.check_field("phone", number, "isn't a phone number")
 }
 
 fn named_caller(edit tx: Tx, same_caller_as: Int?) -> Int? {

@@ -1,8 +1,11 @@
 // Phone numbers, which are how a caller who rings again is recognized.
 import unicode
 
+pub data NeedsCode {}
+
 // Returns one spelling for all the usual ways of writing a number, or none if it isn't one. It's
-// also the one that a dispatcher rings back. A number with no country's code is Swiss.
+// also the one that a dispatcher rings back. A number with no country's code is taken as
+// Swiss, and this fails if it's too long for that.
 pub fn normalize(typed: Str) -> Text? {
   keyed = try keys_of(if needs_bracketed_zero(typed) { typed } else { typed.replace("(0)", "") })
   number = with_code(keyed)
@@ -47,7 +50,13 @@ fn with_code(keyed: Str) -> Text {
     return international(keyed.trim_prefix("+"))
   }
 
-  if keyed.starts_with("0") or keyed.size == swiss_size { return international("41{keyed}") }
+  // These are too long to be Swiss, and their digits don't tell which country's they are.
+  has_zero = keyed.starts_with("0")
+  if (has_zero and keyed.size > swiss_size + 1) or (not has_zero and keyed.size == swiss_size + 1) {
+    fail NeedsCode {}
+  }
+
+  if has_zero or keyed.size == swiss_size { return international("41{keyed}") }
   if keyed.size >= swiss_size + 2 { return international(keyed) }
   keyed
 }
@@ -83,4 +92,5 @@ test "every spelling of a Swiss number is the same number" {
 
 expect normalize("0049 171 1234567") == "+491711234567"
 expect normalize("1414") == "1414"
+expect normalize(each("423 791 23 46", "423 (0)791 23 46", "0171 1234567")) fails NeedsCode {}
 expect normalize(each("", "+", "12", "+410", "0000", "unknown", "079 123+45")) is none

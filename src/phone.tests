@@ -59,8 +59,13 @@ test "however a number is written, it's saved as it would be dialed from anywher
   }
 }
 
+// Returns none for a number that's refused, whatever the reason.
+fn taken_as(typed: Str) -> Text? {
+  normalize(typed) catch _ { none }
+}
+
 test "a number that's read from a call and typed in again is the same number" (typed: Text) {
-  if normalize(typed) is some(number) { expect normalize(number) == number }
+  if taken_as(typed) is some(number) { expect normalize(number) == number }
 }
 
 // Codes of each length, for countries whose numbers are of many lengths.
@@ -79,7 +84,15 @@ test "a foreign number that's typed without its + is never taken for another" (l
     for (start, swiss_digits) in [(copy code, 9), ("0", 10), ("(0)", 10)] {
       typed = start + sim.one_of(gaps) + national
       if typed.bytes.count(byte => byte.is_digit()) <= swiss_digits { continue }
-      if normalize(typed) is some(number) { expect number == dialed }
+      if taken_as(typed) is some(number) { expect number == dialed }
     }
   }
+}
+
+test "only ten digits with no 0, or more than ten with one, need a code" {
+  size = each(3..=18)
+  (plain, with_zero) = ("7".repeat(size), "0" + "7".repeat(size - 1))
+  expect (taken_as(plain) is none) == (size == 10)
+  expect (taken_as(with_zero) is none) == (size > 10)
+  expect normalize(each("+", "00") + plain) is not none
 }
