@@ -2066,6 +2066,93 @@ test "a team and a task that an earlier build stored are moved" {
   })
 }
 
+// The number of migrations that came before `join_callers_by_phone`.
+const before_joining = 40
+
+// A stored call has one description, of the same number. Those of one person are in one incident,
+// and are each matched with the first. If that one is safe, their incident is closed.
+data OldCall { phone: Text?, caller_id: Int, person_id: Int, is_safe: Bool = false }
+
+fn with_old_callers(
+  stored: [OldCall],
+  steps: Size = before_joining,
+  scene: fn(TestClient, TestClient),
+) {
+  insert: Sql = """
+    with stored as (
+      select * from unnest(
+        {stored.map(one => one.phone else "")}::text[], {stored.map(one => one.caller_id)}::bigint[],
+        {stored.map(one => one.person_id)}::bigint[], {stored.map(one => one.is_safe)}::boolean[])
+      with ordinality as stored (phone, caller_id, person_id, is_safe, id)
+    ), incidents as (
+      insert into incident (id, leader_id, is_closed)
+      select id, 2, is_safe from stored where id = person_id
+    ), calls as (
+      insert into call (incident_id, caller_id, phone, relation, place, radius, happened_at,
+        received_at, reported_urgency, urgency, summary, recorded_by)
+      select person_id, caller_id, nullif(phone, ''), 'witness', '', 0, now(), now(), 'low', 'low', '', 2
+      from stored order by id
+    ), descriptions as (
+      insert into description (call_id, caller_id, person_id, details, status)
+      select id, caller_id, person_id, '', case when is_safe and id = person_id then 'safe' else 'missing' end
+      from stored order by id
+    )
+    insert into confirmed_match (first_id, second_id, confirmed_by)
+    select person_id, id, 2 from stored where id <> person_id order by id
+    """
+  inserts: List<Sql> = ["insert into account (name, role) values ('Curdin', 'coordinator')", insert]
+  test_db.run(main, database.Migrations.steps[..steps], inserts: inserts, () => {
+    scene(add_member("Dora", "dispatcher"), add_member("Cora", "coordinator"))
+  })
+}
+
+const old_phone: Text = "+41791234567"
+
+test "after an upgrade, a number that was stored in two spellings has one caller" {
+  stored = [
+    OldCall { phone: old_phone, caller_id: 1, person_id: 1 },
+    OldCall { phone: "791234567", caller_id: 2, person_id: 2 },
+  ]
+  with_old_callers(stored, steps: 24, (dora, _) => {
+    _ = call(dora, `"phone":"079 123 45 67"`)
+    expect callers_of(dora, 3) == [1, 1, 1]
+  })
+}
+
+// Returns four calls of one caller's, as they were once an earlier upgrade had respelled the
+// second.
+fn one_caller_as_two(last_person_id: Int) -> List<OldCall> {
+  [
+    OldCall { phone: old_phone, caller_id: 1, person_id: 1 },
+    OldCall { phone: old_phone, caller_id: 2, person_id: 2 },
+    OldCall { phone: none, caller_id: 2, person_id: 3 },
+    OldCall { phone: old_phone, caller_id: 2, person_id: last_person_id },
+  ]
+}
+
+test "callers whom an earlier upgrade left with one number become one, with all their calls" {
+  with_old_callers(one_caller_as_two(4), (dora, cora) => {
+    expect callers_of(dora, 4) == [1, 1, 1, 1]
+    for id in 1..=4 { expect corrections_of(dora, id).int_at("items.size") == 0 }
+    expect merge(cora, 1, 4).status() == 200 and headcount(dora, 1) == [2, 2, 2]
+    expect is_refused(confirm(cora, 1, 4), "same_caller")
+    expect call(dora, `"phone":"079 123 45 67","same_caller_as":1`).status() == 201
+  })
+}
+
+test "callers with one number stay as stored if their people were matched" {
+  with_old_callers(one_caller_as_two(1), (dora, cora) => {
+    expect callers_of(dora, 4) == [1, 2, 2, 2]
+    expect each_of(dora.get("/incidents/1"), "people.0.descriptions", "id") == ["1", "4"]
+    withdraw(cora, 1)
+    expect callers_of(dora, 4) == [1, 2, 2, 2]
+
+    // Now a coordinator can join them.
+    expect correct_caller(cora, 1, `"same_caller_as":2`).status() == 204
+    expect callers_of(dora, 4) == [1, 1, 1, 1] and phone_of(dora, 1) == old_phone
+  })
+}
+
 // ## A model
 
 // Takes random steps on the server and in the model, and compares the two after each. Returns the
