@@ -2153,6 +2153,67 @@ test "callers with one number stay as stored if their people were matched" {
   })
 }
 
+// Draws calls that may share a number, a caller or a person, in any way that the database allows.
+fn any_old_calls(edit rng: random.Rng) -> List<OldCall> {
+  var calls = List<OldCall>()
+  for id in 1..=12 {
+    phone: Text? = if rng.below(4) > 0 { "+4179123456{rng.below(7)}" } else { none }
+    var new = OldCall { phone, caller_id: id, person_id: id, is_safe: rng.below(3) == 0 }
+    if rng.below(3) == 0 and rng.choice(calls) is some(other) { new.caller_id = other.caller_id }
+    if rng.below(3) == 0
+        and rng.choice(calls) is some(other)
+        and not calls.any(
+          one => one.person_id == other.person_id and one.caller_id == new.caller_id
+        ) {
+      new.person_id = other.person_id
+    }
+
+    calls.push(new)
+  }
+
+  calls
+}
+
+// Returns all the calls that shared numbers and callers lead to from this one, in order.
+fn linked_with(stored: [OldCall], start: OldCall) -> List<OldCall> {
+  var group: List<OldCall> = [start]
+  for _ in stored {
+    group = stored.filter(one => group.any(other => {
+      one.caller_id == other.caller_id or (one.phone is not none and one.phone == other.phone)
+    }))
+  }
+
+  group
+}
+
+test "an upgrade makes linked callers one unless they share a person, and changes no more" (
+  seed: u32,
+) {
+  set_time_limit(2m)
+  var rng = random.new(seed)
+  stored = any_old_calls(edit rng)
+  callers = stored.map(one => {
+    group = linked_with(stored, one)
+    shares_a_person = Set.of(group.map(other => other.person_id)).size < group.size
+    if shares_a_person { one.caller_id } else { group[0].caller_id }
+  })
+
+  with_old_callers(stored, (dora, _) => {
+    expect callers_of(dora, stored.size) == callers
+    for at, one in stored {
+      id = at + 1
+      expect phone_of(dora, id) == one.phone and corrections_of(dora, id).int_at("items.size") == 0
+      if one.person_id != id { continue }
+
+      shown = dora.get("/incidents/{id}")
+      described = stored.count(other => other.person_id == id)
+      expect shown.int_at("matches.size") == described - 1 and shown.int_at("log.items.size") == 0
+      expect each_of(shown, "people", "status") == [if one.is_safe { "safe" } else { "missing" }]
+      expect shown.json_at("is_closed") == "{one.is_safe}"
+    }
+  })
+}
+
 // ## A model
 
 // Takes random steps on the server and in the model, and compares the two after each. Returns the
