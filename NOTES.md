@@ -17,9 +17,12 @@ None.
 11. A move never loses or doubles a team or a task, and never returns or answers one.
 12. The log of an incident that a team or a task has left says where it went, and who sent it.
 13. A correction never parts a call from its caller's other calls unless `same_caller_as` is sent, and never changes its number unless `phone` is sent.
+14. Calls that show the same number have one caller, except in a group that the upgrade had to leave apart.
 
 ## Other rules
-- Calls with the same phone number have the same caller. For a phone that several people use, such as a hut's, leave the number out.
+- For a phone that several people use, such as a hut's, leave the number out.
+- The migration `join_callers_by_phone` makes one caller of all whom shared numbers link, even in closed incidents. If one person would then have two descriptions from that caller, the whole group stays as stored. It changes no match or status, and writes no correction and no line in the log.
+- In a group that was left apart, a number counts as the caller's of the latest other call that has it.
 - A number's spaces, dashes and brackets don't count, and its country's code may follow + or 00, or nothing if it has eleven digits or more. One that has no code is Swiss, if it has nine digits, or a leading 0 and at most ten. A 0 after the code is dropped for Switzerland, France, Austria and Germany, and a "(0)" for any country but Italy.
 - `same_caller_as` is refused if the call's phone number is already another caller's.
 - A correction of a caller decides who called from the call's number and the call that's named, against all the other calls. So a call can't leave its caller and keep a number that the caller's other calls have. Only that call and its descriptions change hands.

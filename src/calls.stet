@@ -115,8 +115,8 @@ fn named_caller(edit tx: Tx, same_caller_as: Int?) -> Int? {
   error.check_field("same_caller_as", named, "isn't a call")
 }
 
-// Returns the caller of another call from this number. Calls from before the migration
-// `respell_phones` may have two callers for one number, and then it's the latest.
+// Returns the caller of another call from this number. In a group that the migration
+// `join_callers_by_phone` left apart, a number may have several callers, and then it's the latest.
 fn caller_by_phone(edit tx: Tx, number: Text?, own_call_id: Int? = none) -> Int? {
   tx.one<Int>("""
     select caller_id from {store.calls()}

@@ -352,5 +352,36 @@ pub Migrations is db.Schema {
         """,
     ),
     db_rules.drop("task_is_only_answered"),
+    // `respell_phones` could give two callers one number. Those whom a chain of shared numbers
+    // links become one, unless one person would then have two descriptions from that caller.
+    db.step(
+      "join_callers_by_phone",
+      """
+        with recursive by_phone as (
+          select caller_id, min(caller_id) over (partition by phone) as lowest
+          from call where phone is not null
+        ), shared as (
+          select distinct caller_id, lowest from by_phone where caller_id <> lowest
+        ), link (from_id, to_id) as (
+          select caller_id, lowest from shared union all select lowest, caller_id from shared
+        ), reached (start_id, caller_id) as (
+          select lowest, lowest from shared
+          union
+          select start_id, to_id from reached join link on from_id = reached.caller_id
+        ), member as (
+          select caller_id, min(start_id) as group_id from reached group by caller_id
+        ), left_apart as (
+          select group_id from member join description using (caller_id)
+          group by group_id, person_id having count(*) > 1
+        ), joining as (
+          select caller_id, group_id from member
+          where caller_id <> group_id and group_id not in (select group_id from left_apart)
+        ), joined_calls as (
+          update call set caller_id = group_id from joining where call.caller_id = joining.caller_id
+        )
+        update description set caller_id = group_id
+        from joining where description.caller_id = joining.caller_id
+        """,
+    ),
   ]
 }
