@@ -741,6 +741,41 @@ test "a name or a place is found when it's typed without its special letters" {
   })
 }
 
+test "a place is found in another, though one is written as a single word" {
+  (part, whole) = each(
+    ("Eiger", "Eigernordwand"),
+    ("Hörnli-Hütte", "Hörnlihütte"),
+    ("Hörnli-Hütte", "Hoernlihuette"),
+    ("Grau Egg", "Grauegg"),
+    ("Eggli", "Blaueggli"),
+    ("Höhe", "Passhoehe"),
+    ("2970", "P.2970m"),
+    ("Au", "Obere Au"),
+  )
+  with_staff((dora, _) => {
+    _ = [call(dora, place: part), call(dora, place: whole)]
+    expect suggested(dora, 1) == ["2 [same_place,close_in_time]"]
+    expect suggested(dora, 2) == ["1 [same_place,close_in_time]"]
+  })
+}
+
+test "a place of under four letters, or a person's name, is only found by whole words" {
+  (part, whole) = each(
+    ("Au", "Lauterbrunnen"),
+    ("Alp", "Alpiglen"),
+    ("A-l-p", "Alpiglen"),
+    ("Baer", "Baerenfalle"),
+    ("?!?!", "Eiger"),
+  )
+  with_staff((dora, _) => {
+    for (place, name) in [(part, "Hans-Peter"), (whole, "Hanspeter")] {
+      _ = call(dora, `"people":[{"details":"red","name":"` + name + `"}]`, place: place)
+    }
+
+    expect suggested(dora, 1).is_empty() and suggested(dora, 2).is_empty()
+  })
+}
+
 test "nearby is within two kilometers, and what each position may be off by" {
   with_staff((dora, _) => {
     _ = call(dora, `"east":2600000,"north":1200000,"radius":100`, place: "A")
@@ -1892,10 +1927,10 @@ test "the database lets nothing unaccounted for into a closed incident" {
 // Starts the server on a database that has only had the migrations up to `check_statuses`. Each of
 // the calls in it has a stored phone number and place's key, and one person with a name's key.
 fn with_old_calls(calls: [(Text, Text, Text)], scene: fn(TestClient)) {
-  var inserts = List<Sql>()
+  var inserts: List<Sql> = ["insert into account (name, role) values ('Curdin', 'coordinator')"]
   for at, (phone, place_key, name_key) in calls {
     id = at + 1
-    inserts.push("insert into incident (id, leader_id) values ({id}, 1)")
+    inserts.push("insert into incident (id, leader_id) values ({id}, 2)")
     inserts.push("""
       insert into call (incident_id, caller_id, phone, relation, place, place_key, radius,
         happened_at, received_at, reported_urgency, urgency, summary, recorded_by)
@@ -1946,6 +1981,14 @@ test "a name or a place is still found by a key that an earlier build made" {
         .int_at("call_id")
       expect suggested(dora, id) == ["{at + 1} [same_place,same_name,close_in_time]"]
     }
+  })
+}
+
+test "a place that an earlier build stored is found in one that's written as a single word" {
+  with_old_calls([("1414", " eiger ", "urs")], dora => {
+    _ = call(dora, place: "Eigernordwand")
+    expect suggested(dora, 1) == ["2 [same_place,close_in_time]"]
+    expect suggested(dora, 2) == ["1 [same_place,close_in_time]"]
   })
 }
 
