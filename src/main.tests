@@ -776,6 +776,47 @@ test "a place of under four letters, or a person's name, is only found by whole 
   })
 }
 
+// Each list has the ways to type one letter. An e often follows a letter that may be typed with
+// one.
+const place_letters: List<List<Text>> = [
+  ["e", "E"],
+  ["e", "é"],
+  ["a", "A"],
+  ["ö", "oe", "o"],
+  ["ü", "UE", "u"],
+  ["g", "G"],
+  ["7"],
+]
+
+// Breaks the letters into words anywhere.
+fn any_typing(edit rng: random.Rng, letters: [List<Text>]) -> Text {
+  gaps: List<Text> = ["", "", "", " ", "-", "'"]
+  letters.map(ways => ways[rng.below(ways.size)] + gaps[rng.below(gaps.size)]).join("")
+}
+
+test "any stretch of a place is found in it, wherever either is broken into words" (seed: u32) {
+  set_time_limit(2m)
+  var rng = random.new(seed)
+  whole = List.filled_by(16, _ => place_letters[rng.below(place_letters.size)])
+  with_staff((dora, _) => {
+    _ = call(dora, place: any_typing(edit rng, whole))
+    var found = List<Text>()
+    for start in 0..8 {
+      // An e isn't always compared, so it doesn't count toward the four.
+      part = whole[start..start + 5 + rng.below(5)]
+      if part.count(ways => ways[0] != "e") < 4 { continue }
+      found.push("{call(dora, place: any_typing(edit rng, part)).int_at("call_id")}")
+
+      // With a letter that the place doesn't have, it's another place.
+      var other = copy part
+      other.insert(rng.below(part.size + 1), ["z"])
+      _ = call(dora, place: any_typing(edit rng, other))
+    }
+
+    expect each_of(dora.get("/incidents/1"), "suggestions", "incident_id") == found.reversed()
+  })
+}
+
 test "nearby is within two kilometers, and what each position may be off by" {
   with_staff((dora, _) => {
     _ = call(dora, `"east":2600000,"north":1200000,"radius":100`, place: "A")

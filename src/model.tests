@@ -25,6 +25,8 @@ const places = [
   ("Palü Piz", "palu piz"),
   ("Val Roseg", "val roseg"),
   ("Diavolezza", "diavolezza"),
+  ("Pizpalügletscher", "pizpalugletscher"),
+  ("Piz", "piz"),
 ]
 
 // Ways to write a name, each with whose it is.
@@ -946,6 +948,12 @@ fn words_of(place: Str) -> Text {
   " {places.first_where(known => known.0 == place)?.1 else panic("it's one of the places")} "
 }
 
+fn is_part_of(place: Str, other: Str) -> Bool {
+  letters = words_of(place).replace(" ", "")
+  words_of(other).contains(words_of(place))
+    or (letters.size >= 4 and words_of(other).replace(" ", "").contains(letters))
+}
+
 fn Model.people_named(self, call: Call) -> List<Int> {
   described = @descriptions.filter(one => one.call_id == call.id)
   names.filter(known => described.any(one => one.name == known.0)).map(known => known.1)
@@ -953,14 +961,16 @@ fn Model.people_named(self, call: Call) -> List<Int> {
 
 fn Model.shared_by(self, one: Call, other: Call) -> List<Text> {
   (ours, theirs) = (one.report, other.report)
-  (our_words, their_words) = (words_of(ours.place), words_of(theirs.place))
   gap = max(ours.happened_at - theirs.received_at, theirs.happened_at - ours.received_at)
   var found = List<Text>()
   if distance(ours, theirs) is some(meters) and meters <= F64(2_000 + ours.radius + theirs.radius) {
     found.push("nearby")
   }
 
-  if our_words.contains(their_words) or their_words.contains(our_words) { found.push("same_place") }
+  if is_part_of(ours.place, theirs.place) or is_part_of(theirs.place, ours.place) {
+    found.push("same_place")
+  }
+
   if one.caller_id == other.caller_id { found.push("same_caller") }
   if @people_named(one).any(who => @people_named(other).has(who)) { found.push("same_name") }
 
