@@ -383,5 +383,17 @@ pub Migrations is db.Schema {
         from joining where description.caller_id = joining.caller_id
         """,
     ),
+    // This makes of each stored key what `spelling.place_letters` makes of a place. An older build
+    // would leave them out of a new call, and as they were in a corrected one, so one mustn't
+    // start.
+    db.step(
+      "add_place_letters",
+      """
+        alter table call add place_letters text;
+        update call
+        set place_letters = regexp_replace(replace(place_key, ' ', ''), '([aou]|^(?=e))e*', '\\1e', 'g')
+        where length(regexp_replace(place_key, '([aou])[e ]*| ', '\\1', 'g')) >= 4
+        """,
+    ).block_rollback(),
   ]
 }

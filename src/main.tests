@@ -9,6 +9,7 @@ import server/scenarios { Reply, TestClient, anonymous, as_user }
 import server/test_db
 import ./model { Model, Step }
 import ./people
+import ./spelling
 
 with scenarios
 
@@ -715,7 +716,7 @@ test "a witness, a warden and a relative are suggested for each other, best firs
     warden = call(dora, `"east":2793300,"north":1139400,"phone":"081 1"`, place: "below piz palu")
     expect warden.int_at("incident.suggestions.0.distance") == 500
     _ = call(dora, `"people":[{"name":"Mueller Urs","details":"my son"}]`, place: "Engadin")
-    _ = call(dora, `"phone":"0811"`, place: "Piz Pal")
+    _ = call(dora, `"phone":"0811"`, place: "Piz Pers")
 
     expect suggested(dora, 1)
       == ["2 [nearby,same_place,close_in_time]", "3 [same_name,close_in_time]"]
@@ -937,7 +938,7 @@ test "once two swapped digits are corrected, the right incident is suggested" {
 test "a corrected place is suggested by its new name, and no longer by its old one" {
   with_staff((dora, _) => {
     _ = [call(dora), call(dora, place: "Val Roseg"), call(dora, place: "Val Roseg")]
-    _ = correct_call(dora, 3, `"place":"below PIZ-PALUE"`)
+    _ = correct_call(dora, 3, each(`"place":"below PIZ-PALUE"`, `"place":"Pizpalügletscher"`))
     expect suggested(dora, 3) == ["1 [same_place,close_in_time]"]
   })
 }
@@ -2030,6 +2031,18 @@ test "a place that an earlier build stored is found in one that's written as a s
     _ = call(dora, place: "Eigernordwand")
     expect suggested(dora, 1) == ["2 [same_place,close_in_time]"]
     expect suggested(dora, 2) == ["1 [same_place,close_in_time]"]
+  })
+}
+
+test "a stored place gets the letters that a new one would" {
+  places = [
+    "Grau Egg", "Au e Eeklo", "Eeklo", "Alp", "A-l-p", "Au Ei", "P. 297", "Уфа", "Омск", "?",
+  ]
+  keys: List<(Text, Text, Text)> =
+    places.map(place => ("1414", spelling.place_key(place) else "", "urs"))
+  with_old_calls(keys, _ => {
+    expect test_db.rows("select place_letters from call order by id").map(row => row[0])
+      == places.map(place => spelling.place_letters(place))
   })
 }
 

@@ -91,7 +91,13 @@ pub fn next_id(edit tx: Tx, sequence: Str) -> Int {
   row.required(tx.execute_one<Int>("select nextval({sequence}::text::regclass)"))
 }
 
-data NewCallRow is Row { report: Report, incident_id: Int, urgency: Urgency, place_key: Text? }
+data NewCallRow is Row {
+  report: Report,
+  incident_id: Int,
+  urgency: Urgency,
+  place_key: Text?,
+  place_letters: Text?,
+}
 
 // Each call starts as an incident of its own, led by whoever recorded it.
 pub fn open(edit tx: Tx, report: Report) {
@@ -101,6 +107,7 @@ pub fn open(edit tx: Tx, report: Report) {
     incident_id: report.id,
     urgency: report.reported_urgency,
     place_key: spelling.place_key(report.place),
+    place_letters: spelling.place_letters(report.place),
   })
 }
 
@@ -110,6 +117,7 @@ pub fn save_report(edit tx: Tx, report: Report) {
     update {Calls.rows()}
     set caller_name = {report.caller_name}, phone = {report.phone}, relation = {report.relation},
       place = {report.place}, place_key = {spelling.place_key(report.place)},
+      place_letters = {spelling.place_letters(report.place)},
       east = {report.east}, north = {report.north}, radius = {report.radius},
       happened_at = {report.happened_at}, received_at = {report.received_at},
       summary = {report.summary}

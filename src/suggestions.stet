@@ -34,8 +34,8 @@ pub fn find(edit tx: Tx, shown: Incident) -> List<Suggestion> {
         max(received_at) + {time_window}::interval as until
       from {store.calls()} where incident_id = {shown.id()}
     ), candidate as materialized (
-      select call.incident_id, incident.is_closed, call.caller_id, call.place_key, call.east,
-        call.north, call.radius, call.happened_at, call.received_at,
+      select call.incident_id, incident.is_closed, call.caller_id, call.place_key,
+        call.place_letters, call.east, call.north, call.radius, call.happened_at, call.received_at,
         array(
           select distinct description.name_key from {store.descriptions()}
           where description.call_id = call.id) as name_keys
@@ -48,7 +48,9 @@ pub fn find(edit tx: Tx, shown: Incident) -> List<Suggestion> {
         sqrt((ours.east - theirs.east) ^ 2 + (ours.north - theirs.north) ^ 2) as distance,
         ours.radius + theirs.radius + {nearby_distance} as reach,
         strpos(ours.place_key, theirs.place_key) > 0
-          or strpos(theirs.place_key, ours.place_key) > 0 as same_place,
+          or strpos(theirs.place_key, ours.place_key) > 0
+          or strpos(ours.place_letters, theirs.place_letters) > 0
+          or strpos(theirs.place_letters, ours.place_letters) > 0 as same_place,
         ours.caller_id = theirs.caller_id as same_caller,
         ours.name_keys && theirs.name_keys as same_name,
         theirs.received_at >= ours.happened_at - {time_window}::interval
