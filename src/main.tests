@@ -5,7 +5,7 @@ import random
 import sql
 import tasks
 import server/db { Schema }
-import server/scenarios { Reply, TestClient, anonymous, as_user }
+import server/scenarios { Reply, TestClient, anonymous, as_user, becomes_true, set_peer }
 import server/test_db
 import ./model { Model, Step }
 import ./people
@@ -1723,6 +1723,25 @@ test "whatever fails, a call and a merge that are retried happen once" {
     expect merge(merger, 1, call(recorder, people).int_at("call_id")).status() == 200
     expect headcount(dora, 1) == [1, 2, 2] and dora.get("/incidents").int_at("items.size") == 1
     expect each_of(dora.get("/incidents/1"), "log.items", "kind") == ["merge", "call", "call"]
+  })
+}
+
+// ## The health check
+
+// Whether /healthz answers with this status within ten seconds, counting the time that it takes.
+fn health_becomes(status: Int) -> Bool {
+  began = Clock.monotonic()
+  becomes_true(10s, () => anonymous().get("/healthz").status() == status)
+    and Clock.monotonic() - began <= 10s
+}
+
+test "the health check fails while the database is down, and passes once it's back" {
+  with_staff((dora, _) => {
+    expect anonymous().get("/healthz").status() == 200
+    set_peer("sql", :down)
+    expect health_becomes(503)
+    set_peer("sql", :ok)
+    expect health_becomes(200) and call(dora).status() == 201
   })
 }
 
