@@ -5,7 +5,9 @@ import random
 import sql
 import tasks
 import server/db { Schema }
-import server/scenarios { Reply, TestClient, anonymous, as_user, becomes_true, set_peer }
+import server/scenarios {
+  PeerResponse, Reply, TestClient, anonymous, as_user, becomes_true, set_peer,
+}
 import server/test_db
 import ./model { Model, Step }
 import ./people
@@ -1742,6 +1744,24 @@ test "the health check fails while the database is down, and passes once it's ba
     expect health_becomes(503)
     set_peer("sql", :ok)
     expect health_becomes(200) and call(dora).status() == 201
+  })
+}
+
+test "the health check follows the database, however it fails and for however long" {
+  set_time_limit(2m)
+  (fault, outage) = (each(PeerResponse.down, :stall, :drop, :slow(1m)), each(0s, 30s))
+  with_staff((dora, _) => {
+    for _ in 0..2 {
+      // These leave connections open.
+      expect tasks.map_index(8, _ => dora.get("/incidents").status()).all(status => status == 200)
+      expect anonymous().get("/healthz").status() == 200
+
+      set_peer("sql", fault)
+      expect health_becomes(503)
+      expect not becomes_true(outage, () => anonymous().get("/healthz").status() != 503)
+      set_peer("sql", :ok)
+      expect health_becomes(200) and call(dora).status() == 201
+    }
   })
 }
 
