@@ -12,6 +12,8 @@ Each call opens an incident, and the service suggests others that may be the sam
 
 That serves http://127.0.0.1:8080 on a development database. In production, run the program by itself with `DATABASE_URL`, and with `HOST`, `PORT` and `HOSTS` (the names that it answers to) as needed. It creates its own tables. Stop any copies of an older build before you start a newer one.
 
+Point a monitor at `GET /healthz`, which needs no token. It's 200 while the database answers and 503 while it doesn't, and changes within ten seconds either way. If the database has gone silent, an answer can take five seconds.
+
 Once it's up, add a coordinator, record two calls, and merge them:
 
     api() { curl -s -w '\n' -H "Authorization: Bearer $TOKEN" "127.0.0.1:8080$@"; }

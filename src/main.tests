@@ -6,7 +6,8 @@ import sql
 import tasks
 import server/db { Schema }
 import server/scenarios {
-  PeerResponse, Reply, TestClient, anonymous, as_user, becomes_true, set_peer,
+  PeerResponse, Reply, TestClient, anonymous, as_user, becomes_true, set_peer, silence_connections,
+  wait,
 }
 import server/test_db
 import ./model { Model, Step }
@@ -1762,6 +1763,19 @@ test "the health check follows the database, however it fails and for however lo
       set_peer("sql", :ok)
       expect health_becomes(200) and call(dora).status() == 201
     }
+  })
+}
+
+test "the health check passes after a failover, though the pool's connections are dead" {
+  with_staff((dora, _) => {
+    expect tasks.map_index(32, _ => dora.get("/incidents").status()).all(status => status == 200)
+    silence_connections("sql")
+    wait(each(0s, 5s))
+
+    // A monitor may not ask again for a while, so it's the first answer that counts.
+    began = Clock.monotonic()
+    expect anonymous().get("/healthz").status() == 200 and Clock.monotonic() - began <= 5s
+    expect call(dora).status() == 201
   })
 }
 
