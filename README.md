@@ -86,6 +86,16 @@ In `PUT /calls/:id/caller`, a `phone` that's left out stays as it's stored, and 
 
 Each listed correction has `id`, `at`, `author_id`, `reason`, a `description_id` if it's of one, and `changes`. Those each have a `field`, `from` and `to`, where an absent value is `null`. A change of caller has the field `same_caller_as`, whose values are the caller's lowest other call before and after.
 
+## When one caller is taken for two
+Calls with one number have one caller, and an upgrade joins stored callers whom shared numbers link. These limits remain, and until a coordinator corrects such a caller, two people whom they listed can be matched:
+- A foreign number that looks Swiss, such as `06 12 34 56 78`, is taken as Swiss. And `+31 06…` differs from `+31 6…`, since a 0 after the code is only dropped for Switzerland, France, Austria and Germany.
+- A number that was stored without its code, or without Italy's 0, isn't recognized when it's typed in full.
+- A group of callers that the upgrade left apart stays apart. It leaves a group if joining it would give one person two descriptions from one caller. Its calls show the same number with different values of `caller_id`.
+
+To correct one, reopen any of the calls' incidents that's closed, and withdraw any match between people whom that caller listed. Then use `PUT /calls/:id/caller`, with a `reason`:
+- For a wrong number, send each call that has it the right `phone`, with + and the country's code, and `same_caller_as` a call that has the right one.
+- For a group, choose one of its callers. Send each of the others' calls `same_caller_as` a call of that one's, with `null` as the `phone`. When they all have one caller, send each its `phone` again.
+
 ## What makes sure of the rules
 **Proved,** of an incident as the server holds it in memory:
 - Two descriptions count as one person if a chain of confirmed matches links them, and otherwise never. Two with the same `caller_id` never count as one, and nobody is accounted for in two different ways.
@@ -123,4 +133,4 @@ Each listed correction has `id`, `at`, `author_id`, `reason`, a `description_id`
 - No correction, deployment, task or line of the log can be deleted or rewritten, and no return or answer taken back. Of those, only a team that's still out or a task that still has no answer can be moved to another call. The database doesn't check that a move is logged.
 - No description can be deleted or moved to another call. It has its call's caller, and its words only change as its latest correction says. The database doesn't check that of a call's report.
 
-**Only tested:** all that's past the proofs, which includes loading and saving incidents, who may call the other routes, the rest of the view, the lists, the combined log, the corrections and their lines in it, the suggestions, the migrations of stored spellings and statuses, and the limits. The tests take random steps on the server and on a plain model (src/model.tests), and after each they compare the incidents, their logs and suggestions, and the lists of incidents and teams. At the end they compare each call's corrections. They also draw histories of matches and statuses, and ways of writing a phone number or a name. They race requests against each other, retry them through crashes, and send the database writes that it has to refuse. The scripts in test/ run the largest allowed incident, the longest corrections, and two copies of the server on one database.
+**Only tested:** all that's past the proofs, which includes loading and saving incidents, who may call the other routes, the rest of the view, the lists, the combined log, the corrections and their lines in it, the suggestions, the migrations of stored spellings, statuses and callers, the health check, and the limits. The tests take random steps on the server and on a plain model (src/model.tests), and after each they compare the incidents, their logs and suggestions, and the lists of incidents and teams. At the end they compare each call's corrections. They also draw histories of matches and statuses, stored callers to upgrade, and ways of writing a phone number, a name or a place. They race requests against each other, retry them through crashes, take the database away, and send it writes that it has to refuse. The scripts in test/ run the largest allowed incident, the longest corrections, and two copies of the server on one database.

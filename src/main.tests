@@ -2303,6 +2303,50 @@ test "callers with one number stay as stored if their people were matched" {
   })
 }
 
+test "a coordinator joins a group that was left apart, by clearing numbers and sending them again" {
+  stored = [
+    OldCall { phone: old_phone, caller_id: 1, person_id: 1 },
+    OldCall { phone: old_phone, caller_id: 2, person_id: 1 },
+    OldCall { phone: old_phone, caller_id: 2, person_id: 3 },
+  ]
+  with_old_callers(stored, (dora, cora) => {
+    joining: Str = `"phone":null,"same_caller_as":1`
+    expect is_refused(correct_caller(cora, 2, joining), "same_caller")
+    withdraw(cora, 1)
+    expect is_refused(correct_caller(cora, 2, `"same_caller_as":1`), "another_caller")
+    for fields in [copy joining, "\"phone\":\"{old_phone}\""] {
+      for id in [2, 3] { expect correct_caller(cora, id, fields).status() == 204 }
+    }
+
+    expect callers_of(dora, 3) == [1, 1, 1] and [2, 3].all(id => phone_of(dora, id) == old_phone)
+  })
+}
+
+test "a coordinator joins a caller whose stored number isn't recognized when it's typed in full" {
+  (stored, full) = each(
+    ("+41612345678", "+33612345678"),
+    ("+310612345678", "+31612345678"),
+    ("4237912346", "+4237912346"),
+    ("+39471123456", "+390471123456"),
+  )
+  with_old_callers(
+    [1, 2].map(id => OldCall { phone: stored, caller_id: 1, person_id: id }),
+    (dora, cora) => {
+      phone = "\"phone\":\"{full}\""
+      _ = call(dora, phone)
+      expect callers_of(dora, 3) == [1, 1, 3]
+
+      // A number that isn't sent stays as it's stored, even one that would be refused today.
+      expect is_refused(correct_caller(cora, 1), "unchanged")
+      for id in [1, 2] {
+        expect correct_caller(cora, id, phone + `,"same_caller_as":3`).status() == 204
+      }
+
+      expect callers_of(dora, 3) == [1, 1, 1] and phone_of(dora, 1) == full
+    },
+  )
+}
+
 // Draws calls that may share a number, a caller or a person, in any way that the database allows.
 fn any_old_calls(edit rng: random.Rng) -> List<OldCall> {
   var calls = List<OldCall>()
