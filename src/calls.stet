@@ -8,7 +8,7 @@ import ./access { Coordinator, Member }
 import ./corrections { NewCorrection, compare }
 import ./descriptions { NewPerson }
 import ./fields { Name, Prose }
-import ./incident { Urgency }
+import ./incident { Incident, Urgency }
 import ./log
 import ./phone
 import ./report { Relation, Report }
@@ -199,7 +199,7 @@ fn correct_caller(coordinator: Coordinator, edit tx: Tx, id: Int, wanted: Caller
   }
 
   // Only this call changes hands, and it isn't parted from others unless that was asked for.
-  claim before store.change_caller(_, call_id, _, _) {
+  claim before Incident.correct_caller(_, call_id, _) {
     call_id == id and (wanted.same_caller_as is not none or is_callers_only_call(id))
   }
 
