@@ -34,9 +34,9 @@ None.
 - A correction's changes go by the request's names, so the reported urgency is `urgency`. Its line in the log reads like `Call 2 corrected: east from 2739000 to 2793000; caller_name from none to "Urs". Reason: Misheard`. Earlier lines stay as written.
 - A call's time can't be in the future, nor the accident after the call, give or take five minutes.
 - An incident is suggested if two calls, one from each, are within 2 km plus both radii, or share a caller or a described person's name, or one's place is part of the other's. Case, accents and the order of a person's names don't count, nor whether ä, ö or ü is typed out with an e.
+- Those two calls also have to be within a day of each other, each counted from its accident to its call, unless both incidents are open. The 20 with the most reasons are shown, the nearest first among equals, and then the newest. A suggestion's distance is the least between two such calls.
 - A place is part of another if it's a run of the other's whole words. It also is if, without spaces and punctuation, it's anywhere in the other and has at least four letters or digits. People's names are only compared by whole words.
 - An e after a, o or u isn't compared, even across a space. So "Baer" has three letters, and "Eggli" is part of "Blaueggli", as "Esel" is of "Basel".
-- Those two calls also have to be within a day of each other, each counted from its accident to its call, unless both incidents are open. The 20 with the most reasons are shown, the nearest first among equals, and then the newest. A suggestion's distance is the least between two such calls.
 - A match needs both descriptions to be in one incident, and is refused if they were accounted for in different ways, such as `safe` and `deceased`.
 - A status is set for all the descriptions that count as one person at that moment, whichever is named, and replaces any that they had. One that's matched with them later still shows its own status, but the person is accounted for.
 - A status stands while all whom it was set for count as one. Once a withdrawal or a separation parts them, it lapses for all of them, and matching them again doesn't bring it back. Anyone with no standing status is `missing`.

@@ -4,8 +4,8 @@ import unicode
 pub data NeedsCode {}
 
 // Returns one spelling for all the usual ways of writing a number, or none if it isn't one. It's
-// also the one that a dispatcher rings back. A number with no country's code is taken as
-// Swiss, and this fails if it's too long for that.
+// also the one that a dispatcher rings back. A number with no country's code is Swiss. This
+// fails for one whose digits can't tell its country.
 pub fn normalize(typed: Str) -> Text? {
   keyed = try keys_of(if needs_bracketed_zero(typed) { typed } else { typed.replace("(0)", "") })
   number = with_code(keyed)
