@@ -63,6 +63,26 @@ test "only an admin hands out tokens, and a new token ends the last one" {
   })
 }
 
+test "a token that's asked for twice with one key is made twice, and only the second works" {
+  with_staff((_, _) => {
+    maker = admin().with_header("idempotency-key", "a")
+    tokens = [1, 2].map(_ => maker.post("/accounts/2/token", "").text_at("token"))
+    expect tokens[0] != tokens[1]
+    expect tokens.map(token => with_token("Dora", token).get("/incidents").status()) == [401, 200]
+  })
+}
+
+test "the first admin signs in with ADMIN_TOKEN, and with the last token for account 1" {
+  with_server(() => {
+    made = [1, 2].map(_ => admin().post("/accounts/1/token", "").text_at("token"))
+    (first, second) = (with_token("first", made[0]), with_token("second", made[1]))
+    body = `{"name":"Dora","role":"dispatcher"}`
+    expect [first, second, admin()].map(client => client.post("/accounts", body).status())
+      == [401, 201, 201]
+    expect second.get("/incidents").status() == 403
+  })
+}
+
 // ## Calls
 
 // Records a call. `more` has any other fields, as JSON.
@@ -573,6 +593,13 @@ test "a team is out on one incident until it's back" {
   })
 }
 
+test "teams' names are compared exactly" {
+  with_staff((_, cora) => {
+    expect ["Samedan", "samedan"].map(name => add_team(cora, name).int_at("id")) == [1, 2]
+    expect is_refused(add_team(cora, "Samedan"), "name_taken")
+  })
+}
+
 test "a team follows the call that it was deployed for" {
   with_staff((dora, cora) => {
     _ = [call(dora), call(dora), add_team(cora, "Pontresina"), add_team(cora, "Samedan")]
@@ -780,6 +807,15 @@ test "a place of under four letters, or a person's name, is only found by whole 
   })
 }
 
+test "Esel is found in Basel, and Dom isn't found in Domhütte" {
+  with_staff((dora, _) => {
+    for place in ["Esel", "Basel", "Dom", "Domhütte"] { _ = call(dora, place: place) }
+    expect suggested(dora, 1) == ["2 [same_place,close_in_time]"]
+    expect suggested(dora, 2) == ["1 [same_place,close_in_time]"]
+    expect suggested(dora, 3).is_empty() and suggested(dora, 4).is_empty()
+  })
+}
+
 // Each list has the ways to type one letter. An e often follows a letter that may be typed with
 // one.
 const place_letters: List<List<Text>> = [
@@ -935,6 +971,21 @@ test "once two swapped digits are corrected, the right incident is suggested" {
     expect changes_in(dora, 2, 1) == ["east 2793000 null", "north 1140000 null"]
     expect [1, 2].map(id => dora.get("/incidents/{id}").int_at("calls.0.correction_count"))
       == [0, 2]
+  })
+}
+
+test "a cleared position keeps its radius, and a repeat with the same key is one correction" {
+  with_staff((dora, _) => {
+    _ = call(dora, `"east":2793000,"north":1139000,"radius":500`)
+    cleared = `"east":null,"north":null`
+    corrector = dora.with_header("idempotency-key", "a")
+    for _ in 0..2 { expect correct_call(corrector, 1, cleared).status() == 204 }
+
+    shown = dora.get("/incidents/1")
+    for field in [`"east"`, `"north"`] { expect not shown.json_at("calls.0").contains(field) }
+    expect shown.int_at("calls.0.radius") == 500 and shown.int_at("calls.0.correction_count") == 1
+    expect each_of(shown, "log.items", "kind") == ["correction", "call"]
+    expect is_refused(correct_call(dora, 1, cleared), "unchanged")
   })
 }
 
@@ -1320,6 +1371,22 @@ test "another caller's number takes a call from its caller only if it's asked to
   })
 }
 
+test "two phones that have each rung twice take three corrections to join" {
+  with_staff((dora, cora) => {
+    (one, other) = (`"phone":"078 555 00 33"`, `"phone":"078 555 00 44"`)
+    for phone in [one, one, other, other] { _ = call(dora, phone) }
+    expect is_refused(correct_caller(cora, 3, `"same_caller_as":1`), "another_caller")
+
+    expect correct_caller(cora, 3, `"same_caller_as":1,"phone":null`).status() == 204
+    expect correct_caller(cora, 4, `"same_caller_as":1`).status() == 204
+    expect correct_caller(cora, 3, other).status() == 204
+    expect callers_of(dora, 4) == [1, 1, 1, 1]
+    for id in [1, 2] { expect phone_of(dora, id) == "+41785550033" }
+    for id in [3, 4] { expect phone_of(dora, id) == "+41785550044" }
+    expect call(dora, other).int_at("incident.calls.0.caller_id") == 1
+  })
+}
+
 test "a foreign number without its + is refused, in a new call and in a correction" {
   with_staff((dora, cora) => {
     _ = call(dora, hut_phone)
@@ -1459,6 +1526,15 @@ test "a move that can't be made is refused, and leaves no trace" {
     }
 
     expect [1, 2].map(id => dora.get("/incidents/{id}").body) == before
+  })
+}
+
+test "a move's body is checked first, then what's moved, and then the call that it names" {
+  with_staff((dora, _) => {
+    for what in ["/tasks/99", "/deployments/99"] {
+      expect dora.post("{what}/move", `{}`).status() == 400
+      expect move(dora, what, 999).status() == 404
+    }
   })
 }
 
@@ -2300,6 +2376,16 @@ test "callers with one number stay as stored if their people were matched" {
     // Now a coordinator can join them.
     expect correct_caller(cora, 1, `"same_caller_as":2`).status() == 204
     expect callers_of(dora, 4) == [1, 1, 1, 1] and phone_of(dora, 1) == old_phone
+  })
+}
+
+test "in a group that was left apart, a new call goes to the latest caller with its number" {
+  stored = [1, 2].map(caller_id => OldCall { phone: old_phone, caller_id, person_id: 1 })
+  with_old_callers(stored, (dora, _) => {
+    expect callers_of(dora, 2) == [1, 2] and [1, 2].all(id => phone_of(dora, id) == old_phone)
+    phone = "\"phone\":\"{old_phone}\""
+    expect is_refused(call(dora, phone + `,"same_caller_as":1`), "another_caller")
+    expect call(dora, phone).int_at("incident.calls.0.caller_id") == 2
   })
 }
 
