@@ -1,5 +1,5 @@
 // These tests run the real server beside an empty database, on a simulated network and clock.
-import json
+import json { Json }
 import keys { FakeKeys }
 import random
 import sql
@@ -85,16 +85,34 @@ test "the first admin signs in with ADMIN_TOKEN, and with the last token for acc
 
 // ## Calls
 
-// Records a call. `more` has any other fields, as JSON.
+// Returns a JSON object with more fields, which are written as in `"east":1,"north":2`.
+fn with_fields(object: Str, fields: Str) -> Text {
+  if fields.is_empty() { object } else { "{object.trim_suffix("}")},{fields}}" }
+}
+
+data Listed is Json { name: Text?, details: Text }
+
+data UsualCall is Json {
+  relation: Text = "witness",
+  summary: Text = "A fall",
+  place: Text,
+  urgency: Text,
+  people: List<Listed>?,
+}
+
+// Records a call, with any other `fields`. `people` has each person's details, and `named` is the
+// name that they're given.
 fn call(
   client: TestClient,
-  more: Str = "",
+  fields: Str = "",
+  people: [Str] = [],
+  named: Str? = none,
   place: Str = "Piz Palü",
   urgency: Str = "medium",
 ) -> Reply {
-  usual =
-    `"relation":"witness","summary":"A fall","place":"` + place + `","urgency":"` + urgency + `"`
-  client.post("/calls", "\{{usual}{if more.is_empty() { "" } else { "," }}{more}}")
+  listed = people.map(details => Listed { name: named, details })
+  usual = UsualCall { place, urgency, people: if listed.is_empty() { none } else { listed } }
+  client.post("/calls", with_fields(json.encode(usual), fields))
 }
 
 test "a call opens an incident, led by whoever recorded it" {
@@ -115,7 +133,7 @@ test "a call opens an incident, led by whoever recorded it" {
 
 test "a call that makes no sense is refused" {
   with_staff((dora, _) => {
-    for more in [
+    for fields in [
       `"east":2793000`,
       `"east":1139000,"north":2793000`,
       `"phone":"unknown"`,
@@ -123,7 +141,7 @@ test "a call that makes no sense is refused" {
       `"received_at":"2027-03-02T09:00:00Z"`,
       `"happened_at":"2027-03-01T10:00:00Z"`,
     ] {
-      expect call(dora, more).status() == 400
+      expect call(dora, fields).status() == 400
     }
 
     // An accident may be any time in the past.
@@ -143,21 +161,17 @@ test "a call's times may be five minutes ahead, and no more" {
   })
 }
 
-fn listing(count: Size, details: Str = "someone") -> Text {
-  `"people":[` + List.filled(count, json.object().put("details", details).finish()).join(",") + "]"
-}
-
 test "a call is taken up to each limit, and refused past it" {
   with_staff((dora, _) => {
-    expect call(dora, listing(200)).int_at("incident.headcount.at_least") == 200
-    expect call(dora, listing(201)).status() == 400
+    expect call(dora, people: ["someone"; 200]).int_at("incident.headcount.at_least") == 200
+    expect call(dora, people: ["someone"; 201]).status() == 400
     expect call(dora, place: "ü".repeat(200)).status() == 201
     expect call(dora, place: "ü".repeat(201)).status() == 400
-    expect call(dora, listing(1, "ü".repeat(2_000))).status() == 201
-    expect call(dora, listing(1, "ü".repeat(2_001))).status() == 400
+    expect call(dora, people: ["ü".repeat(2_000)]).status() == 201
+    expect call(dora, people: ["ü".repeat(2_001)]).status() == 400
 
     // Postgres can't store this character.
-    expect call(dora, place: `a\u0000b`).status() == 400
+    expect call(dora, place: "a\u{0}b").status() == 400
 
     body = `{"relation":"witness","summary":"A fall","place":"Here","urgency":"low"}`
     expect dora.post("/calls", body.pad_end(65_536)).status() == 201
@@ -176,7 +190,7 @@ test "a caller who rings again is known by their number, or by the dispatcher's 
       `"phone":"077 000 00 00"`,
       "",
       "",
-    ].map(more => call(dora, more).int_at("incident.calls.0.caller_id"))
+    ].map(fields => call(dora, fields).int_at("incident.calls.0.caller_id"))
     expect callers == [1, 1, 1, 1, 5, 6, 7]
     expect call(dora, `"phone":"077 000 00 00","same_caller_as":1`).text_at("code")
       == "another_caller"
@@ -212,12 +226,6 @@ test "an incident's log has its own lines, newest first" {
 
 // ## People
 
-// Records a call about these people, and returns its number.
-fn call_about(client: TestClient, details: [Str], more: Str = "") -> Int {
-  listed = details.map(text => json.object().put("details", text).finish()).join(",")
-  call(client, `"people":[` + listed + "]" + more).int_at("call_id")
-}
-
 // Returns how many people there are at least and at most, and how many may be missing.
 fn headcount(client: TestClient, id: Int) -> List<Int> {
   shown = client.get("/incidents/{id}")
@@ -230,7 +238,7 @@ fn set_status(client: TestClient, description_id: Int, status: Str) -> Reply {
 
 test "a described person is missing until someone accounts for them" {
   with_staff((dora, _) => {
-    id = call_about(dora, ["red jacket", "blue helmet"])
+    id = call(dora, people: ["red jacket", "blue helmet"]).int_at("call_id")
     expect dora.post("/calls/{id}/people", `{"name":"Urs","details":"a child"}`).int_at("id") == 3
     expect headcount(dora, id) == [3, 3, 3]
 
@@ -253,8 +261,8 @@ fn merge(client: TestClient, id: Int, other_id: Int, leader_id: Int = 3) -> Repl
 
 test "a merged incident has the higher urgency, one leader, everyone and the whole log" {
   with_staff((dora, cora) => {
-    _ = call(dora, `"people":[{"details":"red jacket"},{"details":"blue helmet"}]`, urgency: "low")
-    _ = call(dora, `"people":[{"details":"my son"}]`, urgency: "critical")
+    _ = call(dora, people: ["red jacket", "blue helmet"], urgency: "low")
+    _ = call(dora, people: ["my son"], urgency: "critical")
     note(dora, 1, "Fog")
     expect merge(cora, 2, 1).int_at("id") == 1
 
@@ -308,9 +316,9 @@ fn confirm(client: TestClient, first_id: Int, second_id: Int) -> Reply {
 
 // Incident 1 then has a witness's descriptions 1 and 2, a warden's 3 and a relative's 4.
 fn merge_three_calls(dora: TestClient, cora: TestClient) {
-  _ = call_about(dora, ["red jacket", "blue helmet"])
-  _ = call_about(dora, ["a guest in red"])
-  _ = call_about(dora, ["my son"])
+  _ = call(dora, people: ["red jacket", "blue helmet"])
+  _ = call(dora, people: ["a guest in red"])
+  _ = call(dora, people: ["my son"])
   for id in [2, 3] { expect merge(cora, 1, id).status() == 200 }
 }
 
@@ -339,7 +347,7 @@ test "two people from one caller aren't matched, whether in one call or in two" 
     expect confirm(cora, 1, 3).status() == 201
       and confirm(cora, 3, 2).text_at("code") == "same_caller"
 
-    again = call_about(dora, ["a third climber"], `,"same_caller_as":1`)
+    again = call(dora, `"same_caller_as":1`, people: ["a third climber"]).int_at("call_id")
     expect confirm(cora, 4, 5).text_at("code") == "different_incidents"
     expect merge(cora, 1, again).status() == 200
       and confirm(cora, 2, 5).text_at("code") == "same_caller"
@@ -355,7 +363,7 @@ test "one caller's two people aren't matched, though the number was typed in two
   )
   with_staff((dora, cora) => {
     for phone in [first, second] {
-      expect call(dora, "\"phone\":\"{phone}\",{listing(1)}").status() == 201
+      expect call(dora, "\"phone\":\"{phone}\"", people: ["someone"]).status() == 201
     }
 
     expect merge(cora, 1, 2).status() == 200
@@ -427,7 +435,7 @@ test "a separation needs a coordinator, and some of the incident's calls on each
 // Incident 1 then has that many calls, each from its own caller, with one description of its
 // number.
 fn merge_callers(dora: TestClient, cora: TestClient, count: Size) {
-  for _ in 0..count { _ = call_about(dora, ["someone"]) }
+  for _ in 0..count { _ = call(dora, people: ["someone"]) }
   for id in 2..=count { expect merge(cora, 1, id).status() == 200 }
 }
 
@@ -555,7 +563,7 @@ test "someone who isn't involved can't be matched until they're missing again" {
 
 test "someone who isn't involved is listed and accounted for, but not counted" {
   with_staff((dora, cora) => {
-    _ = call_about(dora, ["red jacket", "blue helmet", "a child"])
+    _ = call(dora, people: ["red jacket", "blue helmet", "a child"])
     _ = [set_status(dora, 1, "not_involved"), set_status(dora, 2, "safe")]
     expect statuses_in(dora, 1) == ["not_involved", "safe", "missing"]
     expect headcount(dora, 1) == [2, 2, 1]
@@ -648,7 +656,7 @@ fn close(client: TestClient, id: Int) -> Reply { client.post("/incidents/{id}/cl
 
 test "an incident closes only when nobody is missing, no team is out and no task is open" {
   with_staff((dora, cora) => {
-    _ = [call_about(dora, ["red jacket"]), call_about(dora, ["my son"])]
+    _ = [call(dora, people: ["red jacket"]), call(dora, people: ["my son"])]
     _ = [
       add_team(cora, "Samedan"),
       deploy(dora, 2, 1),
@@ -689,7 +697,7 @@ test "one team's return or one task's answer doesn't stand for another's" {
 
 test "a closed incident takes nothing but notes until it's reopened" {
   with_staff((dora, cora) => {
-    _ = [call_about(dora, ["red jacket"]), call_about(dora, ["my son"])]
+    _ = [call(dora, people: ["red jacket"]), call(dora, people: ["my son"])]
     _ = [
       add_team(cora, "Samedan"),
       merge(cora, 1, 2),
@@ -720,7 +728,7 @@ test "a closed incident takes nothing but notes until it's reopened" {
 test "merging a late call into a closed incident opens it again" {
   with_staff((dora, cora) => {
     _ = [call(dora), close(cora, 1)]
-    expect merge(cora, 1, call_about(dora, ["my son"])).status() == 200
+    expect merge(cora, 1, call(dora, people: ["my son"]).int_at("call_id")).status() == 200
     expect dora.get("/incidents/1").json_at("is_closed") == "false"
     expect close(cora, 1).text_at("code") == "person_missing"
   })
@@ -739,13 +747,10 @@ fn suggested(client: TestClient, id: Int) -> List<Text> {
 
 test "a witness, a warden and a relative are suggested for each other, best first" {
   with_staff((dora, cora) => {
-    _ = call(
-      dora,
-      `"east":2793000,"north":1139000,"people":[{"name":"Urs Müller","details":"red"}]`,
-    )
+    _ = call(dora, `"east":2793000,"north":1139000`, people: ["red"], named: "Urs Müller")
     warden = call(dora, `"east":2793300,"north":1139400,"phone":"081 1"`, place: "below piz palu")
     expect warden.int_at("incident.suggestions.0.distance") == 500
-    _ = call(dora, `"people":[{"name":"Mueller Urs","details":"my son"}]`, place: "Engadin")
+    _ = call(dora, people: ["my son"], named: "Mueller Urs", place: "Engadin")
     _ = call(dora, `"phone":"0811"`, place: "Piz Pers")
 
     expect suggested(dora, 1)
@@ -764,9 +769,7 @@ test "a name or a place is found when it's typed without its special letters" {
     ("Søren Łukasz", "Soren Lukasz"),
   )
   with_staff((dora, _) => {
-    for word in [proper, typed] {
-      _ = call(dora, `"people":[{"details":"red","name":"` + word + `"}]`, place: word)
-    }
+    for word in [proper, typed] { _ = call(dora, people: ["red"], named: word, place: word) }
 
     expect suggested(dora, 1) == ["2 [same_place,same_name,close_in_time]"]
   })
@@ -800,7 +803,7 @@ test "a place of under four letters, or a person's name, is only found by whole 
   )
   with_staff((dora, _) => {
     for (place, name) in [(part, "Hans-Peter"), (whole, "Hanspeter")] {
-      _ = call(dora, `"people":[{"details":"red","name":"` + name + `"}]`, place: place)
+      _ = call(dora, people: ["red"], named: name, place: place)
     }
 
     expect suggested(dora, 1).is_empty() and suggested(dora, 2).is_empty()
@@ -925,9 +928,7 @@ test "the list has the open incidents, most urgent first" {
 // ## Correcting a call
 
 // Returns a correction's body, with these fields and a reason.
-fn with_reason(fields: Str) -> Text {
-  `{"reason":"Misheard"` + (if fields.is_empty() { "" } else { "," }) + fields + "}"
-}
+fn with_reason(fields: Str) -> Text { with_fields(`{"reason":"Misheard"}`, fields) }
 
 fn correct_call(client: TestClient, id: Int, fields: Str) -> Reply {
   client.patch("/calls/{id}", with_reason(fields))
@@ -1137,8 +1138,8 @@ fn correct_description(client: TestClient, id: Int, fields: Str) -> Reply {
 
 test "a name that comes later is suggested, and once it's matched only a coordinator corrects it" {
   with_staff((dora, cora) => {
-    _ = call(dora, `"people":[{"name":"Urs Müller","details":"my son"}]`, place: "Engadin")
-    _ = call_about(dora, ["a climber"])
+    _ = call(dora, people: ["my son"], named: "Urs Müller", place: "Engadin")
+    _ = call(dora, people: ["a climber"])
     expect correct_description(dora, 2, `"name":"Mueller, Urs"`).status() == 204
     expect suggested(dora, 1) == ["2 [same_name,close_in_time]"]
     expect suggested(dora, 2) == ["1 [same_name,close_in_time]"]
@@ -1166,9 +1167,7 @@ test "a name that comes later is suggested, and once it's matched only a coordin
 
 test "a name that's cleared or replaced is no longer suggested" {
   with_staff((dora, _) => {
-    for place in ["A", "B"] {
-      _ = call(dora, `"people":[{"name":"Urs","details":"red"}]`, place: place)
-    }
+    for place in ["A", "B"] { _ = call(dora, people: ["red"], named: "Urs", place: place) }
 
     name = each("null", `"Zoé"`)
     expect correct_description(dora, 2, "\"name\":{name},\"details\":\"blue\"").status() == 204
@@ -1230,7 +1229,7 @@ const a_stranger: Str = `"phone":null,"same_caller_as":null`
 
 test "two witnesses who borrowed the hut's phone can be told apart, and then matched" {
   with_staff((dora, cora) => {
-    for _ in 0..3 { _ = call_about(dora, ["someone"], ",{hut_phone}") }
+    for _ in 0..3 { _ = call(dora, "{hut_phone}", people: ["someone"]) }
     _ = [merge(cora, 1, 2), set_status(dora, 3, "safe")]
     expect close(cora, 3).status() == 204
     expect headcount(dora, 1) == [2, 2, 2] and is_refused(confirm(cora, 1, 2), "same_caller")
@@ -1293,7 +1292,7 @@ test "a call's own number doesn't make it another caller's, and may change by it
 
 test "a call may join the caller of one whom its former caller's other call is matched with" {
   with_staff((dora, cora) => {
-    for more in ["", `,"same_caller_as":1`, ""] { _ = call_about(dora, ["someone"], more) }
+    for fields in ["", `"same_caller_as":1`, ""] { _ = call(dora, fields, people: ["someone"]) }
     _ = [merge(cora, 1, 2), merge(cora, 1, 3), confirm(cora, 2, 3), set_status(dora, 2, "safe")]
     expect correct_caller(cora, 1, `"same_caller_as":3`).status() == 204
     expect callers_of(dora, 3) == [1, 2, 1] and statuses_in(dora, 1) == ["missing", "safe"]
@@ -1330,7 +1329,7 @@ fn phone_of(client: TestClient, call_id: Int) -> Text? {
 
 test "adding a phone number doesn't part a call from its caller" {
   with_staff((dora, cora) => {
-    for more in ["", `,"same_caller_as":1`] { _ = call_about(dora, ["someone"], more) }
+    for fields in ["", `"same_caller_as":1`] { _ = call(dora, fields, people: ["someone"]) }
     _ = merge(cora, 1, 2)
     expect correct_caller(cora, 1, `"phone":"078 555 00 11"`).status() == 204
     expect changes_in(dora, 1) == [`phone null "+41785550011"`]
@@ -1342,7 +1341,7 @@ test "adding a phone number doesn't part a call from its caller" {
 test "a call's number and its caller are each corrected without the other" {
   with_staff((dora, cora) => {
     for _ in 0..2 {
-      _ = call_about(dora, ["someone"], `,"phone":"079 123 45 67"`)
+      _ = call(dora, `"phone":"079 123 45 67"`, people: ["someone"])
     }
 
     expect correct_caller(cora, 2, `"phone":"078 555 00 22"`).status() == 204
@@ -1358,8 +1357,8 @@ test "a call's number and its caller are each corrected without the other" {
 test "another caller's number takes a call from its caller only if it's asked to, or is alone" {
   with_staff((dora, cora) => {
     phone: Str = `"phone":"079 123 45 67"`
-    for more in [",{phone}", `,"phone":"078 555 00 22"`, "", `,"same_caller_as":3`] {
-      _ = call_about(dora, ["someone"], more)
+    for fields in [phone, `"phone":"078 555 00 22"`, "", `"same_caller_as":3`] {
+      _ = call(dora, fields, people: ["someone"])
     }
 
     expect correct_caller(cora, 2, `"same_caller_as":1`).status() == 204
@@ -1492,7 +1491,7 @@ test "a task that's moved there and back is in one incident, and in both logs" {
 test "a moved task brings no urgency, leader or people with it" {
   with_staff((dora, cora) => {
     _ = [call(dora, urgency: "low"), call(dora, urgency: "low"), merge(cora, 1, 2)]
-    _ = [call(dora, listing(1), urgency: "critical"), add_task(dora, 3, "Ring back")]
+    _ = [call(dora, people: ["someone"], urgency: "critical"), add_task(dora, 3, "Ring back")]
     expect move(dora, "/tasks/1", 2).status() == 204
 
     task = `[{"id":1,"call_id":2,"text":"Ring back"}]`
@@ -1625,7 +1624,7 @@ test "an incident isn't closed over a person, a team or a task that arrives at t
 
 test "merges in a ring, all at once, leave one incident with everyone in it" {
   with_staff((dora, cora) => {
-    for _ in 0..3 { _ = call_about(dora, ["someone"]) }
+    for _ in 0..3 { _ = call(dora, people: ["someone"]) }
     statuses = at_once(3, i => merge(cora, i + 1, (i + 1) % 3 + 1)).map(reply => reply.status())
     expect statuses.sorted() == [200, 200, 409] and headcount(dora, 1) == [1, 3, 3]
     expect dora.get("/incidents").int_at("items.size") == 1
@@ -1790,16 +1789,15 @@ test "whatever fails, a move that's retried happens once, and is in both logs" {
 test "whatever fails, a call and a merge that are retried happen once" {
   set_time_limit(5m)
   with_staff((dora, cora) => {
-    _ = call_about(dora, ["red jacket"])
+    _ = call(dora, people: ["red jacket"])
     (recorder, merger) =
       (dora.with_header("idempotency-key", "a"), cora.with_header("idempotency-key", "b"))
-    people = `"people":[{"details":"my son"}]`
     simulate(() => {
-      recorded = call(recorder, people)
+      recorded = call(recorder, people: ["my son"])
       if recorded.end is :status(201) { _ = merge(merger, 1, recorded.int_at("call_id")) }
     })
 
-    expect merge(merger, 1, call(recorder, people).int_at("call_id")).status() == 200
+    expect merge(merger, 1, call(recorder, people: ["my son"]).int_at("call_id")).status() == 200
     expect headcount(dora, 1) == [1, 2, 2] and dora.get("/incidents").int_at("items.size") == 1
     expect each_of(dora.get("/incidents/1"), "log.items", "kind") == ["merge", "call", "call"]
   })
@@ -1931,7 +1929,7 @@ fn outcome(statements: [Sql]) -> Text {
 
 test "the database refuses a write that would break a rule, whoever sends it" {
   with_staff((dora, cora) => {
-    _ = call_about(dora, ["red", "blue"])
+    _ = call(dora, people: ["red", "blue"])
     _ = [call(dora), call(dora), add_team(cora, "Samedan")]
     _ = [deploy(dora, 2, 1), add_task(dora, 3, "Ring back")]
     expect outcome(["update incident set leader_id = 3"]) == "saved"
@@ -1955,7 +1953,7 @@ test "the database refuses a write that would break a rule, whoever sends it" {
 
 test "the database lets a description, a deployment or a task change only as the routes may" {
   with_staff((dora, cora) => {
-    _ = [call_about(dora, ["red"]), call_about(dora, [], `,"same_caller_as":1`)]
+    _ = [call(dora, people: ["red"]), call(dora, `"same_caller_as":1`)]
     _ = [add_team(cora, "Samedan"), add_team(cora, "Pontresina")]
     _ = [deploy(dora, 1, 1), add_task(dora, 1, "Ring back")]
     expect outcome(["update description set call_id = 2"]) == "description_stays_in_its_call"
@@ -1997,7 +1995,7 @@ test "the database refuses to edit or delete a correction" {
 
 test "the database lets a description's words change only as its latest correction says" {
   with_staff((dora, _) => {
-    _ = call_about(dora, ["red", "red"])
+    _ = call(dora, people: ["red", "red"])
     _ = [
       correct_description(dora, 1, `"details":"blue"`),
       correct_description(dora, 1, `"details":"red"`),
@@ -2025,7 +2023,7 @@ fn insert_match(first_id: Int, second_id: Int) -> Sql {
 test "the database counts descriptions as one just when matches in their incident link them" {
   with_staff((dora, cora) => {
     merge_three_calls(dora, cora)
-    _ = call_about(dora, ["someone elsewhere"])
+    _ = call(dora, people: ["someone elsewhere"])
     unlinked: Str = "person_is_linked_by_matches"
     expect outcome(["update description set person_id = 1 where id = 3"]) == unlinked
     expect outcome([insert_match(1, 3)]) == "match_is_one_person"
@@ -2063,7 +2061,11 @@ test "the database refuses to part descriptions and leave a status that was set 
 test "the database lets nothing unaccounted for into a closed incident" {
   with_staff((dora, cora) => {
     // Incident 1 is closed over two descriptions of one person, and the next three are open.
-    _ = [call_about(dora, ["red jacket"]), call_about(dora, ["my son"]), call_about(dora, ["lost"])]
+    _ = [
+      call(dora, people: ["red jacket"]),
+      call(dora, people: ["my son"]),
+      call(dora, people: ["lost"]),
+    ]
     _ = [call(dora), call(dora), add_team(cora, "Samedan"), add_team(cora, "Pontresina")]
     _ = [deploy(dora, 4, 1), add_task(dora, 5, "Ring back")]
     _ = [merge(cora, 1, 2), set_status(dora, 1, "safe"), confirm(cora, 1, 2)]
@@ -2148,8 +2150,7 @@ test "a name or a place is still found by a key that an earlier build made" {
   ]
   with_old_calls(words.map(((_, place_key, name_key)) => ("1414", place_key, name_key)), dora => {
     for at, (typed, _, _) in words {
-      id = call(dora, `"people":[{"details":"red","name":"` + typed + `"}]`, place: typed)
-        .int_at("call_id")
+      id = call(dora, people: ["red"], named: typed, place: typed).int_at("call_id")
       expect suggested(dora, id) == ["{at + 1} [same_place,same_name,close_in_time]"]
     }
   })
