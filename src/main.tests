@@ -192,8 +192,7 @@ test "a caller who rings again is known by their number, or by the dispatcher's 
       "",
     ].map(fields => call(dora, fields).int_at("incident.calls.0.caller_id"))
     expect callers == [1, 1, 1, 1, 5, 6, 7]
-    expect call(dora, `"phone":"077 000 00 00","same_caller_as":1`).text_at("code")
-      == "another_caller"
+    expect is_refused(call(dora, `"phone":"077 000 00 00","same_caller_as":1`), "another_caller")
   })
 }
 
@@ -282,9 +281,9 @@ test "a merge needs a coordinator, two incidents and a leader" {
     expect merge(dora, 1, 2).status() == 403 and merge(admin(), 1, 2).status() == 403
     expect merge(cora, 1, 3).status() == 404
     expect merge(cora, 1, 2, leader_id: each(1, 99)).status() == 400
-    expect merge(cora, 1, 1).text_at("code") == "already_merged"
+    expect is_refused(merge(cora, 1, 1), "already_merged")
     expect merge(cora, 1, 2).status() == 200
-    expect merge(cora, 2, 1).text_at("code") == "already_merged"
+    expect is_refused(merge(cora, 2, 1), "already_merged")
   })
 }
 
@@ -343,14 +342,12 @@ test "a coordinator confirms a match, and can take it back" {
 test "two people from one caller aren't matched, whether in one call or in two" {
   with_staff((dora, cora) => {
     merge_three_calls(dora, cora)
-    expect confirm(cora, 1, 2).text_at("code") == "same_caller"
-    expect confirm(cora, 1, 3).status() == 201
-      and confirm(cora, 3, 2).text_at("code") == "same_caller"
+    expect is_refused(confirm(cora, 1, 2), "same_caller")
+    expect confirm(cora, 1, 3).status() == 201 and is_refused(confirm(cora, 3, 2), "same_caller")
 
     again = call(dora, `"same_caller_as":1`, people: ["a third climber"]).int_at("call_id")
-    expect confirm(cora, 4, 5).text_at("code") == "different_incidents"
-    expect merge(cora, 1, again).status() == 200
-      and confirm(cora, 2, 5).text_at("code") == "same_caller"
+    expect is_refused(confirm(cora, 4, 5), "different_incidents")
+    expect merge(cora, 1, again).status() == 200 and is_refused(confirm(cora, 2, 5), "same_caller")
   })
 }
 
@@ -367,7 +364,7 @@ test "one caller's two people aren't matched, though the number was typed in two
     }
 
     expect merge(cora, 1, 2).status() == 200
-    expect confirm(cora, 1, 2).status() == 409 and headcount(dora, 1) == [2, 2, 2]
+    expect is_refused(confirm(cora, 1, 2), "same_caller") and headcount(dora, 1) == [2, 2, 2]
   })
 }
 
@@ -423,9 +420,9 @@ test "a separation needs a coordinator, and some of the incident's calls on each
   with_staff((dora, cora) => {
     _ = [call(dora), call(dora), call(dora), merge(cora, 1, 2)]
     expect separate(dora, 1, [2]).status() == 403
-    expect separate(cora, 1, [2, 3]).text_at("code") == "not_in_incident"
-    expect separate(cora, 1, []).text_at("code") == "nothing_to_separate"
-    expect separate(cora, 1, [2, 1]).text_at("code") == "nothing_to_separate"
+    expect is_refused(separate(cora, 1, [2, 3]), "not_in_incident")
+    expect is_refused(separate(cora, 1, []), "nothing_to_separate")
+    expect is_refused(separate(cora, 1, [2, 1]), "nothing_to_separate")
     expect separate(cora, 1, [2, 2]).status() == 200
   })
 }
@@ -460,7 +457,7 @@ test "a rescue counts for neither of two who were matched, once they're separate
         == "Separated into incident 1, and incident 2 led by Dora. Missing again: descriptions 1, 2"
 
       refused = close(cora, id)
-      expect refused.status() == 409 and refused.text_at("code") == "person_missing"
+      expect is_refused(refused, "person_missing")
     }
   })
 }
@@ -586,17 +583,17 @@ fn deploy(client: TestClient, id: Int, team_id: Int) -> Reply {
 test "a team is out on one incident until it's back" {
   with_staff((dora, cora) => {
     _ = [call(dora), call(dora), add_team(cora, "Pontresina")]
-    expect add_team(cora, "Pontresina").text_at("code") == "name_taken"
+    expect is_refused(add_team(cora, "Pontresina"), "name_taken")
     expect deploy(dora, 1, 2).status() == 400 and deploy(dora, 3, 1).status() == 404
 
     id = deploy(dora, 1, 1).int_at("id")
     expect dora.get("/teams").int_at("items.0.incident_id") == 1
-    expect deploy(dora, 2, 1).text_at("code") == "team_is_out"
+    expect is_refused(deploy(dora, 2, 1), "team_is_out")
     expect dora.post("/deployments/{id}/return", "").status() == 204
     expect deploy(dora, 2, 1).status() == 201
 
     // A late report of the first return doesn't bring it back from the second.
-    expect dora.post("/deployments/{id}/return", "").text_at("code") == "already_back"
+    expect is_refused(dora.post("/deployments/{id}/return", ""), "already_back")
     expect dora.get("/teams").int_at("items.0.incident_id") == 2
   })
 }
@@ -641,7 +638,7 @@ test "a task outlasts a merge and a separation, and is answered once" {
     _ = merge(cora, 1, 2)
     expect each_of(dora.get("/incidents/1"), "tasks", "text") == ["Ask the hut", "Find the car"]
     expect answer(dora, 2, "At the pass").status() == 204
-    expect answer(cora, 2, "Gone").text_at("code") == "already_answered"
+    expect is_refused(answer(cora, 2, "Gone"), "already_answered")
 
     _ = separate(cora, 1, [2])
     expect dora.get("/incidents/1").json_at("tasks")
@@ -664,11 +661,11 @@ test "an incident closes only when nobody is missing, no team is out and no task
       merge(cora, 1, 2),
     ]
     _ = set_status(dora, 1, "safe")
-    expect close(cora, 1).text_at("code") == "person_missing"
+    expect is_refused(close(cora, 1), "person_missing")
     _ = confirm(cora, 1, 2)
-    expect close(cora, 1).text_at("code") == "team_is_out"
+    expect is_refused(close(cora, 1), "team_is_out")
     _ = dora.post("/deployments/1/return", "")
-    expect close(cora, 1).text_at("code") == "task_unanswered"
+    expect is_refused(close(cora, 1), "task_unanswered")
     _ = answer(dora, 1, "Done")
     expect close(dora, 1).status() == 403 and close(cora, 1).status() == 204
     expect dora.get("/incidents/2").json_at("is_closed") == "true"
@@ -686,11 +683,11 @@ test "one team's return or one task's answer doesn't stand for another's" {
     ]
     (first, second) = each((1, 2), (2, 1))
     expect dora.post("/deployments/{first}/return", "").status() == 204
-    expect close(cora, 1).text_at("code") == "team_is_out"
+    expect is_refused(close(cora, 1), "team_is_out")
     expect dora.post("/deployments/{second}/return", "").status() == 204
 
     expect answer(dora, first, "Done").status() == 204
-    expect close(cora, 1).text_at("code") == "task_unanswered"
+    expect is_refused(close(cora, 1), "task_unanswered")
     expect answer(dora, second, "Done").status() == 204 and close(cora, 1).status() == 204
   })
 }
@@ -715,12 +712,12 @@ test "a closed incident takes nothing but notes until it's reopened" {
       separate(cora, 1, [2]),
       close(cora, 1),
     ] {
-      expect refused.text_at("code") == "closed"
+      expect is_refused(refused, "closed")
     }
 
     note(dora, 1, "The family says thanks")
     expect cora.post("/incidents/1/reopen", "").status() == 204
-    expect cora.post("/incidents/1/reopen", "").text_at("code") == "already_open"
+    expect is_refused(cora.post("/incidents/1/reopen", ""), "already_open")
     expect set_status(dora, 1, "missing").status() == 204
   })
 }
@@ -730,7 +727,7 @@ test "merging a late call into a closed incident opens it again" {
     _ = [call(dora), close(cora, 1)]
     expect merge(cora, 1, call(dora, people: ["my son"]).int_at("call_id")).status() == 200
     expect dora.get("/incidents/1").json_at("is_closed") == "false"
-    expect close(cora, 1).text_at("code") == "person_missing"
+    expect is_refused(close(cora, 1), "person_missing")
   })
 }
 
@@ -1229,7 +1226,7 @@ const a_stranger: Str = `"phone":null,"same_caller_as":null`
 
 test "two witnesses who borrowed the hut's phone can be told apart, and then matched" {
   with_staff((dora, cora) => {
-    for _ in 0..3 { _ = call(dora, "{hut_phone}", people: ["someone"]) }
+    for _ in 0..3 { _ = call(dora, hut_phone, people: ["someone"]) }
     _ = [merge(cora, 1, 2), set_status(dora, 3, "safe")]
     expect close(cora, 3).status() == 204
     expect headcount(dora, 1) == [2, 2, 2] and is_refused(confirm(cora, 1, 2), "same_caller")
@@ -1564,15 +1561,26 @@ test "a team that's back or an answered task is refused as that, even in a close
 
 // ## Several people at once, and failures
 
-// The test is run again for several orders of the requests' steps.
-fn at_once(count: Size, send: concurrent fn(Int) -> Reply) -> List<Reply> {
+// Sends that many requests at the same time. The test is run again for several orders of their
+// steps.
+fn replies_at_once(count: Size, send: concurrent fn(Int) -> Reply) -> List<Reply> {
   simulate(only: [], () => tasks.map_index(count, i => send(i)))
+}
+
+// The same, but it returns just the statuses.
+fn at_once(count: Size, send: concurrent fn(Int) -> Reply) -> List<Int> {
+  replies_at_once(count, send).map(reply => reply.status())
+}
+
+// Sends two different requests at the same time, and returns their statuses.
+fn race(first: concurrent fn() -> Reply, second: concurrent fn() -> Reply) -> List<Int> {
+  at_once(2, i => if i == 0 { first() } else { second() })
 }
 
 test "of two matches at once that would join one caller's two people, only one is confirmed" {
   with_staff((dora, cora) => {
     merge_three_calls(dora, cora)
-    statuses = at_once(2, i => confirm(cora, i + 1, 3)).map(reply => reply.status())
+    statuses = at_once(2, i => confirm(cora, i + 1, 3))
     expect statuses.sorted() == [201, 409] and headcount(dora, 1) == [2, 3, 3]
   })
 }
@@ -1580,12 +1588,7 @@ test "of two matches at once that would join one caller's two people, only one i
 test "of a false alarm and a match at the same time, only one is taken" {
   with_staff((dora, cora) => {
     merge_callers(dora, cora, 2)
-    statuses = at_once(2, i => if i == 0 {
-      set_status(dora, 1, "not_involved")
-    } else {
-      confirm(cora, 1, 2)
-    }).map(reply => reply.status())
-
+    statuses = race(() => set_status(dora, 1, "not_involved"), () => confirm(cora, 1, 2))
     expect statuses == [204, 409] or statuses == [409, 201]
     expect is_refused(close(cora, 1), "person_missing")
   })
@@ -1595,13 +1598,7 @@ test "a status that's set as a match is withdrawn never counts for both" {
   with_staff((dora, cora) => {
     merge_callers(dora, cora, 2)
     _ = confirm(cora, 1, 2)
-    statuses = at_once(2, i => if i == 0 {
-      set_status(dora, 1, "safe")
-    } else {
-      cora.delete("/matches/1")
-    }).map(reply => reply.status())
-
-    expect statuses == [204, 204]
+    expect race(() => set_status(dora, 1, "safe"), () => cora.delete("/matches/1")) == [204, 204]
 
     was_set_last = newest_line(dora, 1) == "Description 1: safe"
     expect statuses_in(dora, 1) == [if was_set_last { "safe" } else { "missing" }, "missing"]
@@ -1616,8 +1613,7 @@ test "an incident isn't closed over a person, a team or a task that arrives at t
       ("/incidents/1/deployments", `{"team_id":1}`),
       ("/incidents/1/tasks", `{"text":"Ring back"}`),
     )
-    statuses = at_once(2, i => if i == 0 { close(cora, 1) } else { dora.post(path, body) })
-      .map(reply => reply.status())
+    statuses = race(() => close(cora, 1), () => dora.post(path, body))
     expect statuses == [204, 409] or statuses == [409, 201]
   })
 }
@@ -1625,7 +1621,7 @@ test "an incident isn't closed over a person, a team or a task that arrives at t
 test "merges in a ring, all at once, leave one incident with everyone in it" {
   with_staff((dora, cora) => {
     for _ in 0..3 { _ = call(dora, people: ["someone"]) }
-    statuses = at_once(3, i => merge(cora, i + 1, (i + 1) % 3 + 1)).map(reply => reply.status())
+    statuses = at_once(3, i => merge(cora, i + 1, (i + 1) % 3 + 1))
     expect statuses.sorted() == [200, 200, 409] and headcount(dora, 1) == [1, 3, 3]
     expect dora.get("/incidents").int_at("items.size") == 1
   })
@@ -1633,7 +1629,7 @@ test "merges in a ring, all at once, leave one incident with everyone in it" {
 
 test "two calls at once from one number have one caller" {
   with_staff((dora, _) => {
-    callers = at_once(2, _ => call(dora, `"phone":"079 123 45 67"`))
+    callers = replies_at_once(2, _ => call(dora, `"phone":"079 123 45 67"`))
       .map(reply => reply.int_at("incident.calls.0.caller_id"))
     expect callers[0] == callers[1]
   })
@@ -1642,12 +1638,7 @@ test "two calls at once from one number have one caller" {
 test "of a match and a correction that gives both one caller, only one is taken" {
   with_staff((dora, cora) => {
     merge_callers(dora, cora, 2)
-    statuses = at_once(2, i => if i == 0 {
-      correct_caller(cora, 1, `"same_caller_as":2`)
-    } else {
-      confirm(cora, 1, 2)
-    }).map(reply => reply.status())
-
+    statuses = race(() => correct_caller(cora, 1, `"same_caller_as":2`), () => confirm(cora, 1, 2))
     expect (statuses, headcount(dora, 1)) is ([204, 409], [2, 2, 2]) | ([409, 201], [1, 1, 1])
   })
 }
@@ -1655,13 +1646,8 @@ test "of a match and a correction that gives both one caller, only one is taken"
 test "a call that comes as its caller is renumbered has the new number" {
   with_staff((dora, cora) => {
     _ = [call(dora, hut_phone), call(dora, hut_phone)]
-    statuses = at_once(2, i => if i == 0 {
-      correct_caller(cora, 1, a_stranger)
-    } else {
-      call(dora, hut_phone)
-    }).map(reply => reply.status())
-
-    expect statuses == [204, 201]
+    expect race(() => correct_caller(cora, 1, a_stranger), () => call(dora, hut_phone))
+      == [204, 201]
     expect dora.get("/incidents").int_at("items.size") == 3
     newest = dora.get("/incidents").int_at("items.0.id")
     expect [1, 2, newest].map(id => dora.get("/incidents/{id}").int_at("calls.0.caller_id"))
@@ -1672,9 +1658,7 @@ test "a call that comes as its caller is renumbered has the new number" {
 test "of two corrections at once, the second starts from what the first wrote" {
   with_staff((dora, _) => {
     _ = call(dora)
-    statuses =
-      at_once(2, i => correct_call(dora, 1, "\"radius\":{i + 1}")).map(reply => reply.status())
-    expect statuses == [204, 204]
+    expect at_once(2, i => correct_call(dora, 1, "\"radius\":{i + 1}")) == [204, 204]
 
     last = dora.get("/incidents/1").int_at("calls.0.radius")
     expect changes_in(dora, 1) + changes_in(dora, 1, 1)
@@ -1685,12 +1669,7 @@ test "of two corrections at once, the second starts from what the first wrote" {
 test "a dispatcher's correction never gets in after the match that rests on it" {
   with_staff((dora, cora) => {
     merge_callers(dora, cora, 2)
-    statuses = at_once(2, i => if i == 0 {
-      correct_description(dora, 1, `"name":"Urs"`)
-    } else {
-      confirm(cora, 1, 2)
-    }).map(reply => reply.status())
-
+    statuses = race(() => correct_description(dora, 1, `"name":"Urs"`), () => confirm(cora, 1, 2))
     expect statuses == [204, 201] or statuses == [403, 201]
     expect newest_line(dora, 1) == "Descriptions 1 and 2 are one person"
   })
@@ -1713,8 +1692,7 @@ fn calls_with(client: TestClient, id: Int, list: Str) -> List<Text> {
 test "of two moves at once, the second starts from where the first led" {
   list = each("deployments", "tasks")
   with_team_and_task((dora, _) => {
-    statuses = at_once(2, i => move(dora, "/{list}/1", i + 2)).map(reply => reply.status())
-    expect statuses == [204, 204]
+    expect at_once(2, i => move(dora, "/{list}/1", i + 2)) == [204, 204]
 
     (first, last) = if calls_with(dora, 2, list).is_empty() { (2, 3) } else { (3, 2) }
     expect [1, first, last].map(id => calls_with(dora, id, list)) == [[], [], ["{last}"]]
@@ -1728,8 +1706,7 @@ test "of two moves at once, the second starts from where the first led" {
 test "an incident isn't closed over a team or a task that's moved there at the same time" {
   list = each("deployments", "tasks")
   with_team_and_task((dora, cora) => {
-    statuses = at_once(2, i => if i == 0 { close(cora, 2) } else { move(dora, "/{list}/1", 2) })
-      .map(reply => reply.status())
+    statuses = race(() => close(cora, 2), () => move(dora, "/{list}/1", 2))
     expect (statuses, [1, 2].map(id => calls_with(dora, id, list).size)) is ([204, 409], [1, 0])
       | ([409, 204], [0, 1])
   })
@@ -1741,12 +1718,7 @@ test "a return or an answer that comes with a move is logged where the team or t
     ("tasks", "/tasks/1/answer", `{"text":"Done"}`, "Task 1 answered: Done"),
   )
   with_team_and_task((dora, _) => {
-    statuses = at_once(2, i => if i == 0 {
-      dora.post(path, body)
-    } else {
-      move(dora, "/{list}/1", 2)
-    }).map(reply => reply.status())
-
+    statuses = race(() => dora.post(path, body), () => move(dora, "/{list}/1", 2))
     expect statuses == [204, 204] or statuses == [204, 409]
 
     (here, other) = if statuses[1] == 204 { (2, 1) } else { (1, 2) }
@@ -1758,13 +1730,7 @@ test "a return or an answer that comes with a move is logged where the team or t
 test "a team that's moved as its new call is separated ends up with that call" {
   with_team_and_task((dora, cora) => {
     _ = merge(cora, 1, 2)
-    statuses = at_once(2, i => if i == 0 {
-      separate(cora, 1, [2])
-    } else {
-      move(dora, "/deployments/1", 2)
-    }).map(reply => reply.status())
-
-    expect statuses == [200, 204]
+    expect race(() => separate(cora, 1, [2]), () => move(dora, "/deployments/1", 2)) == [200, 204]
     expect [1, 2].map(id => calls_with(dora, id, "deployments")) == [[], ["2"]]
     for id in [1, 2] {
       expect lines_in(dora, id).count(line => line == "Rega moved from call 1 to call 2") == 1
