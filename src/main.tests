@@ -12,25 +12,34 @@ import server/scenarios {
 import server/test_db
 import ./model { Model, Step }
 import ./people
+import ./scenes/helpers {
+  a_stranger, add_task, add_team, answer, call, callers_of, changes_in, close, confirm,
+  correct_call, correct_caller, correct_description, corrections_of, deploy, each_of, headcount,
+  hut_phone, is_refused, lines_in, merge, merge_callers, merge_three_calls, move, newest_line, note,
+  phone_of, separate, set_status, set_urgency, statuses_in, suggested, teams_and_tasks, urgency_of,
+  withdraw,
+}
 import ./spelling
 
 with scenarios
+with Keys, KeyChecks = test_keys()
 
 const admin_token: Str = "the admin's token for tests"
 
 // The test database accepts any client, so its password is empty.
-with Keys, KeyChecks =
+pub fn test_keys() -> FakeKeys {
   FakeKeys.with_keys([("DATABASE_URL", "".bytes), ("ADMIN_TOKEN", admin_token.bytes)])
+}
 
-fn with_server(scene: fn()) { test_db.run(main, database.Migrations.steps, scene) }
+pub fn with_server(scene: fn()) { test_db.run(main, database.Migrations.steps, scene) }
 
-fn with_token(name: Str, token: Str) -> TestClient {
+pub fn with_token(name: Str, token: Str) -> TestClient {
   as_user(name).with_header("authorization", "Bearer {token}")
 }
 
-fn admin() -> TestClient { with_token("admin", admin_token) }
+pub fn admin() -> TestClient { with_token("admin", admin_token) }
 
-fn add_member(name: Str, role: Str) -> TestClient {
+pub fn add_member(name: Str, role: Str) -> TestClient {
   id = admin()
     .post("/accounts", json.object().put("name", name).put("role", role).finish())
     .int_at("id")
@@ -38,7 +47,7 @@ fn add_member(name: Str, role: Str) -> TestClient {
 }
 
 // Starts the server with two accounts: Dora, a dispatcher, is 2, and Cora, a coordinator, is 3.
-fn with_staff(scene: fn(TestClient, TestClient)) {
+pub fn with_staff(scene: fn(TestClient, TestClient)) {
   with_server(() => scene(add_member("Dora", "dispatcher"), add_member("Cora", "coordinator")))
 }
 
@@ -84,36 +93,6 @@ test "the first admin signs in with ADMIN_TOKEN, and with the last token for acc
 }
 
 // ## Calls
-
-// Returns a JSON object with more fields, which are written as in `"east":1,"north":2`.
-fn with_fields(object: Str, fields: Str) -> Text {
-  if fields.is_empty() { object } else { "{object.trim_suffix("}")},{fields}}" }
-}
-
-data Listed is Json { name: Text?, details: Text }
-
-data UsualCall is Json {
-  relation: Text = "witness",
-  summary: Text = "A fall",
-  place: Text,
-  urgency: Text,
-  people: List<Listed>?,
-}
-
-// Records a call, with any other `fields`. `people` has each person's details, and `named` is the
-// name that they're given.
-fn call(
-  client: TestClient,
-  fields: Str = "",
-  people: [Str] = [],
-  named: Str? = none,
-  place: Str = "Piz Palü",
-  urgency: Str = "medium",
-) -> Reply {
-  listed = people.map(details => Listed { name: named, details })
-  usual = UsualCall { place, urgency, people: if listed.is_empty() { none } else { listed } }
-  client.post("/calls", with_fields(json.encode(usual), fields))
-}
 
 test "a call opens an incident, led by whoever recorded it" {
   with_staff((dora, cora) => {
@@ -198,16 +177,6 @@ test "a caller who rings again is known by their number, or by the dispatcher's 
 
 // ## The log
 
-fn note(client: TestClient, id: Int, text: Str) {
-  expect client.post("/incidents/{id}/log", json.object().put("text", text).finish()).status()
-    == 201
-}
-
-// Returns one field of each item in one of a reply's lists.
-fn each_of(reply: Reply, list: Str, field: Str) -> List<Text> {
-  List.filled_by(reply.int_at("{list}.size"), at => reply.text_at("{list}.{at}.{field}"))
-}
-
 test "an incident's log has its own lines, newest first" {
   with_staff((dora, cora) => {
     _ = [call(dora), call(dora)]
@@ -224,16 +193,6 @@ test "an incident's log has its own lines, newest first" {
 }
 
 // ## People
-
-// Returns how many people there are at least and at most, and how many may be missing.
-fn headcount(client: TestClient, id: Int) -> List<Int> {
-  shown = client.get("/incidents/{id}")
-  ["at_least", "at_most", "missing_at_most"].map(name => shown.int_at("headcount.{name}"))
-}
-
-fn set_status(client: TestClient, description_id: Int, status: Str) -> Reply {
-  client.put("/descriptions/{description_id}/status", json.object().put("status", status).finish())
-}
 
 test "a described person is missing until someone accounts for them" {
   with_staff((dora, _) => {
@@ -252,11 +211,6 @@ test "a described person is missing until someone accounts for them" {
 }
 
 // ## Merging
-
-fn merge(client: TestClient, id: Int, other_id: Int, leader_id: Int = 3) -> Reply {
-  body = json.object().put("incident_id", other_id).put("leader_id", leader_id).finish()
-  client.post("/incidents/{id}/merge", body)
-}
 
 test "a merged incident has the higher urgency, one leader, everyone and the whole log" {
   with_staff((dora, cora) => {
@@ -287,11 +241,6 @@ test "a merge needs a coordinator, two incidents and a leader" {
   })
 }
 
-fn set_urgency(client: TestClient, id: Int, urgency: Str) {
-  body = json.object().put("urgency", urgency).finish()
-  expect client.put("/incidents/{id}/urgency", body).status() == 204
-}
-
 test "a coordinator changes the leader and the urgency" {
   with_staff((dora, cora) => {
     _ = call(dora)
@@ -305,21 +254,6 @@ test "a coordinator changes the leader and the urgency" {
 }
 
 // ## Matching
-
-fn confirm(client: TestClient, first_id: Int, second_id: Int) -> Reply {
-  client.post(
-    "/matches",
-    json.object().put("first_id", first_id).put("second_id", second_id).finish(),
-  )
-}
-
-// Incident 1 then has a witness's descriptions 1 and 2, a warden's 3 and a relative's 4.
-fn merge_three_calls(dora: TestClient, cora: TestClient) {
-  _ = call(dora, people: ["red jacket", "blue helmet"])
-  _ = call(dora, people: ["a guest in red"])
-  _ = call(dora, people: ["my son"])
-  for id in [2, 3] { expect merge(cora, 1, id).status() == 200 }
-}
 
 test "a coordinator confirms a match, and can take it back" {
   with_staff((dora, cora) => {
@@ -369,11 +303,6 @@ test "one caller's two people aren't matched, though the number was typed in two
 }
 
 // ## Separating
-
-fn separate(client: TestClient, id: Int, call_ids: [Int], leader_id: Int = 2) -> Reply {
-  body = json.object().put("call_ids", call_ids).put("leader_id", leader_id).finish()
-  client.post("/incidents/{id}/separate", body)
-}
 
 test "after a wrong merge is undone, the person who wasn't found is missing again" {
   with_staff((dora, cora) => {
@@ -429,22 +358,6 @@ test "a separation needs a coordinator, and some of the incident's calls on each
 
 // ## A match that turns out to be wrong
 
-// Incident 1 then has that many calls, each from its own caller, with one description of its
-// number.
-fn merge_callers(dora: TestClient, cora: TestClient, count: Size) {
-  for _ in 0..count { _ = call(dora, people: ["someone"]) }
-  for id in 2..=count { expect merge(cora, 1, id).status() == 200 }
-}
-
-// Returns the status of each of an incident's people.
-fn statuses_in(client: TestClient, id: Int) -> List<Text> {
-  each_of(client.get("/incidents/{id}"), "people", "status")
-}
-
-fn newest_line(client: TestClient, id: Int) -> Text {
-  client.get("/incidents/{id}").text_at("log.items.0.text")
-}
-
 test "a rescue counts for neither of two who were matched, once they're separated" {
   with_staff((dora, cora) => {
     merge_callers(dora, cora, 2)
@@ -460,10 +373,6 @@ test "a rescue counts for neither of two who were matched, once they're separate
       expect is_refused(refused, "person_missing")
     }
   })
-}
-
-fn withdraw(cora: TestClient, match_id: Int) {
-  expect cora.delete("/matches/{match_id}").status() == 204
 }
 
 test "a status that has lapsed doesn't come back with the match" {
@@ -525,10 +434,6 @@ test "someone whose status lapses is still accounted for by another that stands"
 
 // ## False alarms
 
-fn is_refused(reply: Reply, code: Str) -> Bool {
-  reply.status() == 409 and reply.text_at("code") == code
-}
-
 test "someone who is matched can't be marked as not involved" {
   with_staff((dora, cora) => {
     merge_callers(dora, cora, 2)
@@ -572,14 +477,6 @@ test "someone who isn't involved is listed and accounted for, but not counted" {
 
 // ## Teams
 
-fn add_team(cora: TestClient, name: Str) -> Reply {
-  cora.post("/teams", json.object().put("name", name).finish())
-}
-
-fn deploy(client: TestClient, id: Int, team_id: Int) -> Reply {
-  client.post("/incidents/{id}/deployments", json.object().put("team_id", team_id).finish())
-}
-
 test "a team is out on one incident until it's back" {
   with_staff((dora, cora) => {
     _ = [call(dora), call(dora), add_team(cora, "Pontresina")]
@@ -619,14 +516,6 @@ test "a team follows the call that it was deployed for" {
 
 // ## Tasks
 
-fn add_task(client: TestClient, id: Int, text: Str) -> Reply {
-  client.post("/incidents/{id}/tasks", json.object().put("text", text).finish())
-}
-
-fn answer(client: TestClient, task_id: Int, text: Str) -> Reply {
-  client.post("/tasks/{task_id}/answer", json.object().put("text", text).finish())
-}
-
 test "a task outlasts a merge and a separation, and is answered once" {
   with_staff((dora, cora) => {
     _ = [
@@ -648,8 +537,6 @@ test "a task outlasts a merge and a separation, and is answered once" {
 }
 
 // ## Closing
-
-fn close(client: TestClient, id: Int) -> Reply { client.post("/incidents/{id}/close", "") }
 
 test "an incident closes only when nobody is missing, no team is out and no task is open" {
   with_staff((dora, cora) => {
@@ -732,15 +619,6 @@ test "merging a late call into a closed incident opens it again" {
 }
 
 // ## Suggestions
-
-// Returns each suggestion as its incident's number and its reasons.
-fn suggested(client: TestClient, id: Int) -> List<Text> {
-  shown = client.get("/incidents/{id}")
-  List.filled_by(shown.int_at("suggestions.size"), at => {
-    reasons = shown.json_at("suggestions.{at}.reasons").replace(`"`, "")
-    "{shown.int_at("suggestions.{at}.incident_id")} {reasons}"
-  })
-}
 
 test "a witness, a warden and a relative are suggested for each other, best first" {
   with_staff((dora, cora) => {
@@ -924,26 +802,6 @@ test "the list has the open incidents, most urgent first" {
 
 // ## Correcting a call
 
-// Returns a correction's body, with these fields and a reason.
-fn with_reason(fields: Str) -> Text { with_fields(`{"reason":"Misheard"}`, fields) }
-
-fn correct_call(client: TestClient, id: Int, fields: Str) -> Reply {
-  client.patch("/calls/{id}", with_reason(fields))
-}
-
-fn corrections_of(client: TestClient, call_id: Int) -> Reply {
-  client.get("/calls/{call_id}/corrections")
-}
-
-// Returns each change in one of a call's corrections, as its field and its two values in JSON.
-fn changes_in(client: TestClient, call_id: Int, at: Int = 0) -> List<Text> {
-  listed = corrections_of(client, call_id)
-  List.filled_by(listed.int_at("items.{at}.changes.size"), index => {
-    path = "items.{at}.changes.{index}"
-    "{listed.text_at("{path}.field")} {listed.json_at("{path}.from")} {listed.json_at("{path}.to")}"
-  })
-}
-
 test "once two swapped digits are corrected, the right incident is suggested" {
   with_staff((dora, _) => {
     _ = call(dora, `"east":2793000,"north":1139000`)
@@ -1094,10 +952,6 @@ fn correct_urgency(client: TestClient, call_id: Int, urgency: Str) {
   expect correct_call(client, call_id, "\"urgency\":\"{urgency}\"").status() == 204
 }
 
-fn urgency_of(client: TestClient, id: Int) -> Text {
-  client.get("/incidents/{id}").text_at("urgency")
-}
-
 test "a corrected urgency raises its incident, never lowers it, and counts in a separation" {
   with_staff((dora, cora) => {
     _ = [call(dora, urgency: "medium"), call(dora, urgency: "low"), merge(cora, 1, 2)]
@@ -1128,10 +982,6 @@ test "a correction that doesn't raise the report leaves a coordinator's lowering
 }
 
 // ## Correcting a description
-
-fn correct_description(client: TestClient, id: Int, fields: Str) -> Reply {
-  client.patch("/descriptions/{id}", with_reason(fields))
-}
 
 test "a name that comes later is suggested, and once it's matched only a coordinator corrects it" {
   with_staff((dora, cora) => {
@@ -1196,33 +1046,6 @@ test "a description's correction is refused as a call's is, and leaves no trace"
 }
 
 // ## Correcting a caller
-
-fn correct_caller(client: TestClient, id: Int, fields: Str = "") -> Reply {
-  client.put("/calls/{id}/caller", with_reason(fields))
-}
-
-// Returns the caller of each of the first calls, having checked that its descriptions agree.
-fn callers_of(client: TestClient, count: Size) -> List<Int> {
-  List.filled_by(count, at => {
-    shown = json.parse(client.get("/incidents/{at + 1}").body)
-    found = shown.at("calls").items().first_where(one => one.at("id").as_int() == at + 1)
-    caller_id = (found else panic("its incident shows it")).at("caller_id").int()
-    for person in shown.at("people").items() {
-      for one in person.at("descriptions").items() {
-        if one.at("call_id").int() == at + 1 { expect one.at("caller_id").int() == caller_id }
-      }
-    }
-
-    caller_id
-  }) catch e {
-    panic("the view has another shape: {e}")
-  }
-}
-
-const hut_phone: Str = `"phone":"081 842 00 00"`
-
-// Leaves a call with no number, and a caller of its own.
-const a_stranger: Str = `"phone":null,"same_caller_as":null`
 
 test "two witnesses who borrowed the hut's phone can be told apart, and then matched" {
   with_staff((dora, cora) => {
@@ -1316,14 +1139,6 @@ test "a caller's correction that makes no sense is refused, and closed comes bef
   })
 }
 
-// Returns the number that a call shows, or none.
-fn phone_of(client: TestClient, call_id: Int) -> Text? {
-  shown = client.get("/incidents/{call_id}")
-  at = each_of(shown, "calls", "id").find("{call_id}") else panic("its incident shows it")
-  if not shown.json_at("calls.{at}").contains(`"phone":`) { return none }
-  shown.text_at("calls.{at}.phone")
-}
-
 test "adding a phone number doesn't part a call from its caller" {
   with_staff((dora, cora) => {
     for fields in ["", `"same_caller_as":1`] { _ = call(dora, fields, people: ["someone"]) }
@@ -1408,22 +1223,6 @@ test "a foreign number without its + is refused, in a new call and in a correcti
 }
 
 // ## Moving a team or a task
-
-// `what` is a path such as "/deployments/1".
-fn move(client: TestClient, what: Str, call_id: Int) -> Reply {
-  client.post("{what}/move", json.object().put("call_id", call_id).finish())
-}
-
-// Returns the lines of an incident's log, oldest first.
-fn lines_in(client: TestClient, id: Int) -> List<Text> {
-  each_of(client.get("/incidents/{id}"), "log.items", "text").reversed()
-}
-
-// Returns an incident's deployments and its tasks, as JSON.
-fn teams_and_tasks(client: TestClient, id: Int) -> List<Text> {
-  shown = client.get("/incidents/{id}")
-  [shown.json_at("deployments"), shown.json_at("tasks")]
-}
 
 test "a team that's sent on to another incident is out there alone, and comes back there" {
   with_staff((dora, cora) => {
