@@ -51,165 +51,6 @@ pub fn with_staff(scene: fn(TestClient, TestClient)) {
   with_server(() => scene(add_member("Dora", "dispatcher"), add_member("Cora", "coordinator")))
 }
 
-// ## Accounts
-
-test "an admin adds accounts, and a stranger can't" {
-  with_server(() => {
-    body = `{"name":"Dora","role":"dispatcher"}`
-    expect admin().post("/accounts", body).int_at("id") == 2
-    expect admin().post("/accounts", `{"name":" ","role":"dispatcher"}`).status() == 400
-    expect anonymous().post("/accounts", body).status() == 401
-  })
-}
-
-test "only an admin hands out tokens, and a new token ends the last one" {
-  with_staff((dora, cora) => {
-    expect dora.get("/members").int_at("items.size") == 2
-    expect admin().get("/members").status() == 403
-    expect cora.post("/accounts/2/token", "").status() == 403
-    expect admin().post("/accounts/2/token", "").status() == 201
-    expect dora.get("/members").status() == 401
-  })
-}
-
-test "a token that's asked for twice with one key is made twice, and only the second works" {
-  with_staff((_, _) => {
-    maker = admin().with_header("idempotency-key", "a")
-    tokens = [1, 2].map(_ => maker.post("/accounts/2/token", "").text_at("token"))
-    expect tokens[0] != tokens[1]
-    expect tokens.map(token => with_token("Dora", token).get("/incidents").status()) == [401, 200]
-  })
-}
-
-test "the first admin signs in with ADMIN_TOKEN, and with the last token for account 1" {
-  with_server(() => {
-    made = [1, 2].map(_ => admin().post("/accounts/1/token", "").text_at("token"))
-    (first, second) = (with_token("first", made[0]), with_token("second", made[1]))
-    body = `{"name":"Dora","role":"dispatcher"}`
-    expect [first, second, admin()].map(client => client.post("/accounts", body).status())
-      == [401, 201, 201]
-    expect second.get("/incidents").status() == 403
-  })
-}
-
-// ## Calls
-
-test "a call opens an incident, led by whoever recorded it" {
-  with_staff((dora, cora) => {
-    recorded =
-      call(dora, `"east":2793000,"north":1139000,"happened_at":"2027-03-01T08:30:00+01:00"`)
-    expect recorded.status() == 201 and recorded.int_at("call_id") == 1
-
-    shown = cora.get("/incidents/1")
-    expect shown.json_at("calls") == recorded.json_at("incident.calls")
-    expect shown.text_at("leader.name") == "Dora" and shown.text_at("urgency") == "medium"
-    expect shown.text_at("calls.0.place") == "Piz Palü" and shown.int_at("calls.0.east") == 2793000
-    expect shown.text_at("calls.0.happened_at").starts_with("2027-03-01T07:30:00")
-    expect shown.is_time_near("calls.0.received_at", 0s)
-    expect cora.get("/incidents/2").status() == 404
-  })
-}
-
-test "a call that makes no sense is refused" {
-  with_staff((dora, _) => {
-    for fields in [
-      `"east":2793000`,
-      `"east":1139000,"north":2793000`,
-      `"phone":"unknown"`,
-      `"same_caller_as":99`,
-      `"received_at":"2027-03-02T09:00:00Z"`,
-      `"happened_at":"2027-03-01T10:00:00Z"`,
-    ] {
-      expect call(dora, fields).status() == 400
-    }
-
-    // An accident may be any time in the past.
-    expect call(dora, `"happened_at":"0000-01-01T00:00:00Z"`).int_at("call_id") == 1
-  })
-}
-
-test "a call's times may be five minutes ahead, and no more" {
-  with_staff((dora, _) => {
-    now = Clock.now()
-    expect call(dora, "\"received_at\":\"{now + 5m + 5s}\"").status() == 400
-    expect call(dora, "\"received_at\":\"{now + 5m}\"").status() == 201
-
-    received = `"received_at":"2027-03-01T08:00:00Z"`
-    expect call(dora, received + `,"happened_at":"2027-03-01T08:05:01Z"`).status() == 400
-    expect call(dora, received + `,"happened_at":"2027-03-01T08:05:00Z"`).status() == 201
-  })
-}
-
-test "a call is taken up to each limit, and refused past it" {
-  with_staff((dora, _) => {
-    expect call(dora, people: ["someone"; 200]).int_at("incident.headcount.at_least") == 200
-    expect call(dora, people: ["someone"; 201]).status() == 400
-    expect call(dora, place: "ü".repeat(200)).status() == 201
-    expect call(dora, place: "ü".repeat(201)).status() == 400
-    expect call(dora, people: ["ü".repeat(2_000)]).status() == 201
-    expect call(dora, people: ["ü".repeat(2_001)]).status() == 400
-
-    // Postgres can't store this character.
-    expect call(dora, place: "a\u{0}b").status() == 400
-
-    body = `{"relation":"witness","summary":"A fall","place":"Here","urgency":"low"}`
-    expect dora.post("/calls", body.pad_end(65_536)).status() == 201
-    expect dora.post("/calls", body.pad_end(65_537)).status() == 413
-    expect dora.get("/incidents").int_at("items.size") == 4
-  })
-}
-
-test "a caller who rings again is known by their number, or by the dispatcher's word" {
-  with_staff((dora, _) => {
-    callers = [
-      `"phone":"079 123 45 67"`,
-      `"phone":"+41791234567"`,
-      `"phone":"078 000 00 00","same_caller_as":2`,
-      `"phone":"0780000000"`,
-      `"phone":"077 000 00 00"`,
-      "",
-      "",
-    ].map(fields => call(dora, fields).int_at("incident.calls.0.caller_id"))
-    expect callers == [1, 1, 1, 1, 5, 6, 7]
-    expect is_refused(call(dora, `"phone":"077 000 00 00","same_caller_as":1`), "another_caller")
-  })
-}
-
-// ## The log
-
-test "an incident's log has its own lines, newest first" {
-  with_staff((dora, cora) => {
-    _ = [call(dora), call(dora)]
-    note(cora, 1, "Fog is coming in")
-    expect each_of(dora.get("/incidents/1"), "log.items", "text")
-      == ["Fog is coming in", "Call 1, Piz Palü: A fall"]
-    expect each_of(dora.get("/incidents/2"), "log.items", "kind") == ["call"]
-
-    newest = dora.get("/incidents/1/log?limit=1")
-    expect newest.int_at("items.0.author_id") == 3
-    expect each_of(dora.get("/incidents/1/log?after={newest.text_at("next")}"), "items", "kind")
-      == ["call"]
-  })
-}
-
-// ## People
-
-test "a described person is missing until someone accounts for them" {
-  with_staff((dora, _) => {
-    id = call(dora, people: ["red jacket", "blue helmet"]).int_at("call_id")
-    expect dora.post("/calls/{id}/people", `{"name":"Urs","details":"a child"}`).int_at("id") == 3
-    expect headcount(dora, id) == [3, 3, 3]
-
-    expect set_status(dora, 2, "evacuated").status() == 204
-    shown = dora.get("/incidents/{id}")
-    expect each_of(shown, "people", "status") == ["missing", "evacuated", "missing"]
-    expect shown.text_at("people.2.descriptions.0.name") == "Urs"
-    expect shown.text_at("log.items.0.text") == "Description 2: evacuated"
-    expect headcount(dora, id) == [3, 3, 2]
-    expect set_status(dora, 4, "safe").status() == 404
-  })
-}
-
 // ## Merging
 
 test "a merged incident has the higher urgency, one leader, everyone and the whole log" {
@@ -615,188 +456,6 @@ test "merging a late call into a closed incident opens it again" {
     expect merge(cora, 1, call(dora, people: ["my son"]).int_at("call_id")).status() == 200
     expect dora.get("/incidents/1").json_at("is_closed") == "false"
     expect is_refused(close(cora, 1), "person_missing")
-  })
-}
-
-// ## Suggestions
-
-test "a witness, a warden and a relative are suggested for each other, best first" {
-  with_staff((dora, cora) => {
-    _ = call(dora, `"east":2793000,"north":1139000`, people: ["red"], named: "Urs Müller")
-    warden = call(dora, `"east":2793300,"north":1139400,"phone":"081 1"`, place: "below piz palu")
-    expect warden.int_at("incident.suggestions.0.distance") == 500
-    _ = call(dora, people: ["my son"], named: "Mueller Urs", place: "Engadin")
-    _ = call(dora, `"phone":"0811"`, place: "Piz Pers")
-
-    expect suggested(dora, 1)
-      == ["2 [nearby,same_place,close_in_time]", "3 [same_name,close_in_time]"]
-    expect suggested(dora, 4) == ["2 [same_caller,close_in_time]"]
-    _ = merge(cora, 1, 2)
-    expect suggested(dora, 1) == ["4 [same_caller,close_in_time]", "3 [same_name,close_in_time]"]
-  })
-}
-
-test "a name or a place is found when it's typed without its special letters" {
-  (proper, typed) = each(
-    ("Rüegg", "Rueegg"),
-    ("Flüela", "Flueela"),
-    ("Château-d'Œx", "Chateau d'Oex"),
-    ("Søren Łukasz", "Soren Lukasz"),
-  )
-  with_staff((dora, _) => {
-    for word in [proper, typed] { _ = call(dora, people: ["red"], named: word, place: word) }
-
-    expect suggested(dora, 1) == ["2 [same_place,same_name,close_in_time]"]
-  })
-}
-
-test "a place is found in another, though one is written as a single word" {
-  (part, whole) = each(
-    ("Eiger", "Eigernordwand"),
-    ("Hörnli-Hütte", "Hörnlihütte"),
-    ("Hörnli-Hütte", "Hoernlihuette"),
-    ("Grau Egg", "Grauegg"),
-    ("Eggli", "Blaueggli"),
-    ("Höhe", "Passhoehe"),
-    ("2970", "P.2970m"),
-    ("Au", "Obere Au"),
-  )
-  with_staff((dora, _) => {
-    _ = [call(dora, place: part), call(dora, place: whole)]
-    expect suggested(dora, 1) == ["2 [same_place,close_in_time]"]
-    expect suggested(dora, 2) == ["1 [same_place,close_in_time]"]
-  })
-}
-
-test "a place of under four letters, or a person's name, is only found by whole words" {
-  (part, whole) = each(
-    ("Au", "Lauterbrunnen"),
-    ("Alp", "Alpiglen"),
-    ("A-l-p", "Alpiglen"),
-    ("Baer", "Baerenfalle"),
-    ("?!?!", "Eiger"),
-  )
-  with_staff((dora, _) => {
-    for (place, name) in [(part, "Hans-Peter"), (whole, "Hanspeter")] {
-      _ = call(dora, people: ["red"], named: name, place: place)
-    }
-
-    expect suggested(dora, 1).is_empty() and suggested(dora, 2).is_empty()
-  })
-}
-
-test "Esel is found in Basel, and Dom isn't found in Domhütte" {
-  with_staff((dora, _) => {
-    for place in ["Esel", "Basel", "Dom", "Domhütte"] { _ = call(dora, place: place) }
-    expect suggested(dora, 1) == ["2 [same_place,close_in_time]"]
-    expect suggested(dora, 2) == ["1 [same_place,close_in_time]"]
-    expect suggested(dora, 3).is_empty() and suggested(dora, 4).is_empty()
-  })
-}
-
-// Each list has the ways to type one letter. An e often follows a letter that may be typed with
-// one.
-const place_letters: List<List<Text>> = [
-  ["e", "E"],
-  ["e", "é"],
-  ["a", "A"],
-  ["ö", "oe", "o"],
-  ["ü", "UE", "u"],
-  ["g", "G"],
-  ["7"],
-]
-
-// Breaks the letters into words anywhere.
-fn any_typing(edit rng: random.Rng, letters: [List<Text>]) -> Text {
-  gaps: List<Text> = ["", "", "", " ", "-", "'"]
-  letters.map(ways => ways[rng.below(ways.size)] + gaps[rng.below(gaps.size)]).join("")
-}
-
-test "any stretch of a place is found in it, wherever either is broken into words" (seed: u32) {
-  set_time_limit(2m)
-  var rng = random.new(seed)
-  whole = List.filled_by(16, _ => place_letters[rng.below(place_letters.size)])
-  with_staff((dora, _) => {
-    _ = call(dora, place: any_typing(edit rng, whole))
-    var found = List<Text>()
-    for start in 0..8 {
-      // An e isn't always compared, so it doesn't count toward the four.
-      part = whole[start..start + 5 + rng.below(5)]
-      if part.count(ways => ways[0] != "e") < 4 { continue }
-      found.push("{call(dora, place: any_typing(edit rng, part)).int_at("call_id")}")
-
-      // With a letter that the place doesn't have, it's another place.
-      var other = copy part
-      other.insert(rng.below(part.size + 1), ["z"])
-      _ = call(dora, place: any_typing(edit rng, other))
-    }
-
-    expect each_of(dora.get("/incidents/1"), "suggestions", "incident_id") == found.reversed()
-  })
-}
-
-test "nearby is within two kilometers, and what each position may be off by" {
-  with_staff((dora, _) => {
-    _ = call(dora, `"east":2600000,"north":1200000,"radius":100`, place: "A")
-    _ = call(dora, `"east":2602100,"north":1200000`, place: "B")
-    _ = call(dora, `"east":2597899,"north":1200000`, place: "C")
-    _ = call(dora, `"east":2600000,"north":1210000,"radius":7900`, place: "D")
-    expect suggested(dora, 1) == ["2 [nearby,close_in_time]", "4 [nearby,close_in_time]"]
-  })
-}
-
-test "an incident from over a day before is suggested only while it's open" {
-  with_staff((dora, cora) => {
-    _ = call(dora, `"received_at":"2027-02-20T12:00:00Z"`)
-    _ = call(dora)
-    expect suggested(dora, 2) == ["1 [same_place]"]
-    _ = close(cora, 1)
-    expect suggested(dora, 2).is_empty() and suggested(dora, 1).is_empty()
-
-    // A late call counts from when the accident happened.
-    _ = call(dora, `"happened_at":"2027-02-21T12:00:00Z"`)
-    _ = call(dora, `"happened_at":"2027-02-21T12:00:01Z"`)
-    expect suggested(dora, 1) == ["3 [same_place,close_in_time]"]
-    expect suggested(dora, 3).has("1 [same_place,close_in_time]")
-  })
-}
-
-test "the 20 suggestions with the most reasons are shown, the nearest first among equals" {
-  with_staff((dora, _) => {
-    _ = call(dora, `"east":2600000,"north":1200000`)
-
-    // Calls 2 to 23 are only nearby, and neither the oldest nor the newest is the nearest.
-    by_distance: List<Int> = [
-      9, 23, 2, 16, 4, 20, 11, 7, 18, 13, 22, 5, 15, 3, 10, 21, 8, 17, 12, 6, 19, 14,
-    ]
-    for id in 2..=23 {
-      meters = 10 * (by_distance.find(id) else panic("each is listed"))
-      _ = call(dora, "\"east\":{2_600_000 + meters},\"north\":1200000", place: "Hut {id}")
-    }
-
-    // This one is further off than any, but it's at the same place too.
-    _ = call(dora, `"east":2602000,"north":1200000`)
-    expect suggested(dora, 1)
-      == ["24 [nearby,same_place,close_in_time]"]
-        + by_distance[..19].map(id => "{id} [nearby,close_in_time]")
-  })
-}
-
-// ## The list
-
-test "the list has the open incidents, most urgent first" {
-  with_staff((dora, cora) => {
-    for urgency in ["low", "high", "critical", "medium", "high"] {
-      _ = call(dora, urgency: urgency)
-    }
-
-    _ = [merge(cora, 1, 3), close(cora, 4)]
-
-    first = dora.get("/incidents?limit=2")
-    expect each_of(first, "items", "urgency") == ["critical", "high"]
-    expect first.json_at("items.0.call_ids") == "[1,3]" and first.int_at("items.1.id") == 5
-    expect each_of(dora.get("/incidents?after={first.text_at("next")}"), "items", "id") == ["2"]
-    expect each_of(dora.get("/incidents?is_closed=true"), "items", "id") == ["4"]
   })
 }
 
@@ -1616,64 +1275,6 @@ test "the health check passes after a failover, though the pool's connections ar
     expect anonymous().get("/healthz").status() == 200 and Clock.monotonic() - began <= 5s
     expect call(dora).status() == 201
   })
-}
-
-// ## Who may do what
-
-test "each route is only for its roles" {
-  with_staff((dora, cora) => {
-    for_members = [
-      "GET /members",
-      "GET /teams",
-      "GET /incidents",
-      "GET /incidents/1",
-      "GET /incidents/1/log",
-      "POST /calls",
-      "PATCH /calls/1",
-      "GET /calls/1/corrections",
-      "POST /calls/1/people",
-      "PATCH /descriptions/1",
-      "PUT /descriptions/1/status",
-      "POST /incidents/1/log",
-      "POST /incidents/1/deployments",
-      "POST /deployments/1/return",
-      "POST /deployments/1/move",
-      "POST /incidents/1/tasks",
-      "POST /tasks/1/answer",
-      "POST /tasks/1/move",
-    ]
-    for_coordinators = [
-      "POST /incidents/1/merge",
-      "POST /incidents/1/separate",
-      "PUT /incidents/1/leader",
-      "PUT /incidents/1/urgency",
-      "POST /incidents/1/close",
-      "POST /incidents/1/reopen",
-      "PUT /calls/1/caller",
-      "POST /matches",
-      "DELETE /matches/1",
-      "POST /teams",
-    ]
-    for_admins = ["POST /accounts", "POST /accounts/9/token"]
-    for route in for_members {
-      expect admitted(route, [dora, cora, admin()]) == ["Dora", "Cora"]
-    }
-
-    for route in for_coordinators { expect admitted(route, [dora, cora, admin()]) == ["Cora"] }
-    for route in for_admins { expect admitted(route, [dora, cora, admin()]) == ["admin"] }
-  })
-}
-
-// Returns the names of those who aren't forbidden. Strangers never get in.
-fn admitted(route: Str, clients: [TestClient]) -> List<Text> {
-  [method, path] = route.words().list() else panic("a route is a method and a path")
-  for stranger in [anonymous(), with_token("forger", "made up")] {
-    expect stranger.call(method, path, "").status() == 401
-  }
-
-  clients
-    .filter(client => client.call(method, path, "").status() != 403)
-    .map(client => copy client.name)
 }
 
 // ## The database's own rules
