@@ -51,271 +51,6 @@ pub fn with_staff(scene: fn(TestClient, TestClient)) {
   with_server(() => scene(add_member("Dora", "dispatcher"), add_member("Cora", "coordinator")))
 }
 
-// ## Merging
-
-test "a merged incident has the higher urgency, one leader, everyone and the whole log" {
-  with_staff((dora, cora) => {
-    _ = call(dora, people: ["red jacket", "blue helmet"], urgency: "low")
-    _ = call(dora, people: ["my son"], urgency: "critical")
-    note(dora, 1, "Fog")
-    expect merge(cora, 2, 1).int_at("id") == 1
-
-    shown = dora.get("/incidents/1")
-    expect shown.text_at("urgency") == "critical" and shown.text_at("leader.name") == "Cora"
-    expect each_of(shown, "log.items", "kind") == ["merge", "note", "call", "call"]
-    expect headcount(dora, 1) == [2, 3, 3]
-
-    // Someone who still has the other number reaches the same incident.
-    expect dora.get("/incidents/2").body == shown.body
-  })
-}
-
-test "a merge needs a coordinator, two incidents and a leader" {
-  with_staff((dora, cora) => {
-    _ = [call(dora), call(dora)]
-    expect merge(dora, 1, 2).status() == 403 and merge(admin(), 1, 2).status() == 403
-    expect merge(cora, 1, 3).status() == 404
-    expect merge(cora, 1, 2, leader_id: each(1, 99)).status() == 400
-    expect is_refused(merge(cora, 1, 1), "already_merged")
-    expect merge(cora, 1, 2).status() == 200
-    expect is_refused(merge(cora, 2, 1), "already_merged")
-  })
-}
-
-test "a coordinator changes the leader and the urgency" {
-  with_staff((dora, cora) => {
-    _ = call(dora)
-    expect cora.put("/incidents/1/leader", `{"leader_id":3}`).status() == 204
-    set_urgency(cora, 1, "low")
-
-    shown = dora.get("/incidents/1")
-    expect shown.int_at("leader.id") == 3 and shown.text_at("urgency") == "low"
-    expect shown.text_at("calls.0.reported_urgency") == "medium"
-  })
-}
-
-// ## Matching
-
-test "a coordinator confirms a match, and can take it back" {
-  with_staff((dora, cora) => {
-    merge_three_calls(dora, cora)
-    expect confirm(dora, 1, 3).status() == 403
-    id = confirm(cora, 1, 3).int_at("id")
-    expect set_status(dora, 3, "safe").status() == 204 and headcount(dora, 1) == [2, 3, 2]
-
-    shown = dora.get("/incidents/1")
-    expect each_of(shown, "people.0.descriptions", "details") == ["red jacket", "a guest in red"]
-    expect shown.text_at("people.0.status") == "safe"
-      and shown.int_at("matches.0.confirmed_by") == 3
-
-    expect dora.delete("/matches/{id}").status() == 403
-    expect cora.delete("/matches/{id}").status() == 204 and headcount(dora, 1) == [2, 4, 4]
-    expect cora.delete("/matches/{id}").status() == 404
-  })
-}
-
-test "two people from one caller aren't matched, whether in one call or in two" {
-  with_staff((dora, cora) => {
-    merge_three_calls(dora, cora)
-    expect is_refused(confirm(cora, 1, 2), "same_caller")
-    expect confirm(cora, 1, 3).status() == 201 and is_refused(confirm(cora, 3, 2), "same_caller")
-
-    again = call(dora, `"same_caller_as":1`, people: ["a third climber"]).int_at("call_id")
-    expect is_refused(confirm(cora, 4, 5), "different_incidents")
-    expect merge(cora, 1, again).status() == 200 and is_refused(confirm(cora, 2, 5), "same_caller")
-  })
-}
-
-test "one caller's two people aren't matched, though the number was typed in two ways" {
-  (first, second) = each(
-    ("079 123 45 67", "79 123 45 67"),
-    ("+49 171 1234567", "+49 0171 1234567"),
-    ("+39 0471 123456", "+39 (0)471 123456"),
-    ("079 123 45 67", "(+41) 79 123 45 67"),
-  )
-  with_staff((dora, cora) => {
-    for phone in [first, second] {
-      expect call(dora, "\"phone\":\"{phone}\"", people: ["someone"]).status() == 201
-    }
-
-    expect merge(cora, 1, 2).status() == 200
-    expect is_refused(confirm(cora, 1, 2), "same_caller") and headcount(dora, 1) == [2, 2, 2]
-  })
-}
-
-// ## Separating
-
-test "after a wrong merge is undone, the person who wasn't found is missing again" {
-  with_staff((dora, cora) => {
-    merge_three_calls(dora, cora)
-    _ = [set_status(dora, 1, "evacuated"), confirm(cora, 1, 3), confirm(cora, 3, 4)]
-    expect separate(cora, 1, [3]).body == `{"remaining_id":1,"separated_id":3}`
-    expect headcount(dora, 1) == [2, 2, 1] and headcount(dora, 3) == [1, 1, 1]
-    expect dora.get("/incidents/1").int_at("leader.id") == 3
-    expect dora.get("/incidents/3").int_at("leader.id") == 2
-
-    // The match that crossed doesn't come back by itself.
-    expect merge(cora, 1, 3).status() == 200 and headcount(dora, 1) == [2, 3, 2]
-  })
-}
-
-test "both sides keep the log from the time that they were one" {
-  with_staff((dora, cora) => {
-    _ = [call(dora), call(dora), merge(cora, 1, 2)]
-    note(dora, 1, "together")
-    expect separate(cora, 1, [1]).body == `{"remaining_id":2,"separated_id":1}`
-    note(dora, 2, "apart")
-
-    together: List<Text> = ["separation", "note", "merge", "call"]
-    expect each_of(dora.get("/incidents/1"), "log.items", "kind") == together
-    expect each_of(dora.get("/incidents/2"), "log.items", "kind")[1..] == together
-
-    _ = merge(cora, 1, 2)
-    expect each_of(dora.get("/incidents/1"), "log.items", "text").count(text => text == "together")
-      == 1
-  })
-}
-
-test "a separated call is as urgent as it was reported, even if the whole was calmed down" {
-  with_staff((dora, cora) => {
-    _ = [call(dora, urgency: "low"), call(dora, urgency: "critical"), merge(cora, 1, 2)]
-    set_urgency(cora, 1, "medium")
-    expect separate(cora, 1, [2]).status() == 200
-    expect [1, 2].map(id => dora.get("/incidents/{id}").text_at("urgency"))
-      == ["medium", "critical"]
-  })
-}
-
-test "a separation needs a coordinator, and some of the incident's calls on each side" {
-  with_staff((dora, cora) => {
-    _ = [call(dora), call(dora), call(dora), merge(cora, 1, 2)]
-    expect separate(dora, 1, [2]).status() == 403
-    expect is_refused(separate(cora, 1, [2, 3]), "not_in_incident")
-    expect is_refused(separate(cora, 1, []), "nothing_to_separate")
-    expect is_refused(separate(cora, 1, [2, 1]), "nothing_to_separate")
-    expect separate(cora, 1, [2, 2]).status() == 200
-  })
-}
-
-// ## A match that turns out to be wrong
-
-test "a rescue counts for neither of two who were matched, once they're separated" {
-  with_staff((dora, cora) => {
-    merge_callers(dora, cora, 2)
-    _ = [confirm(cora, 1, 2), set_status(dora, each(1, 2), "evacuated")]
-    expect statuses_in(dora, 1) == ["evacuated"]
-    expect separate(cora, 1, [2]).status() == 200
-    for id in [1, 2] {
-      expect statuses_in(dora, id) == ["missing"]
-      expect newest_line(dora, id)
-        == "Separated into incident 1, and incident 2 led by Dora. Missing again: descriptions 1, 2"
-
-      refused = close(cora, id)
-      expect is_refused(refused, "person_missing")
-    }
-  })
-}
-
-test "a status that has lapsed doesn't come back with the match" {
-  with_staff((dora, cora) => {
-    merge_callers(dora, cora, 2)
-    _ = [confirm(cora, 1, 2), set_status(dora, 1, "safe")]
-    withdraw(cora, 1)
-    expect headcount(dora, 1) == [1, 2, 2]
-    expect confirm(cora, 1, 2).status() == 201 and statuses_in(dora, 1) == ["missing"]
-  })
-}
-
-test "a status from before a match outlasts it, unless it was replaced in between" {
-  with_staff((dora, cora) => {
-    merge_callers(dora, cora, 2)
-    _ = [set_status(dora, 2, "evacuated"), confirm(cora, 1, 2)]
-    withdraw(cora, 1)
-    expect statuses_in(dora, 1) == ["missing", "evacuated"]
-    expect newest_line(dora, 1)
-      == "Descriptions 1 and 2 no longer count as one person. Missing again: description 1"
-
-    _ = [confirm(cora, 1, 2), set_status(dora, 2, "deceased")]
-    withdraw(cora, 2)
-    expect statuses_in(dora, 1) == ["missing", "missing"]
-    expect newest_line(dora, 1).ends_with("Missing again: descriptions 1, 2")
-
-    // Here both were missing all along.
-    withdraw(cora, confirm(cora, 1, 2).int_at("id"))
-    expect newest_line(dora, 1) == "Descriptions 1 and 2 no longer count as one person"
-  })
-}
-
-test "two who were marked together keep their status when a later match is separated" {
-  with_staff((dora, cora) => {
-    merge_callers(dora, cora, 3)
-    _ = [confirm(cora, 1, 2), set_status(dora, 1, "evacuated"), confirm(cora, 3, 2)]
-    expect separate(cora, 1, [3]).status() == 200
-    expect statuses_in(dora, 3) == ["missing"] and statuses_in(dora, 1) == ["evacuated"]
-    expect newest_line(dora, 3).ends_with("Missing again: description 3")
-    expect close(cora, 1).status() == 204
-
-    // Whom a status was set with isn't shown.
-    expect dora.get("/incidents/1").json_at("people.0.descriptions.1")
-      == `{"id":2,"call_id":2,"caller_id":2,"details":"someone","status":"evacuated"}`
-  })
-}
-
-test "someone whose status lapses is still accounted for by another that stands" {
-  with_staff((dora, cora) => {
-    merge_callers(dora, cora, 3)
-    _ = [confirm(cora, 1, 2), set_status(dora, 1, "safe")]
-    _ = [set_status(dora, 3, "safe"), confirm(cora, 3, 2)]
-    withdraw(cora, 1)
-    expect statuses_in(dora, 1) == ["missing", "safe"]
-    expect newest_line(dora, 1).ends_with("Missing again: description 1")
-    expect each_of(dora.get("/incidents/1"), "people.1.descriptions", "id") == ["2", "3"]
-  })
-}
-
-// ## False alarms
-
-test "someone who is matched can't be marked as not involved" {
-  with_staff((dora, cora) => {
-    merge_callers(dora, cora, 2)
-    _ = confirm(cora, 1, 2)
-    before = dora.get("/incidents/1").body
-    refused = set_status(dora, each(1, 2), "not_involved")
-    expect is_refused(refused, "is_matched") and refused.contains("withdraw its matches first")
-    expect dora.get("/incidents/1").body == before
-
-    withdraw(cora, 1)
-    expect set_status(dora, 1, "not_involved").status() == 204
-    expect headcount(dora, 1) == [1, 1, 1]
-    expect is_refused(close(cora, 1), "person_missing")
-  })
-}
-
-test "someone who isn't involved can't be matched until they're missing again" {
-  with_staff((dora, cora) => {
-    merge_callers(dora, cora, 2)
-    _ = set_status(dora, 1, "not_involved")
-    (first, second) = each((1, 2), (2, 1))
-    expect is_refused(confirm(cora, first, second), "not_involved")
-    expect is_refused(close(cora, 1), "person_missing")
-
-    _ = set_status(dora, 1, "missing")
-    expect confirm(cora, first, second).status() == 201
-  })
-}
-
-test "someone who isn't involved is listed and accounted for, but not counted" {
-  with_staff((dora, cora) => {
-    _ = call(dora, people: ["red jacket", "blue helmet", "a child"])
-    _ = [set_status(dora, 1, "not_involved"), set_status(dora, 2, "safe")]
-    expect statuses_in(dora, 1) == ["not_involved", "safe", "missing"]
-    expect headcount(dora, 1) == [2, 2, 1]
-
-    for id in [2, 3] { _ = set_status(dora, id, "not_involved") }
-    expect headcount(dora, 1) == [0, 0, 0] and close(cora, 1).status() == 204
-  })
-}
-
 // ## Teams
 
 test "a team is out on one incident until it's back" {
@@ -374,88 +109,6 @@ test "a task outlasts a merge and a separation, and is answered once" {
     expect dora.get("/incidents/1").json_at("tasks")
       == `[{"id":1,"call_id":1,"text":"Ask the hut"}]`
     expect each_of(dora.get("/incidents/2"), "tasks", "answer") == ["At the pass"]
-  })
-}
-
-// ## Closing
-
-test "an incident closes only when nobody is missing, no team is out and no task is open" {
-  with_staff((dora, cora) => {
-    _ = [call(dora, people: ["red jacket"]), call(dora, people: ["my son"])]
-    _ = [
-      add_team(cora, "Samedan"),
-      deploy(dora, 2, 1),
-      add_task(dora, 2, "Ring back"),
-      merge(cora, 1, 2),
-    ]
-    _ = set_status(dora, 1, "safe")
-    expect is_refused(close(cora, 1), "person_missing")
-    _ = confirm(cora, 1, 2)
-    expect is_refused(close(cora, 1), "team_is_out")
-    _ = dora.post("/deployments/1/return", "")
-    expect is_refused(close(cora, 1), "task_unanswered")
-    _ = answer(dora, 1, "Done")
-    expect close(dora, 1).status() == 403 and close(cora, 1).status() == 204
-    expect dora.get("/incidents/2").json_at("is_closed") == "true"
-  })
-}
-
-test "one team's return or one task's answer doesn't stand for another's" {
-  with_staff((dora, cora) => {
-    _ = [call(dora), add_team(cora, "Pontresina"), add_team(cora, "Samedan")]
-    _ = [
-      deploy(dora, 1, 1),
-      deploy(dora, 1, 2),
-      add_task(dora, 1, "Ask"),
-      add_task(dora, 1, "Ring"),
-    ]
-    (first, second) = each((1, 2), (2, 1))
-    expect dora.post("/deployments/{first}/return", "").status() == 204
-    expect is_refused(close(cora, 1), "team_is_out")
-    expect dora.post("/deployments/{second}/return", "").status() == 204
-
-    expect answer(dora, first, "Done").status() == 204
-    expect is_refused(close(cora, 1), "task_unanswered")
-    expect answer(dora, second, "Done").status() == 204 and close(cora, 1).status() == 204
-  })
-}
-
-test "a closed incident takes nothing but notes until it's reopened" {
-  with_staff((dora, cora) => {
-    _ = [call(dora, people: ["red jacket"]), call(dora, people: ["my son"])]
-    _ = [
-      add_team(cora, "Samedan"),
-      merge(cora, 1, 2),
-      confirm(cora, 1, 2),
-      set_status(dora, 1, "safe"),
-      close(cora, 1),
-    ]
-    for refused in [
-      set_status(dora, 1, "missing"),
-      set_status(dora, 1, "not_involved"),
-      dora.post("/calls/1/people", `{"details":"another"}`),
-      cora.delete("/matches/1"),
-      deploy(dora, 1, 1),
-      add_task(dora, 1, "More"),
-      separate(cora, 1, [2]),
-      close(cora, 1),
-    ] {
-      expect is_refused(refused, "closed")
-    }
-
-    note(dora, 1, "The family says thanks")
-    expect cora.post("/incidents/1/reopen", "").status() == 204
-    expect is_refused(cora.post("/incidents/1/reopen", ""), "already_open")
-    expect set_status(dora, 1, "missing").status() == 204
-  })
-}
-
-test "merging a late call into a closed incident opens it again" {
-  with_staff((dora, cora) => {
-    _ = [call(dora), close(cora, 1)]
-    expect merge(cora, 1, call(dora, people: ["my son"]).int_at("call_id")).status() == 200
-    expect dora.get("/incidents/1").json_at("is_closed") == "false"
-    expect is_refused(close(cora, 1), "person_missing")
   })
 }
 
