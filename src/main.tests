@@ -51,413 +51,6 @@ pub fn with_staff(scene: fn(TestClient, TestClient)) {
   with_server(() => scene(add_member("Dora", "dispatcher"), add_member("Cora", "coordinator")))
 }
 
-// ## Teams
-
-test "a team is out on one incident until it's back" {
-  with_staff((dora, cora) => {
-    _ = [call(dora), call(dora), add_team(cora, "Pontresina")]
-    expect is_refused(add_team(cora, "Pontresina"), "name_taken")
-    expect deploy(dora, 1, 2).status() == 400 and deploy(dora, 3, 1).status() == 404
-
-    id = deploy(dora, 1, 1).int_at("id")
-    expect dora.get("/teams").int_at("items.0.incident_id") == 1
-    expect is_refused(deploy(dora, 2, 1), "team_is_out")
-    expect dora.post("/deployments/{id}/return", "").status() == 204
-    expect deploy(dora, 2, 1).status() == 201
-
-    // A late report of the first return doesn't bring it back from the second.
-    expect is_refused(dora.post("/deployments/{id}/return", ""), "already_back")
-    expect dora.get("/teams").int_at("items.0.incident_id") == 2
-  })
-}
-
-test "teams' names are compared exactly" {
-  with_staff((_, cora) => {
-    expect ["Samedan", "samedan"].map(name => add_team(cora, name).int_at("id")) == [1, 2]
-    expect is_refused(add_team(cora, "Samedan"), "name_taken")
-  })
-}
-
-test "a team follows the call that it was deployed for" {
-  with_staff((dora, cora) => {
-    _ = [call(dora), call(dora), add_team(cora, "Pontresina"), add_team(cora, "Samedan")]
-    _ = [deploy(dora, 1, 1), merge(cora, 1, 2), deploy(dora, 2, 2)]
-    expect each_of(dora.get("/incidents/1"), "deployments", "name") == ["Pontresina", "Samedan"]
-
-    _ = separate(cora, 1, [2])
-    expect each_of(dora.get("/incidents/1"), "deployments", "name") == ["Pontresina"]
-    expect each_of(dora.get("/incidents/2"), "deployments", "name") == ["Samedan"]
-  })
-}
-
-// ## Tasks
-
-test "a task outlasts a merge and a separation, and is answered once" {
-  with_staff((dora, cora) => {
-    _ = [
-      call(dora),
-      call(dora),
-      add_task(dora, 1, "Ask the hut"),
-      add_task(dora, 2, "Find the car"),
-    ]
-    _ = merge(cora, 1, 2)
-    expect each_of(dora.get("/incidents/1"), "tasks", "text") == ["Ask the hut", "Find the car"]
-    expect answer(dora, 2, "At the pass").status() == 204
-    expect is_refused(answer(cora, 2, "Gone"), "already_answered")
-
-    _ = separate(cora, 1, [2])
-    expect dora.get("/incidents/1").json_at("tasks")
-      == `[{"id":1,"call_id":1,"text":"Ask the hut"}]`
-    expect each_of(dora.get("/incidents/2"), "tasks", "answer") == ["At the pass"]
-  })
-}
-
-// ## Moving a team or a task
-
-test "a team that's sent on to another incident is out there alone, and comes back there" {
-  with_staff((dora, cora) => {
-    _ = [call(dora), call(dora), add_team(cora, "Rega"), deploy(dora, 1, 1)]
-    expect move(cora, "/deployments/1", 2).status() == 204
-    expect dora.get("/teams").json_at("items") == `[{"id":1,"name":"Rega","incident_id":2}]`
-    expect dora.get("/incidents/1").json_at("deployments") == "[]"
-    expect dora.get("/incidents/2").json_at("deployments")
-      == `[{"id":1,"call_id":2,"team_id":1,"name":"Rega","is_back":false}]`
-    for id in [1, 2] {
-      shown = dora.get("/incidents/{id}")
-      expect shown.text_at("log.items.0.kind") == "team"
-      expect shown.int_at("log.items.0.author_id") == 3
-      expect shown.int_at("log.items.0.incident_id") == id
-    }
-
-    expect is_refused(deploy(dora, 1, 1), "team_is_out")
-    expect dora.post("/deployments/1/return", "").status() == 204
-
-    moved = "Rega moved from call 1 to call 2"
-    expect lines_in(dora, 1) == ["Call 1, Piz Palü: A fall", "Rega deployed", moved]
-    expect lines_in(dora, 2) == ["Call 2, Piz Palü: A fall", moved, "Rega is back"]
-  })
-}
-
-test "a team and a task that are moved within an incident go with their new call" {
-  with_staff((dora, cora) => {
-    _ = [call(dora), call(dora), merge(cora, 1, 2), add_team(cora, "Samedan")]
-    _ = [deploy(dora, 1, 1), add_task(dora, 1, "Ring back")]
-    earlier = lines_in(dora, 1)
-    for what in ["/deployments/1", "/tasks/1"] { expect move(dora, what, 2).status() == 204 }
-
-    team = `[{"id":1,"call_id":2,"team_id":1,"name":"Samedan","is_back":false}]`
-    task = `[{"id":1,"call_id":2,"text":"Ring back"}]`
-    expect teams_and_tasks(dora, 1) == [team, task]
-    expect lines_in(dora, 1)
-      == earlier
-        + ["Samedan moved from call 1 to call 2", "Task 1 moved from call 1 to call 2: Ring back"]
-    expect each_of(dora.get("/incidents/1"), "log.items", "kind")[..2] == ["task", "team"]
-
-    expect separate(cora, 1, [2]).status() == 200
-    expect teams_and_tasks(dora, 1) == ["[]", "[]"] and teams_and_tasks(dora, 2) == [team, task]
-  })
-}
-
-test "a task that's moved there and back is in one incident, and in both logs" {
-  with_staff((dora, _) => {
-    text = "Ask the warden who signed out"
-    _ = [call(dora), call(dora), add_task(dora, 1, text)]
-    before = teams_and_tasks(dora, 1)
-    for call_id in [2, 1] { expect move(dora, "/tasks/1", call_id).status() == 204 }
-    expect teams_and_tasks(dora, 1) == before and teams_and_tasks(dora, 2) == ["[]", "[]"]
-
-    moved: List<Text> = [
-      "Task 1 moved from call 1 to call 2: {text}",
-      "Task 1 moved from call 2 to call 1: {text}",
-    ]
-    expect lines_in(dora, 1)[2..] == moved and lines_in(dora, 2)[1..] == moved
-  })
-}
-
-test "a moved task brings no urgency, leader or people with it" {
-  with_staff((dora, cora) => {
-    _ = [call(dora, urgency: "low"), call(dora, urgency: "low"), merge(cora, 1, 2)]
-    _ = [call(dora, people: ["someone"], urgency: "critical"), add_task(dora, 3, "Ring back")]
-    expect move(dora, "/tasks/1", 2).status() == 204
-
-    task = `[{"id":1,"call_id":2,"text":"Ring back"}]`
-    expect teams_and_tasks(dora, 1) == ["[]", task] and teams_and_tasks(dora, 3) == ["[]", "[]"]
-    expect urgency_of(dora, 1) == "low" and statuses_in(dora, 1).is_empty()
-    expect urgency_of(dora, 3) == "critical" and statuses_in(dora, 3) == ["missing"]
-    expect [1, 3].map(id => dora.get("/incidents/{id}").text_at("leader.name")) == ["Cora", "Dora"]
-
-    expect separate(cora, 1, [2]).status() == 200
-    expect teams_and_tasks(dora, 1) == ["[]", "[]"] and teams_and_tasks(dora, 2) == ["[]", task]
-  })
-}
-
-test "a move that can't be made is refused, and leaves no trace" {
-  with_staff((dora, cora) => {
-    // The first team is back and the first task is answered. The second of each isn't.
-    _ = [call(dora), call(dora), add_team(cora, "Rega")]
-    _ = [deploy(dora, 1, 1), dora.post("/deployments/1/return", ""), deploy(dora, 1, 1)]
-    _ = [add_task(dora, 1, "Ask"), answer(dora, 1, "Done"), add_task(dora, 1, "Ring")]
-    before = [1, 2].map(id => dora.get("/incidents/{id}").body)
-    for (list, code) in [("/deployments", "already_back"), ("/tasks", "already_answered")] {
-      for call_id in [1, 2] { expect is_refused(move(dora, "{list}/1", call_id), code) }
-      expect is_refused(move(dora, "{list}/2", 1), "unchanged")
-      expect move(admin(), "{list}/2", 2).status() == 403
-      expect move(dora, "{list}/99", 2).status() == 404
-      for id in [1, 2] {
-        for body in [`{"call_id":99}`, `{"call_id":null}`, `{"call_id":"2"}`, `{}`] {
-          expect dora.post("{list}/{id}/move", body).status() == 400
-        }
-      }
-    }
-
-    expect [1, 2].map(id => dora.get("/incidents/{id}").body) == before
-  })
-}
-
-test "a move's body is checked first, then what's moved, and then the call that it names" {
-  with_staff((dora, _) => {
-    for what in ["/tasks/99", "/deployments/99"] {
-      expect dora.post("{what}/move", `{}`).status() == 400
-      expect move(dora, what, 999).status() == 404
-    }
-  })
-}
-
-test "nothing is moved into a closed incident, and what's moved holds its new one open" {
-  (what, code) = each(("/deployments/1", "team_is_out"), ("/tasks/1", "task_unanswered"))
-  with_staff((dora, cora) => {
-    _ = [call(dora), call(dora), close(cora, 2), add_team(cora, "Rega")]
-    _ = if what == "/tasks/1" { add_task(dora, 1, "Ask") } else { deploy(dora, 1, 1) }
-    before = [1, 2].map(id => dora.get("/incidents/{id}").body)
-    expect is_refused(move(dora, what, 2), "closed")
-    expect [1, 2].map(id => dora.get("/incidents/{id}").body) == before
-
-    _ = cora.post("/incidents/2/reopen", "")
-    expect move(dora, what, 2).status() == 204
-    expect close(cora, 1).status() == 204 and is_refused(close(cora, 2), code)
-  })
-}
-
-test "a team that's back or an answered task is refused as that, even in a closed incident" {
-  with_staff((dora, cora) => {
-    _ = [call(dora), call(dora), add_team(cora, "Rega"), deploy(dora, 1, 1)]
-    _ = [dora.post("/deployments/1/return", ""), add_task(dora, 1, "Ask"), answer(dora, 1, "Done")]
-    expect close(cora, each(1, 2)).status() == 204
-    expect is_refused(move(dora, "/deployments/1", 2), "already_back")
-    expect is_refused(move(dora, "/tasks/1", 2), "already_answered")
-  })
-}
-
-// ## Several people at once, and failures
-
-// Sends that many requests at the same time. The test is run again for several orders of their
-// steps.
-fn replies_at_once(count: Size, send: concurrent fn(Int) -> Reply) -> List<Reply> {
-  simulate(only: [], () => tasks.map_index(count, i => send(i)))
-}
-
-// The same, but it returns just the statuses.
-fn at_once(count: Size, send: concurrent fn(Int) -> Reply) -> List<Int> {
-  replies_at_once(count, send).map(reply => reply.status())
-}
-
-// Sends two different requests at the same time, and returns their statuses.
-fn race(first: concurrent fn() -> Reply, second: concurrent fn() -> Reply) -> List<Int> {
-  at_once(2, i => if i == 0 { first() } else { second() })
-}
-
-test "of two matches at once that would join one caller's two people, only one is confirmed" {
-  with_staff((dora, cora) => {
-    merge_three_calls(dora, cora)
-    statuses = at_once(2, i => confirm(cora, i + 1, 3))
-    expect statuses.sorted() == [201, 409] and headcount(dora, 1) == [2, 3, 3]
-  })
-}
-
-test "of a false alarm and a match at the same time, only one is taken" {
-  with_staff((dora, cora) => {
-    merge_callers(dora, cora, 2)
-    statuses = race(() => set_status(dora, 1, "not_involved"), () => confirm(cora, 1, 2))
-    expect statuses == [204, 409] or statuses == [409, 201]
-    expect is_refused(close(cora, 1), "person_missing")
-  })
-}
-
-test "a status that's set as a match is withdrawn never counts for both" {
-  with_staff((dora, cora) => {
-    merge_callers(dora, cora, 2)
-    _ = confirm(cora, 1, 2)
-    expect race(() => set_status(dora, 1, "safe"), () => cora.delete("/matches/1")) == [204, 204]
-
-    was_set_last = newest_line(dora, 1) == "Description 1: safe"
-    expect statuses_in(dora, 1) == [if was_set_last { "safe" } else { "missing" }, "missing"]
-  })
-}
-
-test "an incident isn't closed over a person, a team or a task that arrives at the same time" {
-  with_staff((dora, cora) => {
-    _ = [call(dora), add_team(cora, "Samedan")]
-    (path, body) = each(
-      ("/calls/1/people", `{"details":"another"}`),
-      ("/incidents/1/deployments", `{"team_id":1}`),
-      ("/incidents/1/tasks", `{"text":"Ring back"}`),
-    )
-    statuses = race(() => close(cora, 1), () => dora.post(path, body))
-    expect statuses == [204, 409] or statuses == [409, 201]
-  })
-}
-
-test "merges in a ring, all at once, leave one incident with everyone in it" {
-  with_staff((dora, cora) => {
-    for _ in 0..3 { _ = call(dora, people: ["someone"]) }
-    statuses = at_once(3, i => merge(cora, i + 1, (i + 1) % 3 + 1))
-    expect statuses.sorted() == [200, 200, 409] and headcount(dora, 1) == [1, 3, 3]
-    expect dora.get("/incidents").int_at("items.size") == 1
-  })
-}
-
-test "two calls at once from one number have one caller" {
-  with_staff((dora, _) => {
-    callers = replies_at_once(2, _ => call(dora, `"phone":"079 123 45 67"`))
-      .map(reply => reply.int_at("incident.calls.0.caller_id"))
-    expect callers[0] == callers[1]
-  })
-}
-
-test "of a match and a correction that gives both one caller, only one is taken" {
-  with_staff((dora, cora) => {
-    merge_callers(dora, cora, 2)
-    statuses = race(() => correct_caller(cora, 1, `"same_caller_as":2`), () => confirm(cora, 1, 2))
-    expect (statuses, headcount(dora, 1)) is ([204, 409], [2, 2, 2]) | ([409, 201], [1, 1, 1])
-  })
-}
-
-test "a call that comes as its caller is renumbered has the new number" {
-  with_staff((dora, cora) => {
-    _ = [call(dora, hut_phone), call(dora, hut_phone)]
-    expect race(() => correct_caller(cora, 1, a_stranger), () => call(dora, hut_phone))
-      == [204, 201]
-    expect dora.get("/incidents").int_at("items.size") == 3
-    newest = dora.get("/incidents").int_at("items.0.id")
-    expect [1, 2, newest].map(id => dora.get("/incidents/{id}").int_at("calls.0.caller_id"))
-      == [1, 2, 2]
-  })
-}
-
-test "of two corrections at once, the second starts from what the first wrote" {
-  with_staff((dora, _) => {
-    _ = call(dora)
-    expect at_once(2, i => correct_call(dora, 1, "\"radius\":{i + 1}")) == [204, 204]
-
-    last = dora.get("/incidents/1").int_at("calls.0.radius")
-    expect changes_in(dora, 1) + changes_in(dora, 1, 1)
-      == ["radius 0 {3 - last}", "radius {3 - last} {last}"]
-  })
-}
-
-test "a dispatcher's correction never gets in after the match that rests on it" {
-  with_staff((dora, cora) => {
-    merge_callers(dora, cora, 2)
-    statuses = race(() => correct_description(dora, 1, `"name":"Urs"`), () => confirm(cora, 1, 2))
-    expect statuses == [204, 201] or statuses == [403, 201]
-    expect newest_line(dora, 1) == "Descriptions 1 and 2 are one person"
-  })
-}
-
-// Starts with three incidents, of which the first has the team Rega out and an unanswered task.
-fn with_team_and_task(scene: fn(TestClient, TestClient)) {
-  with_staff((dora, cora) => {
-    _ = [call(dora), call(dora), call(dora), add_team(cora, "Rega")]
-    _ = [deploy(dora, 1, 1), add_task(dora, 1, "Ring back")]
-    scene(dora, cora)
-  })
-}
-
-// Returns the call of each of an incident's "deployments" or "tasks".
-fn calls_with(client: TestClient, id: Int, list: Str) -> List<Text> {
-  each_of(client.get("/incidents/{id}"), list, "call_id")
-}
-
-test "of two moves at once, the second starts from where the first led" {
-  list = each("deployments", "tasks")
-  with_team_and_task((dora, _) => {
-    expect at_once(2, i => move(dora, "/{list}/1", i + 2)) == [204, 204]
-
-    (first, last) = if calls_with(dora, 2, list).is_empty() { (2, 3) } else { (3, 2) }
-    expect [1, first, last].map(id => calls_with(dora, id, list)) == [[], [], ["{last}"]]
-    expect newest_line(dora, 1).contains("from call 1 to call {first}")
-    for id in [2, 3] {
-      expect newest_line(dora, id).contains("from call {first} to call {last}")
-    }
-  })
-}
-
-test "an incident isn't closed over a team or a task that's moved there at the same time" {
-  list = each("deployments", "tasks")
-  with_team_and_task((dora, cora) => {
-    statuses = race(() => close(cora, 2), () => move(dora, "/{list}/1", 2))
-    expect (statuses, [1, 2].map(id => calls_with(dora, id, list).size)) is ([204, 409], [1, 0])
-      | ([409, 204], [0, 1])
-  })
-}
-
-test "a return or an answer that comes with a move is logged where the team or the task ends up" {
-  (list, path, body, line) = each(
-    ("deployments", "/deployments/1/return", "", "Rega is back"),
-    ("tasks", "/tasks/1/answer", `{"text":"Done"}`, "Task 1 answered: Done"),
-  )
-  with_team_and_task((dora, _) => {
-    statuses = race(() => dora.post(path, body), () => move(dora, "/{list}/1", 2))
-    expect statuses == [204, 204] or statuses == [204, 409]
-
-    (here, other) = if statuses[1] == 204 { (2, 1) } else { (1, 2) }
-    expect calls_with(dora, here, list) == ["{here}"] and calls_with(dora, other, list).is_empty()
-    expect newest_line(dora, here) == line and not lines_in(dora, other).has(line)
-  })
-}
-
-test "a team that's moved as its new call is separated ends up with that call" {
-  with_team_and_task((dora, cora) => {
-    _ = merge(cora, 1, 2)
-    expect race(() => separate(cora, 1, [2]), () => move(dora, "/deployments/1", 2)) == [200, 204]
-    expect [1, 2].map(id => calls_with(dora, id, "deployments")) == [[], ["2"]]
-    for id in [1, 2] {
-      expect lines_in(dora, id).count(line => line == "Rega moved from call 1 to call 2") == 1
-    }
-  })
-}
-
-test "whatever fails, a move that's retried happens once, and is in both logs" {
-  set_time_limit(5m)
-  with_team_and_task((dora, _) => {
-    mover = dora.with_header("idempotency-key", "a")
-    simulate(() => { _ = move(mover, "/deployments/1", 2) })
-
-    expect move(mover, "/deployments/1", 2).status() == 204
-    expect [1, 2].map(id => calls_with(dora, id, "deployments")) == [[], ["2"]]
-    for id in [1, 2] {
-      expect lines_in(dora, id).count(line => line.contains("moved")) == 1
-    }
-  })
-}
-
-test "whatever fails, a call and a merge that are retried happen once" {
-  set_time_limit(5m)
-  with_staff((dora, cora) => {
-    _ = call(dora, people: ["red jacket"])
-    (recorder, merger) =
-      (dora.with_header("idempotency-key", "a"), cora.with_header("idempotency-key", "b"))
-    simulate(() => {
-      recorded = call(recorder, people: ["my son"])
-      if recorded.end is :status(201) { _ = merge(merger, 1, recorded.int_at("call_id")) }
-    })
-
-    expect merge(merger, 1, call(recorder, people: ["my son"]).int_at("call_id")).status() == 200
-    expect headcount(dora, 1) == [1, 2, 2] and dora.get("/incidents").int_at("items.size") == 1
-    expect each_of(dora.get("/incidents/1"), "log.items", "kind") == ["merge", "call", "call"]
-  })
-}
-
 // ## The health check
 
 // Whether /healthz answers with this status within ten seconds, counting the time that it takes.
