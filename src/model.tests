@@ -1,6 +1,6 @@
-// A plain model of the service, which main.tests runs beside the server. It's written from SPEC.md,
-// NOTES.md, README.md and the tickets, and calls nothing of the server's. Each list is in the order
-// of its ids.
+// A plain model of the service, which scenes/nights.tests runs beside the server. It's written from
+// SPEC.md, NOTES.md, README.md and the tickets, and calls nothing of the server's. Each list is in
+// the order of its ids.
 import json { Json }
 import random { Rng }
 import server/scenarios { Reply, TestClient }
