@@ -5,6 +5,7 @@ import server/db { Tx }
 import server/http { Created }
 import server/verbs { Verbs }
 import ./access { Coordinator, Member }
+import ./callers { Named, Revision }
 import ./corrections { NewCorrection, compare }
 import ./descriptions { NewPerson }
 import ./fields { Name, Prose }
@@ -51,13 +52,12 @@ fn record_call(member: Member, edit tx: Tx, new: NewCall) -> http.Noted<db.NoNot
   check_position(new.east, new.north)
   check_times(happened_at, received_at, now)
   number = number_of(new.phone)
-  named = named_caller(edit tx, new.same_caller_as)
-  by_phone = caller_by_phone(edit tx, number)
-  check_one_caller(named, by_phone)
+  decision = callers.decide(edit tx, Named.by(new.same_caller_as), number)
+  decision.check_undisputed()
   id = store.next_id(edit tx, "call_id_seq")
   report = Report {
     id,
-    caller_id: named else by_phone else id,
+    caller_id: decision.caller_id else id,
     caller_name: new.caller_name,
     phone: number,
     relation: new.relation,
@@ -107,27 +107,6 @@ fn number_of(typed: Name?) -> Text? {
   }
 
   error.check_field("phone", number, "isn't a phone number")
-}
-
-fn named_caller(edit tx: Tx, same_caller_as: Int?) -> Int? {
-  call_id = try same_caller_as
-  named = tx.one<Int>("select caller_id from {store.calls()} where id = {call_id}")
-  error.check_field("same_caller_as", named, "isn't a call")
-}
-
-// Returns the caller of another call from this number. In a group that the migration
-// `join_callers_by_phone` left apart, a number may have several callers, and then it's the latest.
-fn caller_by_phone(edit tx: Tx, number: Text?, own_call_id: Int? = none) -> Int? {
-  tx.one<Int>("""
-    select caller_id from {store.calls()}
-    where phone = {number} and id is distinct from {own_call_id} order by id desc limit 1
-    """)
-}
-
-fn check_one_caller(named: Int?, by_phone: Int?) {
-  if named is some(one) and by_phone is some(other) and one != other {
-    fail error.conflict("that phone number is another caller's", code: "another_caller")
-  }
 }
 
 data Recorded is Json { call_id: Int, incident: IncidentView }
@@ -206,24 +185,24 @@ fn correct_caller(coordinator: Coordinator, edit tx: Tx, id: Int, wanted: Caller
   was = store.find_report(edit tx, id)
   number = if wanted.phone is some(sent) { number_of(sent) } else { was.phone }
   report = Report { ..was, phone: number }
-  named_id = wanted.same_caller_as else none
-  if named_id == id { fail error.bad_request("same_caller_as is the call itself") }
-  left = other_calls(edit tx, was.caller_id, id)
-  stays = wanted.same_caller_as is none and not left.is_empty()
-  named = if stays { some(was.caller_id) } else { named_caller(edit tx, named_id) }
-  by_phone = caller_by_phone(edit tx, number, id)
-  joined = if stays { copy left } else { other_calls(edit tx, named else by_phone, id) }
+  named = wanted.same_caller_as.map(Named.by)
+  Revision { decision, changes_caller, others_before, others_after } =
+    callers.decide_again(edit tx, id, was.caller_id, named, number)
 
-  store.lock(edit tx, [id] + left + joined)
+  store.lock(edit tx, [id] + others_before + others_after)
   about = store.load(edit tx, id)
   about.check_open()  // before any other conflict
-  check_one_caller(named, by_phone)
-  if joined != left { store.change_caller(edit tx, id, left, joined) }
+  decision.check_undisputed()
+  if changes_caller {
+    store.change_caller(edit tx, id, others_before, others_after)
+  }
+
   corrections.record(edit tx, about, NewCorrection {
     call_id: was.id,
     author_id: coordinator.id,
     reason: wanted.reason,
-    changes: was.changes_to(report) + compare("same_caller_as", left.min(), joined.min()),
+    changes: was.changes_to(report)
+      + compare("same_caller_as", others_before.min(), others_after.min()),
   })
 
   store.save_report(edit tx, report)
@@ -235,14 +214,8 @@ spec fn keeps_stored_phone(report: Report) -> Bool {
 
 spec fn is_callers_only_call(id: Int) -> Bool {
   any store.find_report(_, asked) returned was {
-    asked == id and any other_calls(_, caller_id, own_call_id) returned others {
+    asked == id and any callers.other_calls(_, caller_id, own_call_id) returned others {
       caller_id == was.caller_id and own_call_id == id and others.is_empty()
     }
   }
-}
-
-fn other_calls(edit tx: Tx, caller_id: Int?, own_call_id: Int) -> List<Int> {
-  tx.all<Int>(
-    "select id from {store.calls()} where caller_id = {caller_id} and id <> {own_call_id} order by id"
-  )
 }

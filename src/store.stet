@@ -148,15 +148,15 @@ pub fn change(edit tx: Tx, call_id: Int, f: pure fn(edit Incident) fails error.E
   after
 }
 
-// Takes a call from the caller of the calls `left`, and gives it to the caller of the calls
-// `joined`. Neither list has the call itself, and either may be empty. Both callers then go by
-// their lowest call again, in whatever incident, so `lock` all of these calls first.
-pub fn change_caller(edit tx: Tx, call_id: Int, left: [Int], joined: [Int]) {
+// Takes a call from the caller of the calls `others_before`, and gives it to the caller of
+// `others_after`. Neither list has the call itself, and either may be empty. Both callers then go
+// by their lowest call again, in whatever incident, so `lock` all of these calls first.
+pub fn change_caller(edit tx: Tx, call_id: Int, others_before: [Int], others_after: [Int]) {
   // This comes first, since those that it leaves may go by its number.
-  renumber(edit tx, left)
-  caller_id = joined.min() else call_id
+  renumber(edit tx, others_before)
+  caller_id = others_after.min() else call_id
   _ = change(edit tx, call_id, incident => incident.correct_caller(call_id, caller_id))
-  renumber(edit tx, [call_id] + joined)
+  renumber(edit tx, [call_id] + others_after)
 }
 
 // These calls already have one caller, so no Incident has to allow it.
