@@ -383,7 +383,7 @@ pub Migrations is db.Schema {
         from joining where description.caller_id = joining.caller_id
         """,
     ),
-    // This makes of each stored key what `spelling.place_letters` makes of a place. An older build
+    // This makes of each stored key what `spelling.substring_key` makes of a place. An older build
     // would leave them out of a new call, and as they were in a corrected one, so one mustn't
     // start.
     db.step(

@@ -32,17 +32,28 @@ pub fn place_key(place: Str) -> Text? {
 // A shorter place would be inside too many others, so it's only found by its `place_key`.
 const min_letters = 4
 
-// Returns the place as one word, which may be anywhere in another's.
-pub fn place_letters(place: Str) -> Text? {
+// One of these keys is inside another if its place is anywhere in the other's, however either is
+// broken into words. It isn't a spelling: Basel's is "baesel". It's stored as `place_letters`.
+pub fn substring_key(place: Str) -> Text? {
+  word = as_one_word(plain_words(place))
+  if word.char_count() < min_letters { none } else { with_possible_es(word) }
+}
+
+// An e that began a word may now follow an a, an o or a u, and then it doesn't count either. So
+// Grau Egg is "graugg", as Grauegg is.
+fn as_one_word(words: [Text]) -> Text {
   var word = ""
-  for char in plain_words(place).join("").chars {
+  for char in words.join("").chars {
     if not is_dropped_e(char, word) { word.push_char(char) }
   }
 
-  if word.char_count() < min_letters { return none }
+  word
+}
 
-  // Another place may begin with an e that was dropped, as Eggli does in Blaueggli. So one is put
-  // back wherever there could have been any, and no place begins with more than one.
+// Blaueggli is "blauggli" by now, in which "eggli" wouldn't be found. So this puts one e wherever
+// any could have been dropped. That one stands for a whole run, so a run at the start is cut to
+// one.
+fn with_possible_es(word: Str) -> Text {
   start = max(word.skip(0, "e") - 1, 0)
   word[start..].replace("a", "ae").replace("o", "oe").replace("u", "ue")
 }
@@ -54,6 +65,8 @@ pub fn name_key(name: Str) -> Text? {
 }
 
 expect place_key(each("Piz Palü", "PIZ-PALUE", " piz  palu!")) == " piz palu "
-expect place_letters(each("Hörnli-Hütte", "Hoernlihuette")) == "hoernlihuette"
+expect substring_key(each("Hörnli-Hütte", "Hoernlihuette")) == "hoernlihuette"
+expect substring_key(each("Grau Egg", "Grauegg")) == "graeuegg"
+expect substring_key("Basel") == "baesel" and substring_key("Eeklo") == "ekloe"
 expect name_key(each("Zoé Müller", "Mueller, Zoe")) == "muller zo"
 expect place_key("?") is none and name_key("?") is none

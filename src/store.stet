@@ -107,7 +107,7 @@ pub fn open(edit tx: Tx, report: Report) {
     incident_id: report.id,
     urgency: report.reported_urgency,
     place_key: spelling.place_key(report.place),
-    place_letters: spelling.place_letters(report.place),
+    place_letters: spelling.substring_key(report.place),
   })
 }
 
@@ -117,7 +117,7 @@ pub fn save_report(edit tx: Tx, report: Report) {
     update {Calls.rows()}
     set caller_name = {report.caller_name}, phone = {report.phone}, relation = {report.relation},
       place = {report.place}, place_key = {spelling.place_key(report.place)},
-      place_letters = {spelling.place_letters(report.place)},
+      place_letters = {spelling.substring_key(report.place)},
       east = {report.east}, north = {report.north}, radius = {report.radius},
       happened_at = {report.happened_at}, received_at = {report.received_at},
       summary = {report.summary}

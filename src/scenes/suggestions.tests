@@ -84,7 +84,7 @@ test "Esel is found in Basel, and Dom isn't found in Domhütte" {
 
 // Each list has the ways to type one letter. An e often follows a letter that may be typed with
 // one.
-const place_letters: List<List<Text>> = [
+const alphabet: List<List<Text>> = [
   ["e", "E"],
   ["e", "é"],
   ["a", "A"],
@@ -103,7 +103,7 @@ fn any_typing(edit rng: random.Rng, letters: [List<Text>]) -> Text {
 test "any stretch of a place is found in it, wherever either is broken into words" (seed: u32) {
   set_time_limit(2m)
   var rng = random.new(seed)
-  whole = List.filled_by(16, _ => place_letters[rng.below(place_letters.size)])
+  whole = List.filled_by(16, _ => alphabet[rng.below(alphabet.size)])
   with_staff((dora, _) => {
     _ = call(dora, place: any_typing(edit rng, whole))
     var found = List<Text>()

@@ -139,7 +139,7 @@ test "a stored place gets the letters that a new one would" {
   stored = places.map(place => OldCall { place_key: spelling.place_key(place) else "" })
   with_old_calls(:before_respelling, stored, (_, _) => {
     expect test_db.rows("select place_letters from call order by id").map(row => row[0])
-      == places.map(place => spelling.place_letters(place))
+      == places.map(place => spelling.substring_key(place))
   })
 }
 
