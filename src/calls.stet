@@ -102,11 +102,14 @@ fn check_times(happened_at: Moment, received_at: Moment, now: Moment) {
 }
 
 fn number_of(typed: Name?) -> Text? {
-  number = phone.normalize(try typed) catch _ {
-    fail error.with_logged_field(error.bad_request("needs a + and the country's code"), "phone")
-  }
+  phone.normalize(try typed) catch refusal {
+    problem = match refusal {
+      :not_a_number => error.bad_request("isn't a phone number")
+      :needs_code => error.bad_request("needs a + and the country's code")
+    }
 
-  error.check_field("phone", number, "isn't a phone number")
+    fail error.with_logged_field(problem, "phone")
+  }
 }
 
 data Recorded is Json { call_id: Int, incident: IncidentView }

@@ -1,15 +1,17 @@
 // Phone numbers, which are how a caller who rings again is recognized.
 import unicode
 
-pub data NeedsCode {}
+pub type Refusal = not_a_number | needs_code
 
-// Returns one spelling for all the usual ways of writing a number, or none if it isn't one. It's
-// also the one that a dispatcher rings back. A number with no country's code is Swiss. This
-// fails for one whose digits can't tell its country.
-pub fn normalize(typed: Str) -> Text? {
-  keyed = try keys_of(if needs_bracketed_zero(typed) { typed } else { typed.replace("(0)", "") })
+// Returns one spelling for all the usual ways of writing a number, which is also the one that a
+// dispatcher rings back. It begins with + and the country's code, unless it's a short one like
+// 1414.
+pub fn normalize(typed: Str) -> Text {
+  dialed = if needs_bracketed_zero(typed) { typed } else { typed.replace("(0)", "") }
+  keyed = keys_of(dialed) else fail Refusal.not_a_number
   number = with_code(keyed)
-  if has_usual_size(keyed) and has_usual_size(number) { number } else { none }
+  if not has_usual_size(keyed) or not has_usual_size(number) { fail Refusal.not_a_number }
+  number
 }
 
 fn has_usual_size(number: Str) -> Bool { 3 <= number.trim_prefix("+").size <= 20 }
@@ -42,23 +44,29 @@ fn is_separator(char: Char) -> Bool {
     or unicode.is_default_ignorable(char)
 }
 
-// A Swiss number has this many digits after its 0.
-const swiss_size = 9
+type Form = short | swiss | starts_with_code | unknown_country
+
+// How to read a number that begins with neither + nor 00. The count of digits includes its 0.
+table form_of(starts_with_zero: Bool, digits: Size) -> Form {
+  true  | 0..=10 => :swiss             // 079 123 45 67
+  true  | _      => :unknown_country   // 0171 1234567
+  false | 0..=8  => :short             // 1414
+  false | 9      => :swiss             // 79 123 45 67
+  false | 10     => :unknown_country   // 423 791 23 46
+  false | _      => :starts_with_code  // 49 171 1234567
+}
 
 fn with_code(keyed: Str) -> Text {
   if keyed.starts_with("+") or keyed.starts_with("00") {
     return international(keyed.trim_prefix("+"))
   }
 
-  // These are too long to be Swiss, and their digits don't tell which country's they are.
-  has_zero = keyed.starts_with("0")
-  if (has_zero and keyed.size > swiss_size + 1) or (not has_zero and keyed.size == swiss_size + 1) {
-    fail NeedsCode {}
+  match form_of(keyed.starts_with("0"), keyed.size) {
+    :short => keyed
+    :swiss => international("41{keyed}")
+    :starts_with_code => international(keyed)
+    :unknown_country => fail Refusal.needs_code
   }
-
-  if has_zero or keyed.size == swiss_size { return international("41{keyed}") }
-  if keyed.size >= swiss_size + 2 { return international(keyed) }
-  keyed
 }
 
 // In these countries, people often leave in a 0 that's only dialed at home.
@@ -92,5 +100,5 @@ test "every spelling of a Swiss number is the same number" {
 
 expect normalize("0049 171 1234567") == "+491711234567"
 expect normalize("1414") == "1414"
-expect normalize(each("423 791 23 46", "423 (0)791 23 46", "0171 1234567")) fails NeedsCode {}
-expect normalize(each("", "+", "12", "+410", "0000", "unknown", "079 123+45")) is none
+expect normalize(each("423 791 23 46", "423 (0)791 23 46", "0171 1234567")) fails :needs_code
+expect normalize(each("", "+", "12", "+410", "0000", "unknown", "079 123+45")) fails :not_a_number

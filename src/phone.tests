@@ -94,5 +94,5 @@ test "only ten digits with no 0, or more than ten with one, need a code" {
   (plain, with_zero) = ("7".repeat(size), "0" + "7".repeat(size - 1))
   expect (taken_as(plain) is none) == (size == 10)
   expect (taken_as(with_zero) is none) == (size > 10)
-  expect normalize(each("+", "00") + plain) is not none
+  expect normalize(each("+", "00") + plain) succeeds
 }

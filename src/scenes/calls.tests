@@ -38,6 +38,9 @@ test "a call that makes no sense is refused" {
       expect call(dora, fields).status() == 400
     }
 
+    expect call(dora, `"phone":"unknown"`).body
+      == `{"error":"phone: isn't a phone number","field":"phone"}`
+
     // An accident may be any time in the past.
     expect call(dora, `"happened_at":"0000-01-01T00:00:00Z"`).int_at("call_id") == 1
   })
