@@ -417,11 +417,11 @@ pub fn Incident.record_return(edit self, deployment_id: Int) {
   @check_open()
   edit deployment =
     @deployments.first_where(one => one.id == deployment_id) else fail error.not_found()
-  deployment.check_out()
+  deployment.check_not_back()
   deployment.is_back = true
 }
 
-fn Deployment.check_out(self) {
+fn Deployment.check_not_back(self) {
   if @is_back {
     fail error.conflict("that team is already back", code: "already_back")
   }
@@ -462,124 +462,155 @@ fn Task.check_unanswered(self) {
 
 // ## Moving to another call
 
-// Returns this incident, which has the deployment, and `target`, which has the call, as they are
-// after the move. The two may be the same incident, and then so are the results.
-pub fn Incident.with_deployment_moved(
+// An item is a deployment or a task. Each kind is numbered by itself.
+pub type ItemKind = deployment | task
+type Item = deployment(Deployment) | task(Task)
+
+// Returns this incident, which has the item, and `target`, which has the call, as they are after
+// the move. The two may be the same incident, and then so are the results.
+pub fn Incident.with_moved(
   self,
+  kind: ItemKind,
   id: Int,
   target: Incident,
   call_id: Int,
 ) -> (Incident, Incident) {
   require target.call_ids().has(call_id)
 
-  spec named = @deployments.find_where(one => one.id == id)
+  spec items = @items(kind)
+  spec named = items.find_where(one => one.id() == id)
   claim succeeds
     == (named is some(at)
-      and not @deployments[at].is_back
-      and @deployments[at].call_id != call_id
+      and not items[at].is_finished()
+      and items[at].call_id() != call_id
       and not target.is_closed)
 
   claim if succeeds and named is some(at) {
-    now = Deployment { ..@deployments[at], call_id }
-    result.0.differs_by_deployment(self, now) and result.1.differs_by_deployment(target, now)
+    now = items[at].with_call(call_id)
+    result.0.differs_by(self, now) and result.1.differs_by(target, now)
   }
 
-  // No team is lost, none ends up in two incidents, and none is taken to be back.
+  // No item is lost, none ends up in two incidents, and none is taken to be back or answered.
   claim if succeeds {
-    (before, after) =
-      (@deployments + target.deployments, result.0.deployments + result.1.deployments)
+    (before, after) = (items + target.items(kind), result.0.items(kind) + result.1.items(kind))
     (every was in before {
-      any now in after { now.id == was.id }
+      any now in after { now.id() == was.id() }
     })
-      and (@call_ids().has(call_id) or after.count(now => now.id == id) == 1)
-      and every now in after { not now.is_back or before.has(now) }
+      and (@call_ids().has(call_id) or after.count(now => now.id() == id) == 1)
+      and every now in after { not now.is_finished() or before.has(now) }
   }
 
-  was = error.found(@deployments.first_where(one => one.id == id))
-  was.check_out()
-  check_another_call(was.call_id, call_id)
+  moved: Item = match kind {
+    :deployment =>
+      :deployment(error.found(@deployments.first_where(one => one.id == id)).moved_to(call_id))
+    :task => :task(error.found(@tasks.first_where(one => one.id == id)).moved_to(call_id))
+  }
+
   target.check_open()
-  moved = Deployment { ..was, call_id }
-  (@placing_deployment(moved), target.placing_deployment(moved))
+  (source_after, target_after) = (@placing(moved), target.placing(moved))
+  prove @call_ids().has(call_id) or source_after.items(kind).count(now => now.id() == id) == 0
+  prove target_after.items(kind).count(now => now.id() == id) == 1
+  (source_after, target_after)
 }
 
-// The result has this deployment only if it has its call.
-fn Incident.placing_deployment(self, moved: Deployment) -> Incident {
-  proved require not @is_closed
-  claim result.differs_by_deployment(self, moved)
-
-  var deployments = @deployments.filter(one => one.id != moved.id)
-  if @call_ids().has(moved.call_id) { deployments.push(moved) }
-  Incident { ..self, deployments }
+fn Deployment.moved_to(self, call_id: Int) -> Deployment {
+  @check_not_back()
+  check_another_call(@call_id, call_id)
+  Deployment { ..self, call_id }
 }
 
-// This has the deployment once if it has its call, and otherwise not at all. All else is as it was.
-spec fn Incident.differs_by_deployment(self, earlier: Incident, moved: Deployment) -> Bool {
-  has_call = any call in @calls { call.id == moved.call_id }
-  @deployments.filter(one => one.id == moved.id) == (if has_call { [moved] } else { [] })
-    and @deployments.filter(one => one.id != moved.id)
-      == earlier.deployments.filter(one => one.id != moved.id)
-    and identical(self, Incident { ..earlier, deployments: @deployments })
-}
-
-// The same for a task.
-pub fn Incident.with_task_moved(
-  self,
-  id: Int,
-  target: Incident,
-  call_id: Int,
-) -> (Incident, Incident) {
-  require target.call_ids().has(call_id)
-
-  spec named = @tasks.find_where(one => one.id == id)
-  claim succeeds
-    == (named is some(at)
-      and @tasks[at].answer is none
-      and @tasks[at].call_id != call_id
-      and not target.is_closed)
-
-  claim if succeeds and named is some(at) {
-    now = Task { ..@tasks[at], call_id }
-    result.0.differs_by_task(self, now) and result.1.differs_by_task(target, now)
-  }
-
-  // No task is lost, none ends up in two incidents, and none is taken to be answered.
-  claim if succeeds {
-    (before, after) = (@tasks + target.tasks, result.0.tasks + result.1.tasks)
-    (every was in before {
-      any now in after { now.id == was.id }
-    })
-      and (@call_ids().has(call_id) or after.count(now => now.id == id) == 1)
-      and every now in after { now.answer is none or before.has(now) }
-  }
-
-  was = error.found(@tasks.first_where(one => one.id == id))
-  was.check_unanswered()
-  check_another_call(was.call_id, call_id)
-  target.check_open()
-  moved = Task { ..was, call_id }
-  (@placing_task(moved), target.placing_task(moved))
-}
-
-fn Incident.placing_task(self, moved: Task) -> Incident {
-  proved require not @is_closed
-  claim result.differs_by_task(self, moved)
-
-  var tasks = @tasks.filter(one => one.id != moved.id)
-  if @call_ids().has(moved.call_id) { tasks.push(moved) }
-  Incident { ..self, tasks }
-}
-
-spec fn Incident.differs_by_task(self, earlier: Incident, moved: Task) -> Bool {
-  has_call = any call in @calls { call.id == moved.call_id }
-  @tasks.filter(one => one.id == moved.id) == (if has_call { [moved] } else { [] })
-    and @tasks.filter(one => one.id != moved.id) == earlier.tasks.filter(one => one.id != moved.id)
-    and identical(self, Incident { ..earlier, tasks: @tasks })
+fn Task.moved_to(self, call_id: Int) -> Task {
+  @check_unanswered()
+  check_another_call(@call_id, call_id)
+  Task { ..self, call_id }
 }
 
 fn check_another_call(from_id: Int, to_id: Int) {
   if from_id == to_id {
     fail error.conflict("that call already has it", code: "unchanged")
+  }
+}
+
+// The result has this item only if it has its call.
+fn Incident.placing(self, moved: Item) -> Incident {
+  proved require not @is_closed
+  claim result.differs_by(self, moved)
+
+  match moved {
+    :deployment(now) => Incident {
+      ..self,
+      deployments: @placed(now, now.call_id, @deployments, one => one.id),
+    }
+    :task(now) => Incident { ..self, tasks: @placed(now, now.call_id, @tasks, one => one.id) }
+  }
+}
+
+// Returns the list without the one that was moved, and then with it at the end if its call is here.
+fn Incident.placed<T: Copy>(
+  self,
+  moved: T,
+  call_id: Int,
+  among: [T],
+  id_of: fn(T) -> Int,
+) -> List<T> {
+  var items = among.filter(one => id_of(one) != id_of(moved))
+  if @call_ids().has(call_id) { items.push(moved) }
+  items
+}
+
+// This has the item once if it has its call, and otherwise not at all. All else is as it was.
+spec fn Incident.differs_by(self, earlier: Incident, moved: Item) -> Bool {
+  (before, after) = (earlier.items(moved.kind()), @items(moved.kind()))
+  has_call = any call in @calls { call.id == moved.call_id() }
+  after.filter(one => one.id() == moved.id()) == (if has_call { [moved] } else { [] })
+    and after.filter(one => one.id() != moved.id()) == before.filter(one => one.id() != moved.id())
+    and match moved {
+      :deployment(_) => identical(self, Incident { ..earlier, deployments: @deployments })
+      :task(_) => identical(self, Incident { ..earlier, tasks: @tasks })
+    }
+}
+
+// These let one claim speak of both kinds. Only claims use them.
+
+spec fn Incident.items(self, kind: ItemKind) -> [Item] {
+  match kind {
+    :deployment => @deployments.map(one => Item.deployment(one))
+    :task => @tasks.map(one => Item.task(one))
+  }
+}
+
+spec fn Item.kind(self) -> ItemKind {
+  match self {
+    :deployment(_) => :deployment
+    :task(_) => :task
+  }
+}
+
+spec fn Item.id(self) -> Int {
+  match self {
+    :deployment(one) => one.id
+    :task(one) => one.id
+  }
+}
+
+spec fn Item.call_id(self) -> Int {
+  match self {
+    :deployment(one) => one.call_id
+    :task(one) => one.call_id
+  }
+}
+
+spec fn Item.is_finished(self) -> Bool {
+  match self {
+    :deployment(one) => one.is_back
+    :task(one) => one.answer is not none
+  }
+}
+
+spec fn Item.with_call(self, call_id: Int) -> Item {
+  match self {
+    :deployment(one) => :deployment(Deployment { ..one, call_id })
+    :task(one) => :task(Task { ..one, call_id })
   }
 }
 

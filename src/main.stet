@@ -58,8 +58,7 @@ claim never uses store.save_report except [calls.correct_call, calls.correct_cal
 claim never uses Incident.correct_caller except [calls.correct_caller]
 
 // Only these routes make a move, so their claims about the log cover every one.
-claim never uses Incident.with_deployment_moved except [moves.move_deployment]
-claim never uses Incident.with_task_moved except [moves.move_task]
+claim never uses Incident.with_moved except [moves.move_deployment, moves.move_task]
 
 // Loading a closed incident calls `close` too, so this one is about what's saved.
 claim before store.save(_, loaded, saved) inside db.change {

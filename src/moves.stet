@@ -5,7 +5,7 @@ import server/db { Tx }
 import server/http
 import server/verbs { Verbs }
 import ./access { Member }
-import ./incident { Incident }
+import ./incident { Incident, ItemKind }
 import ./log
 import ./store
 import ./teams
@@ -18,35 +18,44 @@ pub fn add_routes(edit router: http.Router<Text>) {
 data Move is Json { call_id: Int }
 
 fn move_deployment(member: Member, edit tx: Tx, id: Int, wanted: Move) {
-  claim Incident.with_deployment_moved.calls.size <= 1
-  claim if succeeds {
-    any Incident.with_deployment_moved(from, _, to, _) returned _ {
-      is_logged(from, member, wanted) and is_logged(to, member, wanted)
-    }
-  }
+  claim if succeeds { made_one_logged_move(:deployment, member, wanted) }
 
   team = teams.find_deployment(edit tx, id)
-  (source, target) = load_both(edit tx, team.call_id, wanted.call_id)
-  (left, joined) = source.with_deployment_moved(id, target, wanted.call_id)
-  store.save(edit tx, [source, target], [left, joined])
   text = "{team.name} moved from call {team.call_id} to call {wanted.call_id}"
-  log.add_to_both(edit tx, left, joined, member.id, :team, text)
+  move(edit tx, member, :deployment, id, team.call_id, wanted.call_id, text)
 }
 
 fn move_task(member: Member, edit tx: Tx, id: Int, wanted: Move) {
-  claim Incident.with_task_moved.calls.size <= 1
-  claim if succeeds {
-    any Incident.with_task_moved(from, _, to, _) returned _ {
-      is_logged(from, member, wanted) and is_logged(to, member, wanted)
-    }
-  }
+  claim if succeeds { made_one_logged_move(:task, member, wanted) }
 
   task = store.find_task(edit tx, id)
-  (source, target) = load_both(edit tx, task.call_id, wanted.call_id)
-  (left, joined) = source.with_task_moved(id, target, wanted.call_id)
-  store.save(edit tx, [source, target], [left, joined])
   text = "Task {id} moved from call {task.call_id} to call {wanted.call_id}: {task.text}"
-  log.add_to_both(edit tx, left, joined, member.id, :task, text)
+  move(edit tx, member, :task, id, task.call_id, wanted.call_id, text)
+}
+
+// Moves an item between two calls, which may be in one incident, and logs `text` on both sides.
+fn move(edit tx: Tx, member: Member, kind: ItemKind, id: Int, from_id: Int, to_id: Int, text: Str) {
+  claim Incident.with_moved.calls.size <= 1
+
+  found = tx.one<Int>("select id from {store.calls()} where id = {to_id}")
+  _ = error.check_field("call_id", found, "isn't a call")
+  store.lock(edit tx, [from_id, to_id])
+  (source, target) = (store.load(edit tx, from_id), store.load(edit tx, to_id))
+  (source_after, target_after) = source.with_moved(kind, id, target, to_id)
+  store.save(edit tx, [source, target], [source_after, target_after])
+  log.add_to_both(edit tx, source_after, target_after, member.id, logged_as(kind), text)
+}
+
+table logged_as(kind: ItemKind) -> log.Kind {
+  :deployment => :team
+  :task       => :task
+}
+
+spec fn made_one_logged_move(kind: ItemKind, member: Member, wanted: Move) -> Bool {
+  Incident.with_moved.calls.size <= 1
+    and any Incident.with_moved(from, moved, _, to, _) returned _ {
+      moved == kind and is_logged(from, member, wanted) and is_logged(to, member, wanted)
+    }
 }
 
 // This incident's log has been given a line that says where it went, and who sent it.
@@ -56,12 +65,4 @@ spec fn is_logged(incident: Incident, member: Member, wanted: Move) -> Bool {
       and author_id == member.id
       and text.contains(" to call {wanted.call_id}")
   }
-}
-
-// Locks and returns the incidents of the two calls, which may be the same one.
-fn load_both(edit tx: Tx, from_id: Int, to_id: Int) -> (Incident, Incident) {
-  found = tx.one<Int>("select id from {store.calls()} where id = {to_id}")
-  _ = error.check_field("call_id", found, "isn't a call")
-  store.lock(edit tx, [from_id, to_id])
-  (store.load(edit tx, from_id), store.load(edit tx, to_id))
 }
