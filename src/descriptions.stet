@@ -62,7 +62,7 @@ fn correct_description(member: Member, edit tx: Tx, id: Int, wanted: Description
 data NewStatus is Json { status: Status }
 
 fn set_status(member: Member, edit tx: Tx, id: Int, new: NewStatus) {
-  call_id = store.call_of_description(edit tx, id)
+  call_id = store.find_description(edit tx, id).call_id
   changed = store.change(edit tx, call_id, incident => incident.set_status(id, new.status))
   log.add(edit tx, changed, member.id, :person, "Description {id}: {new.status.name}")
 }
@@ -70,7 +70,7 @@ fn set_status(member: Member, edit tx: Tx, id: Int, new: NewStatus) {
 data NewMatch is Json { first_id: Int, second_id: Int }
 
 fn confirm(coordinator: Coordinator, edit tx: Tx, new: NewMatch) -> Created<Added> {
-  call_id = store.call_of_description(edit tx, new.first_id)
+  call_id = store.find_description(edit tx, new.first_id).call_id
   id = store.next_id(edit tx, "confirmed_match_id_seq")
   pair = Match {
     id,
@@ -87,12 +87,8 @@ fn confirm(coordinator: Coordinator, edit tx: Tx, new: NewMatch) -> Created<Adde
 
 fn withdraw(coordinator: Coordinator, edit tx: Tx, id: Int) {
   pair = store.find_match(edit tx, id)
-  call_id = store.call_of_description(edit tx, pair.first_id)
-  store.lock(edit tx, [call_id])
-  before = store.load(edit tx, call_id)
-  var changed = copy before
-  changed.withdraw(id)
-  store.save(edit tx, [before], [changed])
+  call_id = store.find_description(edit tx, pair.first_id).call_id
+  (before, changed) = store.change_with_before(edit tx, call_id, incident => incident.withdraw(id))
   again = changed.people.missing_again(before.people)
   text = "Descriptions {pair.first_id} and {pair.second_id} no longer count as one person"
   log.add(edit tx, changed, coordinator.id, :matching, log.with_missing_again(text, again))

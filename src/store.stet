@@ -77,10 +77,6 @@ pub fn find_description(edit tx: Tx, id: Int) -> Description {
   error.found(tx.find<Description>(Descriptions.rows(), id))
 }
 
-pub fn call_of_description(edit tx: Tx, id: Int) -> Int {
-  error.found(tx.one<Int>("select call_id from {Descriptions.rows()} where id = {id}"))
-}
-
 pub fn find_task(edit tx: Tx, id: Int) -> Task { error.found(tx.find<Task>(Tasks.rows(), id)) }
 
 pub fn find_match(edit tx: Tx, id: Int) -> Match { error.found(tx.find<Match>(Matches.rows(), id)) }
@@ -140,12 +136,22 @@ pub fn lock(edit tx: Tx, call_ids: [Int]) {
 
 // Edits the incident that this call is in, and returns it as it's saved.
 pub fn change(edit tx: Tx, call_id: Int, f: pure fn(edit Incident) fails error.Error) -> Incident {
+  (_, after) = change_with_before(edit tx, call_id, f)
+  after
+}
+
+// The same, but it returns the incident as it was before the edit, and then as it's saved.
+pub fn change_with_before(
+  edit tx: Tx,
+  call_id: Int,
+  f: pure fn(edit Incident) fails error.Error,
+) -> (Incident, Incident) {
   lock(edit tx, [call_id])
   before = load(edit tx, call_id)
   var after = copy before
   f(edit after)
   save(edit tx, [before], [after])
-  after
+  (before, after)
 }
 
 // Takes a call from the caller of the calls `others_before`, and gives it to the caller of
