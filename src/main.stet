@@ -5,7 +5,6 @@ import cores
 import keys
 import settings
 import system
-import tasks
 import server/config
 import server/db { Db, Tx }
 import server/http
@@ -16,6 +15,7 @@ import ./coordination
 import ./corrections
 import ./database
 import ./descriptions
+import ./health
 import ./incident { Incident }
 import ./incident_tasks
 import ./log
@@ -80,27 +80,12 @@ fn add_routes(edit router: http.Router<Text>) {
   coordination.add_routes(edit router)
   corrections.add_routes(edit router)
   descriptions.add_routes(edit router)
+  health.add_routes(edit router)
   incident_tasks.add_routes(edit router)
   log.add_routes(edit router)
   moves.add_routes(edit router)
   teams.add_routes(edit router)
   view.add_routes(edit router)
-  router.health("/healthz", () => is_database_up())
-}
-
-// As many as a server has connections, unless SQL_POOL is set.
-const pool_size = 16
-
-// An outage may leave the pool's connections silent for good, and it takes two seconds to give up
-// on one. Tried in turn, they would keep the alarm on after the database is back, so if the first
-// is slow they're all tried at once.
-fn is_database_up() -> Bool {
-  answers_within(1s) or tasks.map_index(pool_size, _ => answers_within(3s)).has(true)
-}
-
-fn answers_within(time: Duration) -> Bool {
-  _ = tasks.limit_waits(time, () => db.one<Int>("select 1")) catch _ { return false }
-  true
 }
 
 // HOSTS lists the names that the server answers to, and DATABASE_URL names the database.
