@@ -6,7 +6,7 @@ import sys
 sys.dont_write_bytecode = True
 from lib import night
 
-# At this rate a change may conflict on every try, and has to be repeated, as NOTES.md says. That's
+# At this rate a change may conflict on every try, and has to be repeated, as README.md says. That's
 # about one in 20,000, so a handful in one night is a fault.
 MAX_REPEATS = 4
 repeats = itertools.count()

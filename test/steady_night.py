@@ -1,5 +1,5 @@
 #!/usr/bin/env python3
-"""Changes overlap, at a rate well under the one where NOTES.md allows a 503, and none gets one."""
+"""Changes overlap, at a rate well under the one where README.md allows a 503, and none gets one."""
 import sys
 import threading
 import time
@@ -7,7 +7,7 @@ import time
 sys.dont_write_bytecode = True
 from lib import night
 
-CHANGES_A_SECOND = 50  # at most, where NOTES.md speaks of 250
+CHANGES_A_SECOND = 50  # at most, where README.md speaks of 250
 
 # All the coordinators wait here and then send at the same moment, so their changes still overlap.
 together = threading.Barrier(
